@@ -1,0 +1,29 @@
+// ready-to-cross --listen HOST:PORT
+//
+// A broker that joins facts from several publishers. README.md describes its protocol.
+import cli
+import net
+import tasks
+import server/listener
+import ./board { Shared }
+import ./talk
+
+data Options is cli.Cli {
+  listen: net.Address,  // where publishers and dispatchers connect
+}
+
+// The exit code is 2 for a bad option, and 1 for any other failure.
+fn main() {
+  address = cli.read<Options>("ready-to-cross").listen
+  with Shared = board.new() {
+    has_listened = listener.serve(
+      address.host,
+      address.port,
+      talk.options,
+      port => Console.line("listening on {address.line_with_port(port)}"),
+      connection => talk.handle_connection(edit connection),
+      talk.send_goodbye,
+    )
+    if not has_listened { tasks.quit(1) }
+  }
+}
