@@ -1,0 +1,113 @@
+// A pattern, such as `hitched ?tractor ?trailer`, and how a fact is joined to the values that the
+// patterns before it have found.
+import ./facts { Fact }
+
+// One word of a pattern, as it was written.
+pub type Term = word(Text) | variable(Text) | anything
+
+// A Term whose variable has been given a number.
+type Slot = word(Text) | variable(Size) | anything
+
+// A word for each variable, in the order of their numbers.
+pub type Values = List<Text>
+
+// A word for each place in a pattern where a known variable stands, and "" for the other places. A
+// fact can only be joined to values that have the same key.
+pub type JoinKey = List<Text>
+
+// What a fact says about a pattern's variables: the words that the known ones need, and the words
+// that it gives to the new ones.
+pub data Reading { key: JoinKey, new_values: Values }
+
+pub type Pattern {
+  slots: List<Slot>,
+  pub readonly known_count: Size,  // Variables with lower numbers come from earlier patterns.
+  new_places: List<Size>,          // Where each of the others first appears.
+}
+  claim every slot in @slots {
+    if slot is :variable(number) { number < @known_count + @new_places.size }
+  }
+  claim every index, place in @new_places {
+    place < @slots.size and @slots[place] is :variable(number) and number == @known_count + index
+  }
+
+// `names` has the variables of the patterns before this one, and this one's new ones are added.
+pub fn Pattern.new(terms: [Term], edit names: List<Text>) -> Pattern {
+  claim result.known_count == old names.size and result.variable_count() == names.size
+
+  known_count = names.size
+  var slots = List<Slot>(), new_places = List<Size>()
+  for place, term in terms {
+    match term {
+      :word(word) => slots.push(:word(word))
+      :anything => slots.push(:anything)
+      :variable(name) => {
+        number = names.find(name) else names.size
+        if number == names.size {
+          names.push(name)
+          new_places.push(place)
+        }
+
+        slots.push(:variable(number))
+      }
+    }
+  }
+
+  Pattern { slots, known_count, new_places }
+}
+
+// The number of variables in this pattern and those before it.
+pub fn Pattern.variable_count(self) -> Int { @known_count + @new_places.size }
+
+// The meaning of a pattern: with these values for its variables, it spells this fact.
+pub spec fn Pattern.describes(self, values: [Text], fact: Fact) -> Bool {
+  fact.size == @slots.size and every place, slot in @slots {
+    match slot {
+      :word(word) => fact[place] == word
+      :variable(number) => number < values.size and fact[place] == values[number]
+      :anything => true
+    }
+  }
+}
+
+pub fn Pattern.key(self, values: [Text]) -> JoinKey {
+  require values.size >= @known_count
+
+  @slots.map(slot => if slot is :variable(number) and number < @known_count {
+    values[number]
+  } else {
+    ""
+  })
+}
+
+// Returns none if the pattern can't describe this fact, whatever its variables are.
+pub fn Pattern.read(self, fact: Fact) -> Reading? {
+  claim every values: Values {
+    if values.size == @variable_count() {
+      @describes(values, fact)
+        == (result is some(reading)
+          and reading.key == @key(values)
+          and reading.new_values == values[@known_count..])
+    }
+  }
+
+  claim if result is some(reading) { @known_count + reading.new_values.size == @variable_count() }
+
+  if fact.size != @slots.size { return none }
+  for place, slot in @slots {
+    match slot {
+      :word(word) => if fact[place] != word { return none }
+      :variable(number) => {
+        is_new = number >= @known_count
+        if is_new and fact[place] != fact[@new_places[number - @known_count]] { return none }
+      }
+      :anything => {}
+    }
+  }
+
+  key: JoinKey = List.filled_by(@slots.size, place => {
+    if @slots[place] is :variable(number) and number < @known_count { fact[place] } else { "" }
+  })
+
+  Reading { key, new_values: @new_places.map(place => fact[place]) }
+}
