@@ -70,6 +70,17 @@ pub spec fn Pattern.describes(self, values: [Text], fact: Fact) -> Bool {
   }
 }
 
+pub spec fn Pattern.is_found(self, values: [Text], current: SpecSet<Fact>) -> Bool {
+  any fact: Fact { current.has(fact) and @describes(values, fact) }
+}
+
+// Whether these are values that a fact with this reading would be joined into.
+pub spec fn Pattern.agrees(self, values: Values, reading: Reading) -> Bool {
+  values.size == @variable_count()
+    and reading.key == @key(values)
+    and reading.new_values == values[@known_count..]
+}
+
 pub fn Pattern.key(self, values: [Text]) -> JoinKey {
   require values.size >= @known_count
 
@@ -84,10 +95,7 @@ pub fn Pattern.key(self, values: [Text]) -> JoinKey {
 pub fn Pattern.read(self, fact: Fact) -> Reading? {
   claim every values: Values {
     if values.size == @variable_count() {
-      @describes(values, fact)
-        == (result is some(reading)
-          and reading.key == @key(values)
-          and reading.new_values == values[@known_count..])
+      @describes(values, fact) == (result is some(reading) and @agrees(values, reading))
     }
   }
 

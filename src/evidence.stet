@@ -1,0 +1,82 @@
+// Remembers the facts that fit one pattern, arranged so that a join needs no search.
+import ./facts { Fact }
+import ./index { Index }
+import ./patterns { JoinKey, Pattern, Reading, Values }
+
+pub type Evidence {
+  pub readonly pattern: Pattern,
+  // Facts that differ only where the pattern has a `_` give the same reading.
+  sources: Index<Reading, Fact> = Index(),
+  readings: Index<JoinKey, Values> = Index(),
+  // Every current fact, whether or not it fits.
+  pub readonly facts: ProofOnly<SpecSet<Fact>> = proof_only(SpecSet<Fact>()),
+}
+  claim every reading: Reading, fact: Fact {
+    @sources.has(reading, fact) == (@facts.has(fact) and @pattern.read(fact) == reading)
+  }
+  claim every reading: Reading {
+    @readings.has(reading.key, reading.new_values) == @sources.has_key(reading)
+  }
+
+pub fn Evidence.new(take pattern: Pattern) -> Evidence {
+  claim result.pattern == pattern and result.facts.is_empty()
+
+  Evidence { pattern }
+}
+
+// Whether some current fact gives this reading.
+pub fn Evidence.has(self, reading: Reading) -> Bool {
+  claim every values: Values {
+    if @pattern.agrees(values, reading) { result == @pattern.is_found(values, @facts) }
+  }
+
+  @readings.has(reading.key, reading.new_values)
+}
+
+// Returns each way that the current facts can fill in the new variables, for values with this key.
+pub fn Evidence.new_values(self, key: JoinKey) -> List<Values> {
+  claim every new_values: Values { result.has(new_values) == @has(Reading { key, new_values }) }
+  claim every new_values in result {
+    @pattern.known_count + new_values.size == @pattern.variable_count()
+  }
+
+  @readings.items(key)
+}
+
+// Adds or removes a fact. If that gives a reading its first fact or takes its last, returns it.
+pub fn Evidence.set(edit self, fact: Fact, is_present: Bool) -> Reading? {
+  claim @pattern == old @pattern
+  claim @facts == facts.after(old @facts, fact, is_present)
+  claim every reading: Reading {
+    @has(reading) == if result == reading { is_present } else { (old self).has(reading) }
+  }
+
+  claim if result is some(reading) {
+    @pattern.known_count + reading.new_values.size == @pattern.variable_count()
+  }
+
+  @facts = proof_only(facts.after(@facts, fact, is_present))
+  reading = try @pattern.read(fact)
+  was_given = @sources.has_key(reading)
+  @sources.set(reading, fact, is_present)
+  if @sources.has_key(reading) == was_given { return none }
+
+  @readings.set(reading.key, reading.new_values, is_present)
+  reading
+}
+
+test "a reading lasts until the last fact that gives it is gone" {
+  var names: List<Text> = ["tractor"]
+  var holds = Evidence(Pattern([:word("hold"), :variable("tractor"), :anything], edit names))
+  brakes = facts.of(["hold", "T7", "brakes"])
+  lights = facts.of(["hold", "T7", "lights"])
+  reading = Reading { key: holds.pattern.key(["T7"]), new_values: [] }
+
+  expect holds.set(facts.of(["tractor", "T7"]), true) is none
+  expect holds.set(brakes, true) == reading
+  expect holds.set(lights, true) is none
+  expect holds.set(brakes, false) is none
+  expect holds.has(reading) and holds.new_values(reading.key).size == 1
+  expect holds.set(lights, false) == reading
+  expect not holds.has(reading)
+}
