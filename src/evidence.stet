@@ -19,7 +19,7 @@ pub type Evidence {
   }
 
 pub fn Evidence.new(take pattern: Pattern) -> Evidence {
-  claim result.pattern == pattern and result.facts.is_empty()
+  claim identical(result.pattern, pattern) and result.facts.is_empty()
 
   Evidence { pattern }
 }
@@ -45,10 +45,17 @@ pub fn Evidence.new_values(self, key: JoinKey) -> List<Values> {
 
 // Adds or removes a fact. If that gives a reading its first fact or takes its last, returns it.
 pub fn Evidence.set(edit self, fact: Fact, is_present: Bool) -> Reading? {
-  claim @pattern == old @pattern
+  claim identical(@pattern, old @pattern)
   claim @facts == facts.after(old @facts, fact, is_present)
-  claim every reading: Reading {
-    @has(reading) == if result == reading { is_present } else { (old self).has(reading) }
+  claim every values: Values {
+    if values.size == @pattern.variable_count() {
+      @pattern.is_found(values, @facts)
+        == if result is some(reading) and @pattern.agrees(values, reading) {
+          is_present
+        } else {
+          @pattern.is_found(values, old @facts)
+        }
+    }
   }
 
   claim if result is some(reading) {
