@@ -1,10 +1,13 @@
 // Reads requests and writes replies. README.md describes the protocol.
 import ./facts { Fact }
+import ./patterns { Term }
+import ./queries { Clause, Query }
 import ./rejection { Rejection }
 
 pub const max_line_size = 4_096
 const max_word_size = 64
 const max_words = 16
+const max_patterns = 16
 
 pub type Request = publish(Fact) | withdraw(Fact) | ping
 
@@ -23,8 +26,31 @@ pub fn parse(line: [u8]) -> Request {
 
 fn parse_fact(words: [Str]) -> Fact {
   check_shape(words)
-  for word in words { check_word(word) }
-  facts.of(words)
+  Frozen.of(words.map(word => parse_word(word)))
+}
+
+// Reads patterns such as `tractor ?t, not hold ?t _`.
+pub fn parse_query(text: Str) -> Query {
+  clauses = text.split(',').list()
+  if clauses.size > max_patterns { fail Rejection.too_many_patterns }
+  Query(clauses.map(clause => parse_clause(clause.words().list())))
+}
+
+fn parse_clause(words: [Str]) -> Clause {
+  is_negated = words.first() is some(first) and is_not(first)
+  pattern = if is_negated { words[1..] } else { words }
+  check_shape(pattern)
+  Clause { terms: pattern.map(word => parse_term(word)), is_negated }
+}
+
+fn parse_term(word: Str) -> Term {
+  if word == "_" { return :anything }
+  if word.strip_prefix("?") is some(name) {
+    if not is_word(name) { fail Rejection.bad_variable }
+    return :variable(name)
+  }
+
+  :word(parse_word(word))
 }
 
 // No pattern could ask for a fact that began with "not".
@@ -34,11 +60,14 @@ fn check_shape(words: [Str]) {
 
 fn is_not(word: Str) -> Bool { word.equals_no_case_ascii("not") }
 
+fn parse_word(word: Str) -> Text {
+  if is_word(word) { word } else { fail Rejection.bad_word }
+}
+
 // Words are ASCII, so that two that look the same are the same. They leave out the characters that
 // the protocol uses, so that a word can't pass for anything else in an announcement.
-fn check_word(word: Str) {
-  is_valid = 1 <= word.size <= max_word_size and word != "_" and word.bytes.all(is_word_byte)
-  if not is_valid { fail Rejection.bad_word }
+fn is_word(word: Str) -> Bool {
+  1 <= word.size <= max_word_size and word != "_" and word.bytes.all(is_word_byte)
 }
 
 fn is_word_byte(byte: u8) -> Bool {

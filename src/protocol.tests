@@ -20,3 +20,17 @@ test "a word can't pass for a part of the protocol" {
 test "any line is parsed or rejected" (line: List<u8>) {
   _ = parse(concat([each("", "PUBLISH ", "WITHDRAW "), line])) catch _ {}
 }
+
+test "a negated pattern may be written before the patterns that give it its variables" {
+  query = parse_query("NOT hold ?t _,driver ?d , assigned ?d ?t")
+  expect query.names == ["d", "t"]
+  expect query.conditions.map(condition => condition.is_negated) == [false, false, true]
+}
+
+expect parse_query("tractor ?tractor, not hold ?tracter") fails :unbound_variable
+expect parse_query("not closed bridge") fails :nothing_to_match
+expect parse_query(each("", "tractor ?t,", "tractor ?t, not", "a, not not b")) fails :bad_fact
+expect parse_query(each("tractor ?", "tractor ?_", "tractor ??t")) fails :bad_variable
+expect parse_query("tractor t=7") fails :bad_word
+expect parse_query("a{", a".repeat(15)}").conditions.size == 16
+expect parse_query("a{", a".repeat(16)}") fails :too_many_patterns
