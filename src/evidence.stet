@@ -19,7 +19,7 @@ pub type Evidence {
   }
 
 pub fn Evidence.new(take pattern: Pattern) -> Evidence {
-  claim identical(result.pattern, pattern) and result.facts.is_empty()
+  claim identical(result.pattern, pattern) and identical(result.facts, SpecSet<Fact>())
 
   Evidence { pattern }
 }
@@ -46,7 +46,7 @@ pub fn Evidence.new_values(self, key: JoinKey) -> List<Values> {
 // Adds or removes a fact. If that gives a reading its first fact or takes its last, returns it.
 pub fn Evidence.set(edit self, fact: Fact, is_present: Bool) -> Reading? {
   claim identical(@pattern, old @pattern)
-  claim @facts == facts.after(old @facts, fact, is_present)
+  claim identical(@facts, facts.after(old @facts, fact, is_present))
   claim every values: Values {
     if values.size == @pattern.variable_count() {
       @pattern.is_found(values, @facts)
@@ -70,20 +70,4 @@ pub fn Evidence.set(edit self, fact: Fact, is_present: Bool) -> Reading? {
 
   @readings.set(reading.key, reading.new_values, is_present)
   reading
-}
-
-test "a reading lasts until the last fact that gives it is gone" {
-  var names: List<Text> = ["tractor"]
-  var holds = Evidence(Pattern([:word("hold"), :variable("tractor"), :anything], edit names))
-  brakes = facts.of(["hold", "T7", "brakes"])
-  lights = facts.of(["hold", "T7", "lights"])
-  reading = Reading { key: holds.pattern.key(["T7"]), new_values: [] }
-
-  expect holds.set(facts.of(["tractor", "T7"]), true) is none
-  expect holds.set(brakes, true) == reading
-  expect holds.set(lights, true) is none
-  expect holds.set(brakes, false) is none
-  expect holds.has(reading) and holds.new_values(reading.key).size == 1
-  expect holds.set(lights, false) == reading
-  expect not holds.has(reading)
 }

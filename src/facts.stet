@@ -3,9 +3,6 @@
 // It's frozen so that everything that remembers a fact shares one copy.
 pub type Fact = Frozen<List<Text>>
 
-// Makes a fact from its words, without checking them.
-pub fn of(words: [Str]) -> Fact { Frozen.of(words.map(word => "{word}")) }
-
 // The facts after one of them has been added or removed.
 pub spec fn after(before: SpecSet<Fact>, fact: Fact, is_present: Bool) -> SpecSet<Fact> {
   if is_present { before.with_key(fact) } else { before.without(fact) }

@@ -28,7 +28,7 @@ pub fn Join.new(take pattern: Pattern, is_negated: Bool) -> Join {
   require not is_negated or pattern.variable_count() == pattern.known_count
 
   claim identical(result.evidence.pattern, pattern) and result.is_negated == is_negated
-  claim result.evidence.facts.is_empty()
+  claim identical(result.evidence.facts, SpecSet<Fact>())
   claim every values: Values { not result.has_partial(values) }
 
   Join { evidence: Evidence(pattern), is_negated }
@@ -62,7 +62,7 @@ pub fn Join.update(
   proved require every partial, _ in inputs { partial.size == @evidence.pattern.known_count }
 
   claim identical(@evidence.pattern, old @evidence.pattern) and @is_negated == old @is_negated
-  claim @evidence.facts == facts.after(old @evidence.facts, fact, is_present)
+  claim identical(@evidence.facts, facts.after(old @evidence.facts, fact, is_present))
   claim if succeeds {
     every partial: Values {
       @has_partial(partial) == (inputs.get(partial) else (old self).has_partial(partial))
@@ -112,8 +112,8 @@ pub fn Join.update(
   outputs
 }
 
-// Returns whether anything changed.
-fn Join.set_partial(edit self, partial: Values, is_present: Bool) -> Bool {
+// Adds or removes a partial match, and returns whether that changed anything.
+pub fn Join.set_partial(edit self, partial: Values, is_present: Bool) -> Bool {
   proved require partial.size == @evidence.pattern.known_count
 
   claim identical(@evidence, old @evidence) and @is_negated == old @is_negated

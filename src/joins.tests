@@ -1,10 +1,10 @@
+import ./helpers { fact }
+
 // The step `WORD ?tractor LAST`, after one that has found ?tractor.
 fn step(word: Str, last: patterns.Term, is_negated: Bool) -> Join {
   var names: List<Text> = ["tractor"]
   Join(Pattern([:word(word), :variable("tractor"), last], edit names), is_negated)
 }
-
-fn fact(text: Str) -> Fact { facts.of(text.words().list()) }
 
 fn updates(values: Str, passes: Bool) -> Updates {
   Map.of_pairs([(fact(values).into_owned(), passes)])

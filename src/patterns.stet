@@ -74,6 +74,13 @@ pub spec fn Pattern.is_found(self, values: [Text], current: SpecSet<Fact>) -> Bo
   any fact: Fact { current.has(fact) and @describes(values, fact) }
 }
 
+pub proof fn later_values_are_ignored(pattern: Pattern, values: Values, current: SpecSet<Fact>) {
+  require pattern.variable_count() <= values.size
+
+  claim pattern.is_found(values[..pattern.variable_count()], current)
+    == pattern.is_found(values, current)
+}
+
 // Whether these are values that a fact with this reading would be joined into.
 pub spec fn Pattern.agrees(self, values: Values, reading: Reading) -> Bool {
   values.size == @variable_count()

@@ -1,3 +1,5 @@
+import ./helpers { fact }
+
 // `hitched ?tractor ?trailer _`, after a pattern that has found ?driver and ?tractor.
 fn hitched() -> Pattern {
   var names: List<Text> = ["driver", "tractor"]
@@ -5,7 +7,7 @@ fn hitched() -> Pattern {
 }
 
 test "a fact has the same key as the values that it can join" {
-  reading = hitched().read(facts.of(["hitched", "T7", "R2", "bay-4"])) else panic("it fits")
+  reading = hitched().read(fact("hitched T7 R2 bay-4")) else panic("it fits")
   expect reading.key == hitched().key(["ana", "T7"])
   expect reading.key != hitched().key(["T7", "T8"])
   expect reading.new_values == ["R2"]
@@ -13,13 +15,13 @@ test "a fact has the same key as the values that it can join" {
 
 test "a fact has to have the pattern's words, and as many" {
   words = each("parked T7 R2 bay-4", "hitched T7 R2", "hitched T7 R2 bay-4 late")
-  expect hitched().read(facts.of(words.words().list())) is none
+  expect hitched().read(fact(words)) is none
 }
 
 test "a variable that appears twice needs the same word twice" {
   var names = List<Text>()
   twice = Pattern([:variable("x"), :variable("y"), :variable("x")], edit names)
   expect names == ["x", "y"]
-  expect twice.read(facts.of(["a", "b", "a"]))?.new_values == ["a", "b"]
-  expect twice.read(facts.of(["a", "b", "b"])) is none
+  expect twice.read(fact("a b a"))?.new_values == ["a", "b"]
+  expect twice.read(fact("a b b")) is none
 }

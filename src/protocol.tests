@@ -1,5 +1,7 @@
-expect parse("PUBLISH  hitched T7\tR2 ") == :publish(facts.of(["hitched", "T7", "R2"]))
-expect parse("WITHDRAW hold MX/44-B") == :withdraw(facts.of(["hold", "MX/44-B"]))
+import ./helpers { fact }
+
+expect parse("PUBLISH  hitched T7\tR2 ") == :publish(fact("hitched T7 R2"))
+expect parse("WITHDRAW hold MX/44-B") == :withdraw(fact("hold MX/44-B"))
 expect parse("PING") == :ping
 expect parse("PING twice") fails :bad_arguments
 expect parse("publish hold T7") fails :unknown_command

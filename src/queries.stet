@@ -37,6 +37,14 @@ pub spec fn Query.is_satisfied(self, values: [Text], current: SpecSet<Fact>) -> 
   }
 }
 
+// Whether this is the removal of a fact that the combination needs, or the arrival of one that
+// rules it out.
+pub spec fn Query.is_upset_by(self, values: [Text], fact: Fact, is_arrival: Bool) -> Bool {
+  any condition in @conditions {
+    condition.pattern.describes(values, fact) and condition.is_negated == is_arrival
+  }
+}
+
 pub fn Query.new(clauses: [Clause]) -> Query {
   var names = List<Text>(), conditions = List<Condition>()
   for clause in join_order(clauses) {

@@ -1,0 +1,159 @@
+// Keeps one query's matches up to date as facts come and go. A change passes down a chain of joins,
+// each of which keeps its partial matches, so it only costs as much as the combinations it touches.
+part proofs/matcher
+
+import ./facts { Fact }
+import ./joins { Join, TooManyMatches, Updates }
+import ./patterns { Values }
+import ./queries { Query }
+
+pub data Difference { formed: Set<Values> = Set(), broken: Set<Values> = Set() }
+
+pub type Matcher {
+  pub readonly query: Query,
+  pub readonly matches: Set<Values> = Set(),
+  pub readonly has_given_up: Bool = false,
+  limit: Size,
+  steps: List<Join>,  // There's one for each of the query's conditions.
+  // The facts that it has been told of, less those that it has been told are gone.
+  pub readonly facts: ProofOnly<SpecSet<Fact>> = proof_only(SpecSet<Fact>()),
+}
+  claim @has_given_up or is_wired(@steps, @query, @facts, @matches)
+  // **Exact.** The matches are exactly the combinations that the current facts satisfy.
+  claim @has_given_up
+    or every values: Values { @matches.has(values) == @query.is_satisfied(values, @facts) }
+
+// Each step holds just what the one before it passes on, and the matches are what the last does.
+spec fn is_wired(
+  steps: [Join],
+  query: Query,
+  current: SpecSet<Fact>,
+  matches: Set<Values>,
+) -> Bool {
+  steps.size == query.conditions.size
+    and (every at, step in steps { follows(step, query.conditions[at], current) })
+    and (every at in 0..steps.size, partial: Values {
+      steps[at].has_partial(partial) == reaches(steps, at, partial)
+    })
+    and (every values: Values { matches.has(values) == reaches(steps, steps.size, values) })
+}
+
+spec fn follows(step: Join, condition: queries.Condition, current: SpecSet<Fact>) -> Bool {
+  identical(step.evidence.pattern, condition.pattern)
+    and step.is_negated == condition.is_negated
+    and identical(step.evidence.facts, current)
+}
+
+// Whether these values come out of the steps before `at`. The chain starts from no values.
+spec fn reaches(steps: [Join], at: Int, values: Values) -> Bool {
+  if 0 < at <= steps.size { steps[at - 1].passes(values) } else { values.is_empty() }
+}
+
+// It gives up if the query's first patterns, or all of them, ever have over `limit` combinations.
+pub fn Matcher.new(take query: Query, limit: Size) -> Matcher {
+  claim identical(result.query, query)
+    and identical(result.facts, SpecSet<Fact>())
+    and not result.has_given_up
+
+  var steps = query.conditions.map(condition => Join(condition.pattern, condition.is_negated))
+  _ = steps[0].set_partial([], true)
+  proof wired_is_exact(steps, query, SpecSet<Fact>(), Set<Values>())
+  Matcher { query, limit, steps }
+}
+
+// Takes in a fact's arrival or removal, and returns what that does to the matches.
+pub fn Matcher.update(edit self, fact: Fact, is_present: Bool) -> Difference {
+  require not @has_given_up
+
+  claim identical(@query, old @query)
+  claim identical(@facts, facts.after(old @facts, fact, is_present))
+  claim @has_given_up == fails
+
+  // The difference is exactly the matches that are new, and exactly those that are gone.
+  claim if succeeds {
+    every values: Values {
+      result.formed.has(values) == (@matches.has(values) and not (old @matches).has(values))
+        and result.broken.has(values) == ((old @matches).has(values) and not @matches.has(values))
+    }
+  }
+
+  // **Cause.** A match only breaks if this fact is one that it needed and has just lost, or one
+  // that rules it out and has just arrived.
+  claim if succeeds {
+    every values in result.broken { @query.is_upset_by(values, fact, is_present) }
+  }
+
+  @facts = proof_only(facts.after(@facts, fact, is_present))
+  @has_given_up = true  // This stands if a step fails partway.
+  var updates = Updates()
+  for at in 0..@steps.size {
+    invariant @steps.size == (old @steps).size
+    invariant every later in at..@steps.size { identical(@steps[later], (old @steps)[later]) }
+    invariant every done in 0..at { follows(@steps[done], @query.conditions[done], @facts) }
+    invariant every done in 0..at, partial: Values {
+      @steps[done].has_partial(partial) == reaches(@steps, done, partial)
+    }
+
+    invariant every values: Values {
+      reaches(@steps, at, values) == (updates.get(values) else reaches(old @steps, at, values))
+    }
+
+    invariant every values, _ in updates {
+      values.size == queries.count_before(@query.conditions, at)
+    }
+
+    updates = @steps[at].update(fact, is_present, updates, @limit)
+  }
+
+  difference = apply(updates, edit @matches)
+  if @matches.size > @limit { fail TooManyMatches {} }
+  proof wired_is_exact(@steps, @query, @facts, @matches)
+  prove every values in difference.broken { @query.is_upset_by(values, fact, is_present) } by {
+    only_its_own_facts_break_a_match(@query, values, old @facts, fact, is_present)
+  }
+
+  @has_given_up = false
+  difference
+}
+
+// **Holds.** A combination is never a match while a fact that the query rules out applies to it.
+pub proof fn a_hold_always_blocks(
+  matcher: Matcher,
+  values: Values,
+  condition: queries.Condition,
+  hold: Fact,
+) {
+  require not matcher.has_given_up and matcher.facts.has(hold)
+  require matcher.query.conditions.has(condition) and condition.is_negated
+  require condition.pattern.describes(values, hold)
+
+  claim not matcher.matches.has(values)
+}
+
+// **Order.** The matches depend on which facts there are, and not on how they came to be there.
+pub proof fn history_is_ignored(a: Matcher, b: Matcher) {
+  require not a.has_given_up and not b.has_given_up
+  require identical(a.query, b.query)
+  require every fact: Fact { a.facts.has(fact) == b.facts.has(fact) }
+
+  claim every values: Values { a.matches.has(values) == b.matches.has(values) }
+}
+
+fn apply(updates: Updates, edit matches: Set<Values>) -> Difference {
+  claim every values: Values {
+    matches.has(values) == (updates.get(values) else (old matches).has(values))
+      and result.formed.has(values) == (matches.has(values) and not (old matches).has(values))
+      and result.broken.has(values) == ((old matches).has(values) and not matches.has(values))
+  }
+
+  var difference = Difference {}
+  for values, is_match in updates {
+    if is_match {
+      if matches.add(values) { difference.formed.add(values) }
+    } else if matches.swap_remove(values) {
+      difference.broken.add(values)
+    }
+  }
+
+  difference
+}
