@@ -62,3 +62,57 @@ test "a client is told why its connection ends" {
     expect receive("gate") == "BYE shutdown"
   })
 }
+
+const ready = "SUBSCRIBE ready driver ?driver ?tractor, tractor ?tractor ok, "
+  + "hitched ?tractor ?trailer, paperwork ?trailer cleared, not hold ?trailer _"
+
+const load = "ready driver=ana tractor=T7 trailer=R2"
+
+fn publish(connection: Str, facts: [Str]) {
+  for fact in facts { expect send(connection, "PUBLISH {fact}") == "OK" }
+}
+
+test "a load is announced when it's ready, and withdrawn with the cause when it isn't" {
+  with_server(() => {
+    expect send("dispatch", ready) == "OK"
+    publish("gate", ["driver ana T7", "hitched T7 R2"])
+    publish("workshop", ["tractor T7 ok"])
+    expect receive("dispatch") == ""
+
+    publish("customs", ["paperwork R2 cleared"])
+    expect receive("dispatch") == "MATCH {load}"
+    publish("customs", ["hold R2 x-ray", "hold R2 seal"])
+    expect receive("dispatch") == "UNMATCH {load} because published hold R2 x-ray"
+    expect send("customs", "WITHDRAW hold R2 x-ray") == "OK"
+    expect receive("dispatch") == ""
+    expect send("customs", "WITHDRAW hold R2 seal") == "OK"
+    expect receive("dispatch") == "MATCH {load}"
+
+    // A subscriber isn't dropped for being quiet.
+    wait(1h)
+    expect send("yard", "WITHDRAW hitched T7 R2") == "OK"
+    expect receive("dispatch") == "UNMATCH {load} because withdrawn hitched T7 R2"
+  })
+}
+
+test "a reply comes after the announcements that its request causes" {
+  with_server(() => {
+    publish("gate", ["driver bo", "driver ana", "driver cy", "asleep cy"])
+    expect send("both", "SUBSCRIBE awake driver ?d, not asleep ?d")
+      == "MATCH awake d=ana\nMATCH awake d=bo\nOK"
+    expect send("both", "WITHDRAW asleep cy\nUNSUBSCRIBE awake\nPUBLISH driver di")
+      == "MATCH awake d=cy\nOK\nOK\nOK"
+  })
+}
+
+test "a subscription's name belongs to its connection" {
+  with_server(() => {
+    for name in ["a", "b"] { expect send(name, "SUBSCRIBE mine driver ?d") == "OK" }
+    expect send("a", "SUBSCRIBE mine tractor ?t").starts_with("ERR name-in-use ")
+    expect send("c", "UNSUBSCRIBE mine").starts_with("ERR no-such-subscription ")
+
+    close("b")
+    publish("gate", ["driver ana", "tractor T7"])
+    expect receive("a") == "MATCH mine d=ana"
+  })
+}

@@ -1,6 +1,7 @@
 // Reads requests and writes replies. README.md describes the protocol.
 import ./facts { Fact }
-import ./patterns { Term }
+import ./history { Change }
+import ./patterns { Term, Values }
 import ./queries { Clause, Query }
 import ./rejection { Rejection }
 
@@ -9,17 +10,25 @@ const max_word_size = 64
 const max_words = 16
 const max_patterns = 16
 
-pub type Request = publish(Fact) | withdraw(Fact) | ping
+pub type Request =
+  | publish(Fact)
+  | withdraw(Fact)
+  | subscribe(name: Text, query: Query)
+  | unsubscribe(name: Text)
+  | ping
+
+// ## Requests
 
 pub fn parse(line: [u8]) -> Request {
   text = line.utf8_lossy()
   words = text.words().list()
-  command = words.first() else fail Rejection.unknown_command
-  arguments = words[1..]
-  match command {
-    "PUBLISH" => :publish(parse_fact(arguments))
-    "WITHDRAW" => :withdraw(parse_fact(arguments))
-    "PING" => if arguments.is_empty() { :ping } else { fail Rejection.bad_arguments }
+  match words[..] {
+    ["PUBLISH", ..] => :publish(parse_fact(words[1..]))
+    ["WITHDRAW", ..] => :withdraw(parse_fact(words[1..]))
+    ["SUBSCRIBE", name, _, ..] => :subscribe(parse_word(name), parse_query(words[2..].join(" ")))
+    ["UNSUBSCRIBE", name] => :unsubscribe(parse_word(name))
+    ["PING"] => :ping
+    ["SUBSCRIBE" | "UNSUBSCRIBE" | "PING", ..] => fail Rejection.bad_arguments
     else => fail Rejection.unknown_command
   }
 }
@@ -74,4 +83,38 @@ fn is_word_byte(byte: u8) -> Bool {
   byte.is_letter() or byte.is_digit() or byte is '-' | '_' | '.' | ':' | '/' | '@' | '+' | '#'
 }
 
+// ## Replies and announcements
+
 pub fn rejection_line(reason: Rejection) -> Text { "ERR {reason.code} {reason.explanation}\n" }
+
+pub fn match_lines(subscription: Str, names: [Text], matches: Set<Values>) -> Text {
+  var lines = ""
+  for values in matches.keys().sorted() {
+    lines.add("MATCH {subscription}{bindings(names, values)}\n")
+  }
+
+  lines
+}
+
+pub fn unmatch_lines(
+  subscription: Str,
+  names: [Text],
+  matches: Set<Values>,
+  cause: Change,
+) -> Text {
+  var lines = ""
+  for values in matches.keys().sorted() {
+    lines.add("UNMATCH {subscription}{bindings(names, values)}")
+    lines.add(" because {cause.event.name} {cause.fact.join(" ")}\n")
+  }
+
+  lines
+}
+
+pub fn ended_line(subscription: Str) -> Text { "ENDED {subscription} too-many-matches\n" }
+
+fn bindings(names: [Text], values: Values) -> Text {
+  var text = ""
+  for number, name in names { text.add(" {name}={values[number]}") }
+  text
+}

@@ -3,7 +3,14 @@ import ./helpers { fact }
 expect parse("PUBLISH  hitched T7\tR2 ") == :publish(fact("hitched T7 R2"))
 expect parse("WITHDRAW hold MX/44-B") == :withdraw(fact("hold MX/44-B"))
 expect parse("PING") == :ping
-expect parse("PING twice") fails :bad_arguments
+expect parse("SUBSCRIBE ok a ?x,b ?x") == :subscribe("ok", parse_query("a ?x, b ?x"))
+expect parse("UNSUBSCRIBE ok") == :unsubscribe("ok")
+expect parse("SUBSCRIBE a=b driver ?d") fails :bad_word
+
+expect parse(
+  each("PING twice", "SUBSCRIBE ok", "UNSUBSCRIBE", "UNSUBSCRIBE a b")
+) fails :bad_arguments
+
 expect parse("publish hold T7") fails :unknown_command
 expect parse("") fails :unknown_command
 
@@ -20,7 +27,7 @@ test "a word can't pass for a part of the protocol" {
 }
 
 test "any line is parsed or rejected" (line: List<u8>) {
-  _ = parse(concat([each("", "PUBLISH ", "WITHDRAW "), line])) catch _ {}
+  _ = parse(concat([each("", "PUBLISH ", "WITHDRAW ", "SUBSCRIBE ok "), line])) catch _ {}
 }
 
 test "a negated pattern may be written before the patterns that give it its variables" {

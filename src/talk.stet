@@ -1,42 +1,132 @@
-// Handles one connection: it reads each request, carries it out and sends the reply.
+// Handles one connection. It carries out the client's requests, and follows the history of changes
+// to announce what they do to the client's subscriptions.
 import net
 import shared_state
-import server/listener
-import ./board { Shared }
+import tasks
+import server/config
+import server/listener { Connection, EndReason }
+import ./board { Board, Shared }
+import ./history { FellBehind }
+import ./matcher { Matcher }
 import ./protocol { Request }
+import ./queries { Query }
+import ./rejection { Rejection }
+import ./subscriptions { Subscriptions }
+
+const idle_timeout = 10m
+const changes_per_read = 256
+const board_changed = tasks.Notify.new()
 
 pub const options: listener.Options = listener.Options {
+  limits: tasks.Limits { cpu: :per_slice(10s), memory: 512 << 20 },
   files_per_connection: 0,
-  idle_timeout: 10m,
   read_timeout: 60s,
   shutdown_timeout: 4s,
 }
 
-pub fn handle_connection(edit connection: listener.Connection) {
+type Client {
+  subscriptions: Subscriptions = Subscriptions(),
+  position: Int = 0,  // The subscriptions have seen the history up to here.
+}
+
+pub fn handle_connection(edit connection: Connection) {
+  var client = Client {}
+  client.serve(edit connection) catch FellBehind(_) { connection.send("BYE behind\n") }
+}
+
+fn Client.serve(edit self, edit connection: Connection) {
   loop {
-    connection.mark_idle()  // A shutdown doesn't wait for a connection that is between requests.
-    line = connection.read_line(protocol.max_line_size)
-    run(protocol.parse(line)) catch reason {
-      connection.send(protocol.rejection_line(reason))
+    @catch_up(edit connection, end_of_history())
+    line = @next_line(edit connection) else continue
+    rejection = @attempt(edit connection, line)
 
-      // The client may be speaking another protocol, so its later lines mustn't run as commands.
-      if reason is :unknown_command { return }
-      continue
-    }
+    // A reply tells the client that it has heard about everything up to its request.
+    @catch_up(edit connection, end_of_history())
+    connection.send(
+      if rejection is some(reason) { protocol.rejection_line(reason) } else { "OK\n" }
+    )
 
-    connection.send("OK\n")
+    // The client may be speaking another protocol, so its later lines mustn't run as commands.
+    if rejection == :unknown_command { return }
   }
 }
 
-fn run(request: Request) {
+// Returns none if there's a change to follow first.
+fn Client.next_line(self, edit connection: Connection) -> List<u8>? {
+  connection.mark_idle()  // A shutdown doesn't wait for a connection that is between requests.
+  if @subscriptions.is_empty() {
+    connection.idle_timeout = idle_timeout
+    return connection.read_line(protocol.max_line_size)
+  }
+
+  // A subscriber may only listen. TCP keepalive drops a dead one.
+  connection.idle_timeout = forever
+  position = @position
+  connection.read_line_or(protocol.max_line_size, board_changed, () => end_of_history() > position)
+}
+
+fn Client.attempt(edit self, edit connection: Connection, line: [u8]) -> Rejection? {
+  @run(edit connection, protocol.parse(line)) catch Rejection(reason) { return reason }
+  none
+}
+
+fn Client.run(edit self, edit connection: Connection, request: Request) {
   match request {
-    :publish(fact) => shared_state.change(Shared, (state, _) => state.publish(fact))
-    :withdraw(fact) => shared_state.change(Shared, (state, _) => state.withdraw(fact))
+    :publish(fact) => {
+      if not config.has_memory_for_growth() { fail Rejection.too_many_facts }
+      change_board(state => state.publish(fact))
+    }
+    :withdraw(fact) => change_board(state => state.withdraw(fact))
+    :subscribe(name, query) => @subscribe(edit connection, name, query)
+    :unsubscribe(name) => @subscriptions.remove(name)
     :ping => {}
   }
 }
 
-pub fn send_goodbye(socket: net.Conn, reason: listener.EndReason) {
+fn Client.subscribe(edit self, edit connection: Connection, name: Str, query: Query) {
+  @subscriptions.check_can_add(name)
+
+  // The new subscription starts at the snapshot, so the others are brought to exactly that point.
+  snapshot = shared_state.read(Shared, state => state.snapshot())
+  @catch_up(edit connection, snapshot.position)
+
+  var matcher = Matcher(query, subscriptions.max_combinations)
+  for fact in snapshot.facts {
+    _ = matcher.update(fact, true) catch _ { fail Rejection.too_many_matches }
+    let_others_run()
+  }
+
+  connection.send(@subscriptions.add(name, matcher))
+}
+
+fn Client.catch_up(edit self, edit connection: Connection, target: Int) {
+  while @position < target and not @subscriptions.is_empty() {
+    (from, to) = (@position, min(@position + changes_per_read, target))
+    for change in shared_state.read(Shared, state => state.history.between(from, to)) {
+      connection.send(@subscriptions.follow(change))
+      let_others_run()
+    }
+
+    @position = to
+  }
+
+  @position = target
+}
+
+fn end_of_history() -> Int { shared_state.read(Shared, state => state.history.end) }
+
+fn change_board(apply: pure fn(edit Board) fails Rejection uses nothing) {
+  shared_state.change(Shared, (state, tx) => {
+    apply(edit state)
+    tx.wake_all(board_changed)
+  })
+}
+
+fn let_others_run() {
+  if not tasks.yield_now() { fail EndReason.aborted }
+}
+
+pub fn send_goodbye(socket: net.Conn, reason: EndReason) {
   why = match reason {
     :full => "full"
     :idle => "idle"
