@@ -1,5 +1,5 @@
 // The facts that hold now, and how they got that way. This is all that connections share.
-import shared_state { SharedState, Table, Visitor }
+import shared_state { PriorityQueue, Table, Visitor }
 import ./facts { Fact }
 import ./history { Change, History }
 import ./rejection { Rejection }
@@ -9,39 +9,97 @@ pub const max_facts = 100_000
 // A subscriber that's up to date still has room to spare if every fact goes at once.
 const history_capacity = 2 * max_facts
 
-pub shared port Shared = SharedState<Board>
+// The deadline of a fact that doesn't expire.
+pub const no_deadline = MonotonicTime.distant_future()
 
 pub type Board {
-  facts: Table<Fact, ()> = Table(),
+  deadlines: Table<Fact, MonotonicTime> = Table(),  // It has a row for every current fact.
+  // An entry stays here when its fact is withdrawn or renewed, and is then out of date.
+  timers: PriorityQueue<(MonotonicTime, Fact)> = PriorityQueue(),
   pub readonly history: History = History(history_capacity),
 }
-  claim @facts.size() <= max_facts
+  claim @deadlines.size() <= max_facts
 
 // The facts as they were at one position in the history.
 pub data Snapshot { facts: List<Fact>, position: Int }
 
-fn Board.visit_tables(edit self, edit visitor: Visitor) {
-  @facts.visit(edit visitor)
+pub fn Board.new() -> Board { Board {} }
+
+pub fn Board.visit_tables(edit self, edit visitor: Visitor) {
+  @deadlines.visit(edit visitor)
+  @timers.visit(edit visitor)
   @history.visit_tables(edit visitor)
 }
 
-pub fn new() -> SharedState<Board> { shared_state.new(Board {}, Board.visit_tables) }
-
-pub fn Board.has(self, fact: Fact) -> Bool { @facts.has(fact) }
+// Returns none if the fact isn't current.
+pub fn Board.deadline(self, fact: Fact) -> MonotonicTime? { @deadlines.get(fact) }
 
 pub fn Board.snapshot(self) -> Snapshot {
-  Snapshot { facts: @facts.keys(), position: @history.end }
+  Snapshot { facts: @deadlines.keys(), position: @history.end }
 }
 
-pub fn Board.publish(edit self, fact: Fact) {
-  if @has(fact) { return }
-  if @facts.size() >= max_facts { fail Rejection.too_many_facts }
-  @facts.put(fact, ())
-  @history.add(Change { event: :published, fact })
+pub fn Board.publish(edit self, fact: Fact, deadline: MonotonicTime) {
+  // The later deadline wins, so the order doesn't matter and nobody can cut a fact short.
+  claim if succeeds {
+    @deadline(fact) == max(deadline, (old self).deadline(fact) else deadline)
+  }
+
+  claim every other: Fact {
+    other == fact or @deadline(other) == (old self).deadline(other)
+  }
+
+  claim fails == ((old self).deadline(fact) is none and (old @deadlines).size() == max_facts)
+
+  if @deadline(fact) is some(current) {
+    if deadline <= current { return }
+  } else {
+    if @deadlines.size() >= max_facts { fail Rejection.too_many_facts }
+    @history.add(Change { event: :published, fact })
+  }
+
+  @deadlines.put(fact, deadline)
+  if deadline != no_deadline { @timers.push((deadline, fact)) }
+
+  // Without this, renewing one long-lived fact over and over would use up the memory.
+  if @timers.size() > 2 * @deadlines.size() { @timers = timers_for(@deadlines) }
 }
 
 pub fn Board.withdraw(edit self, fact: Fact) {
-  if not @has(fact) { fail Rejection.no_such_fact }
-  @facts.remove(fact)
+  claim @deadline(fact) is none
+  claim every other: Fact {
+    other == fact or @deadline(other) == (old self).deadline(other)
+  }
+
+  if @deadline(fact) is none { fail Rejection.no_such_fact }
+  @deadlines.remove(fact)
   @history.add(Change { event: :withdrawn, fact })
+}
+
+// No fact expires before this.
+pub fn Board.next_timer(self) -> MonotonicTime { @timers.first()?.0 else no_deadline }
+
+// Removes the facts whose time is up, earliest first.
+pub fn Board.expire(edit self, now: MonotonicTime) {
+  // No fact expires early, and none comes back.
+  claim every fact: Fact {
+    @deadline(fact) == (old self).deadline(fact)
+      or (@deadline(fact) is none
+        and (old self).deadline(fact) is some(deadline)
+        and deadline <= now)
+  }
+
+  while @timers.first() is some((deadline, fact)) and deadline <= now {
+    if @deadlines.get(fact) == deadline {
+      @deadlines.remove(fact)
+      @history.add(Change { event: :expired, fact })
+    }
+
+    _ = @timers.pop()
+  }
+}
+
+fn timers_for(deadlines: Table<Fact, MonotonicTime>) -> PriorityQueue<(MonotonicTime, Fact)> {
+  var timers = PriorityQueue<(MonotonicTime, Fact)>()
+  deadlines.each((fact, deadline) => if deadline != no_deadline { timers.push((deadline, fact)) })
+  timers
 }

@@ -6,10 +6,58 @@ fn Board.story(self) -> List<Text> {
 
 test "the history only has what changed the facts" {
   var board = Board {}
-  for text in ["driver ana", "driver ana", "driver bo"] { board.publish(fact(text)) }
+  for text in ["driver ana", "driver ana", "driver bo"] { board.publish(fact(text), no_deadline) }
   board.withdraw(fact("driver ana"))
   expect board.withdraw(fact("driver ana")) fails :no_such_fact
 
   expect board.story() == ["published driver ana", "published driver bo", "withdrawn driver ana"]
   expect board.snapshot() == Snapshot { facts: [fact("driver bo")], position: 3 }
+}
+
+test "facts expire at their deadlines, earliest first" {
+  start = Clock.monotonic()
+  var board = Board {}
+  for (text, lifetime) in [("c", 3s), ("b", 1s), ("a", 2s)] {
+    board.publish(fact(text), start + lifetime)
+  }
+
+  board.expire(start + 999ms)
+  expect board.history.end == 3
+  board.expire(start + 2s)
+  expect board.story()[3..] == ["expired b", "expired a"]
+  expect board.next_timer() == start + 3s
+}
+
+test "the later of two deadlines counts, in either order" {
+  start = Clock.monotonic()
+  later = each(start + 9s, no_deadline)
+  var board = Board {}
+  for deadline in each([start + 1s, later], [later, start + 1s]) {
+    board.publish(fact("hold"), deadline)
+  }
+
+  board.expire(start + 8s)
+  expect board.story() == ["published hold"] and board.deadline(fact("hold")) == later
+}
+
+test "a withdrawn fact's deadline doesn't apply when it's published again" {
+  start = Clock.monotonic()
+  var board = Board {}
+  board.publish(fact("hold"), start + 1s)
+  board.withdraw(fact("hold"))
+  board.publish(fact("hold"), no_deadline)
+
+  board.expire(start + 1h)
+  expect board.story() == ["published hold", "withdrawn hold", "published hold"]
+}
+
+test "renewals don't pile up timers, or lose another fact's" {
+  start = Clock.monotonic()
+  var board = Board {}
+  board.publish(fact("slot"), start + 1s)
+  for n in 0..100 { board.publish(fact("alive"), start + 1h + 1s * n) }
+  expect board.timers.size() <= 4
+
+  board.expire(start + 2h)
+  expect board.story()[2..] == ["expired slot", "expired alive"]
 }

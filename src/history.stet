@@ -7,6 +7,7 @@ import ./facts { Fact }
 pub table Event | is_arrival: Bool {
   published     | true
   withdrawn     | false
+  expired       | false
 }
 
 pub data Change { event: Event, fact: Fact }

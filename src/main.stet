@@ -5,7 +5,7 @@ import cli
 import net
 import tasks
 import server/listener
-import ./board { Shared }
+import ./broker { Shared }
 import ./talk
 
 data Options is cli.Cli {
@@ -15,7 +15,7 @@ data Options is cli.Cli {
 // The exit code is 2 for a bad option, and 1 for any other failure.
 fn main() {
   address = cli.read<Options>("ready-to-cross").listen
-  with Shared = board.new() {
+  with Shared = broker.new() {
     has_listened = listener.serve(
       address.host,
       address.port,
@@ -23,6 +23,7 @@ fn main() {
       port => Console.line("listening on {address.line_with_port(port)}"),
       connection => talk.handle_connection(edit connection),
       talk.send_goodbye,
+      background: broker.keep_expiring_facts,
     )
     if not has_listened { tasks.quit(1) }
   }

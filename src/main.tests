@@ -1,7 +1,7 @@
 // These tests run the real main on a simulated network and clock, so a wait takes no time and a
 // race can be repeated.
 import tasks
-import server/scenarios { checkpoint, close, send_sigterm, wait, write_bytes }
+import server/scenarios { checkpoint, close, move_clock, send_sigterm, wait, write_bytes }
 
 with scenarios
 
@@ -114,5 +114,35 @@ test "a subscription's name belongs to its connection" {
     close("b")
     publish("gate", ["driver ana", "tractor T7"])
     expect receive("a") == "MATCH mine d=ana"
+  })
+}
+
+test "an expiry breaks or forms a match, with nobody sending anything" {
+  with_server(() => {
+    publish("gate", ["driver ana T7", "hitched T7 R2", "tractor T7 ok"])
+    publish("customs", ["paperwork R2 cleared ttl=2m", "hold R2 x-ray ttl=1m"])
+    expect send("dispatch", ready) == "OK"
+
+    wait(57s)
+    expect receive("dispatch") == ""
+    wait(3s)
+    expect receive("dispatch") == "MATCH {load}"
+    wait(1m)
+    expect receive("dispatch") == "UNMATCH {load} because expired paperwork R2 cleared"
+  })
+}
+
+test "a renewal announces nothing, and setting the date doesn't expire a fact" {
+  with_server(() => {
+    publish("gate", ["alive gate ttl=30s", "alive office ttl=18000y"])
+    expect send("dispatch", "SUBSCRIBE up alive ?who")
+      == "MATCH up who=gate\nMATCH up who=office\nOK"
+    wait(20s)
+    publish("gate", ["alive gate ttl=30s"])
+    move_clock(2h)
+    wait(20s)
+    expect receive("dispatch") == ""
+    wait(10s)
+    expect receive("dispatch") == "UNMATCH up who=gate because expired alive gate"
   })
 }

@@ -1,4 +1,5 @@
 // Reads requests and writes replies. README.md describes the protocol.
+import time
 import ./facts { Fact }
 import ./history { Change }
 import ./patterns { Term, Values }
@@ -11,7 +12,7 @@ const max_words = 16
 const max_patterns = 16
 
 pub type Request =
-  | publish(Fact)
+  | publish(fact: Fact, lifetime: Duration?)
   | withdraw(Fact)
   | subscribe(name: Text, query: Query)
   | unsubscribe(name: Text)
@@ -23,7 +24,9 @@ pub fn parse(line: [u8]) -> Request {
   text = line.utf8_lossy()
   words = text.words().list()
   match words[..] {
-    ["PUBLISH", ..] => :publish(parse_fact(words[1..]))
+    ["PUBLISH", .., last] if last.strip_prefix("ttl=") is some(lifetime) =>
+      :publish(parse_fact(words[1..words.size - 1]), parse_lifetime(lifetime))
+    ["PUBLISH", ..] => :publish(parse_fact(words[1..]), none)
     ["WITHDRAW", ..] => :withdraw(parse_fact(words[1..]))
     ["SUBSCRIBE", name, _, ..] => :subscribe(parse_word(name), parse_query(words[2..].join(" ")))
     ["UNSUBSCRIBE", name] => :unsubscribe(parse_word(name))
@@ -31,6 +34,11 @@ pub fn parse(line: [u8]) -> Request {
     ["SUBSCRIBE" | "UNSUBSCRIBE" | "PING", ..] => fail Rejection.bad_arguments
     else => fail Rejection.unknown_command
   }
+}
+
+fn parse_lifetime(text: Str) -> Duration {
+  lifetime = time.parse_duration(text) else fail Rejection.bad_ttl
+  if lifetime > 0s { lifetime } else { fail Rejection.bad_ttl }
 }
 
 fn parse_fact(words: [Str]) -> Fact {

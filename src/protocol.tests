@@ -1,6 +1,10 @@
 import ./helpers { fact }
 
-expect parse("PUBLISH  hitched T7\tR2 ") == :publish(fact("hitched T7 R2"))
+expect parse("PUBLISH  hitched T7\tR2 ") == :publish(fact("hitched T7 R2"), none)
+expect parse("PUBLISH slot R2 ttl=1h30m") == :publish(fact("slot R2"), 90m)
+expect parse("PUBLISH slot R2 ttl={each("", "30", "0s", "-1s", "1ns", "soon")}") fails :bad_ttl
+expect parse("PUBLISH ttl=1s") fails :bad_fact
+expect parse(each("PUBLISH ttl=1s slot R2", "WITHDRAW slot R2 ttl=1s")) fails :bad_word
 expect parse("WITHDRAW hold MX/44-B") == :withdraw(fact("hold MX/44-B"))
 expect parse("PING") == :ping
 expect parse("SUBSCRIBE ok a ?x,b ?x") == :subscribe("ok", parse_query("a ?x, b ?x"))
@@ -15,13 +19,13 @@ expect parse("publish hold T7") fails :unknown_command
 expect parse("") fails :unknown_command
 
 test "a fact has 1 to 16 words, and doesn't begin with not" {
-  expect parse("PUBLISH{" a".repeat(16)}") is :publish(_)
-  expect parse("PUBLISH tractor not ready") is :publish(_)
+  expect parse("PUBLISH{" a".repeat(16)}") is :publish(_, _)
+  expect parse("PUBLISH tractor not ready") is :publish(_, _)
   expect parse("PUBLISH{each("", " a".repeat(17), " not ready", " NOT ready")}") fails :bad_fact
 }
 
 test "a word can't pass for a part of the protocol" {
-  expect parse("PUBLISH {"a".repeat(64)}") is :publish(_)
+  expect parse("PUBLISH {"a".repeat(64)}") is :publish(_, _)
   word = each("?x", "_", "a,b", "a=b", "José", "a\u{1b}b", "a".repeat(65))
   expect parse("PUBLISH hold {word}") fails :bad_word
 }

@@ -5,6 +5,7 @@ pub table Rejection      | code: Str                | explanation: Str {
   bad_arguments          | "bad-arguments"          | "the command has too many or too few arguments"
   bad_word               | "bad-word"               | "a word has 1 to 64 of A-Z a-z 0-9 - _ . : / @ + #, and isn't just _"
   bad_fact               | "bad-fact"               | "a fact or a pattern has 1 to 16 words, and the first can't be not"
+  bad_ttl                | "bad-ttl"                | "a ttl is a time above zero, such as 500ms, 90s or 1h30m"
   no_such_fact           | "no-such-fact"           | "that fact isn't published, or it has expired"
   too_many_facts         | "too-many-facts"         | "the broker has no room for another fact"
   bad_variable           | "bad-variable"           | "a variable is ? and then a word"

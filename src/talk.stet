@@ -1,11 +1,9 @@
 // Handles one connection. It carries out the client's requests, and follows the history of changes
 // to announce what they do to the client's subscriptions.
 import net
-import shared_state
 import tasks
-import server/config
 import server/listener { Connection, EndReason }
-import ./board { Board, Shared }
+import ./broker
 import ./history { FellBehind }
 import ./matcher { Matcher }
 import ./protocol { Request }
@@ -15,7 +13,6 @@ import ./subscriptions { Subscriptions }
 
 const idle_timeout = 10m
 const changes_per_read = 256
-const board_changed = tasks.Notify.new()
 
 pub const options: listener.Options = listener.Options {
   limits: tasks.Limits { cpu: :per_slice(10s), memory: 512 << 20 },
@@ -36,12 +33,12 @@ pub fn handle_connection(edit connection: Connection) {
 
 fn Client.serve(edit self, edit connection: Connection) {
   loop {
-    @catch_up(edit connection, end_of_history())
+    @catch_up(edit connection, broker.end_of_history())
     line = @next_line(edit connection) else continue
     rejection = @attempt(edit connection, line)
 
     // A reply tells the client that it has heard about everything up to its request.
-    @catch_up(edit connection, end_of_history())
+    @catch_up(edit connection, broker.end_of_history())
     connection.send(
       if rejection is some(reason) { protocol.rejection_line(reason) } else { "OK\n" }
     )
@@ -62,7 +59,11 @@ fn Client.next_line(self, edit connection: Connection) -> List<u8>? {
   // A subscriber may only listen. TCP keepalive drops a dead one.
   connection.idle_timeout = forever
   position = @position
-  connection.read_line_or(protocol.max_line_size, board_changed, () => end_of_history() > position)
+  connection.read_line_or(
+    protocol.max_line_size,
+    broker.history_grew,
+    () => broker.end_of_history() > position,
+  )
 }
 
 fn Client.attempt(edit self, edit connection: Connection, line: [u8]) -> Rejection? {
@@ -71,12 +72,11 @@ fn Client.attempt(edit self, edit connection: Connection, line: [u8]) -> Rejecti
 }
 
 fn Client.run(edit self, edit connection: Connection, request: Request) {
+  // The timer may be late, and a request mustn't see or renew a fact whose time is up.
+  broker.expire_overdue_facts()
   match request {
-    :publish(fact) => {
-      if not config.has_memory_for_growth() { fail Rejection.too_many_facts }
-      change_board(state => state.publish(fact))
-    }
-    :withdraw(fact) => change_board(state => state.withdraw(fact))
+    :publish(fact, lifetime) => broker.publish(fact, lifetime)
+    :withdraw(fact) => broker.withdraw(fact)
     :subscribe(name, query) => @subscribe(edit connection, name, query)
     :unsubscribe(name) => @subscriptions.remove(name)
     :ping => {}
@@ -87,7 +87,7 @@ fn Client.subscribe(edit self, edit connection: Connection, name: Str, query: Qu
   @subscriptions.check_can_add(name)
 
   // The new subscription starts at the snapshot, so the others are brought to exactly that point.
-  snapshot = shared_state.read(Shared, state => state.snapshot())
+  snapshot = broker.snapshot()
   @catch_up(edit connection, snapshot.position)
 
   var matcher = Matcher(query, subscriptions.max_combinations)
@@ -102,7 +102,7 @@ fn Client.subscribe(edit self, edit connection: Connection, name: Str, query: Qu
 fn Client.catch_up(edit self, edit connection: Connection, target: Int) {
   while @position < target and not @subscriptions.is_empty() {
     (from, to) = (@position, min(@position + changes_per_read, target))
-    for change in shared_state.read(Shared, state => state.history.between(from, to)) {
+    for change in broker.changes_between(from, to) {
       connection.send(@subscriptions.follow(change))
       let_others_run()
     }
@@ -111,15 +111,6 @@ fn Client.catch_up(edit self, edit connection: Connection, target: Int) {
   }
 
   @position = target
-}
-
-fn end_of_history() -> Int { shared_state.read(Shared, state => state.history.end) }
-
-fn change_board(apply: pure fn(edit Board) fails Rejection uses nothing) {
-  shared_state.change(Shared, (state, tx) => {
-    apply(edit state)
-    tx.wake_all(board_changed)
-  })
 }
 
 fn let_others_run() {

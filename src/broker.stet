@@ -1,0 +1,64 @@
+// Shares the board among the connections, and keeps it in step with the clock.
+import shared_state { SharedState }
+import tasks
+import server/config
+import ./board { Board, Snapshot }
+import ./facts { Fact }
+import ./history { Change }
+import ./rejection { Rejection }
+
+pub shared port Shared = SharedState<Board>
+
+// This is woken whenever the history grows.
+pub const history_grew = tasks.Notify.new()
+const timer_moved_up = tasks.Notify.new()
+
+pub fn new() -> SharedState<Board> { shared_state.new(Board(), Board.visit_tables) }
+
+// A fact with no lifetime stays until it's withdrawn.
+pub fn publish(fact: Fact, lifetime: Duration?) {
+  if not config.has_memory_for_growth() { fail Rejection.too_many_facts }
+  deadline = if lifetime is some(time) { Clock.monotonic() + time } else { board.no_deadline }
+  change(state => state.publish(fact, deadline))
+}
+
+pub fn withdraw(fact: Fact) { change(state => state.withdraw(fact)) }
+
+pub fn snapshot() -> Snapshot { shared_state.read(Shared, state => state.snapshot()) }
+
+pub fn end_of_history() -> Int { shared_state.read(Shared, state => state.history.end) }
+
+pub fn changes_between(from: Int, to: Int) -> List<Change> {
+  shared_state.read(Shared, state => state.history.between(from, to))
+}
+
+pub fn expire_overdue_facts() {
+  now = Clock.monotonic()
+  if next_timer() <= now { change(state => state.expire(now)) }
+}
+
+// Expires each fact when its time is up, until this task is canceled.
+pub fn keep_expiring_facts() {
+  while not tasks.is_canceled() {
+    // A failed attempt, as when memory is short, mustn't end the process and lose every fact.
+    tasks.isolated(expire_overdue_facts) catch why {
+      Log.line("couldn't expire facts: {why}")
+      _ = tasks.sleep(1s)
+    }
+
+    timer = next_timer()
+    wait = if timer == board.no_deadline { forever } else { timer - Clock.monotonic() }
+    _ = timer_moved_up.wait_until(wait, () => next_timer() < timer)
+  }
+}
+
+fn next_timer() -> MonotonicTime { shared_state.read(Shared, state => state.next_timer()) }
+
+fn change<E>(apply: pure fn(edit Board) fails E uses nothing) fails E {
+  shared_state.change(Shared, (state, tx) => {
+    (end, timer) = (state.history.end, state.next_timer())
+    apply(edit state)
+    if state.history.end > end { tx.wake_all(history_grew) }
+    if state.next_timer() < timer { tx.wake_all(timer_moved_up) }
+  })
+}
