@@ -59,3 +59,11 @@ test "it gives up just past its limit, whether or not the combinations are compl
   expect matcher.set(each("driver c", "tractor 3"), true) fails TooManyMatches {}
   expect matcher.has_given_up
 }
+
+test "patterns that are only linked by a later one aren't paired up first" {
+  var matcher = matcher_for("driver ?d, tractor ?t, drives ?d ?t", limit: 10)
+  for n in 0..10 {
+    expect matcher.set("driver D{n}", true) == "" and matcher.set("tractor T{n}", true) == ""
+    expect matcher.set("drives D{n} T{n}", true) == "+D{n},T{n}"
+  }
+}

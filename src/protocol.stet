@@ -97,10 +97,7 @@ pub fn rejection_line(reason: Rejection) -> Text { "ERR {reason.code} {reason.ex
 
 pub fn match_lines(subscription: Str, names: [Text], matches: Set<Values>) -> Text {
   var lines = ""
-  for values in matches.keys().sorted() {
-    lines.add("MATCH {subscription}{bindings(names, values)}\n")
-  }
-
+  for text in bindings(names, matches) { lines.add("MATCH {subscription}{text}\n") }
   lines
 }
 
@@ -111,9 +108,8 @@ pub fn unmatch_lines(
   cause: Change,
 ) -> Text {
   var lines = ""
-  for values in matches.keys().sorted() {
-    lines.add("UNMATCH {subscription}{bindings(names, values)}")
-    lines.add(" because {cause.event.name} {cause.fact.join(" ")}\n")
+  for text in bindings(names, matches) {
+    lines.add("UNMATCH {subscription}{text} because {cause.event.name} {cause.fact.join(" ")}\n")
   }
 
   lines
@@ -121,8 +117,12 @@ pub fn unmatch_lines(
 
 pub fn ended_line(subscription: Str) -> Text { "ENDED {subscription} too-many-matches\n" }
 
-fn bindings(names: [Text], values: Values) -> Text {
-  var text = ""
-  for number, name in names { text.add(" {name}={values[number]}") }
-  text
+// Writes each match as ` name=value` pairs. The pairs and the matches are both sorted, so that
+// neither shows the order in which the patterns were joined or the facts arrived.
+fn bindings(names: [Text], matches: Set<Values>) -> List<Text> {
+  if matches.is_empty() { return [] }
+  numbers = List.filled_by(names.size, number => number).sorted_by(number => names[number][..])
+  matches
+    .map(values => numbers.map(number => " {names[number]}={values[number]}").join(""))
+    .sorted()
 }

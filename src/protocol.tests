@@ -47,3 +47,8 @@ expect parse_query(each("tractor ?", "tractor ?_", "tractor ??t")) fails :bad_va
 expect parse_query("tractor t=7") fails :bad_word
 expect parse_query("a{", a".repeat(15)}").conditions.size == 16
 expect parse_query("a{", a".repeat(16)}") fails :too_many_patterns
+
+test "a match's variables are written in alphabetical order, and so are the matches" {
+  matches = Set.of([fact("T1 bo").into_owned(), fact("T2 ana").into_owned()])
+  expect match_lines("ok", ["t", "d"], matches) == "MATCH ok d=ana t=T2\nMATCH ok d=bo t=T1\n"
+}

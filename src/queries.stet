@@ -59,9 +59,25 @@ pub fn Query.new(clauses: [Clause]) -> Query {
   Query { names, conditions }
 }
 
-// The negated clauses come last, when all of their variables are known.
+// The negated clauses come last, when all of their variables are known. The others keep their order
+// where they can, but one that isn't linked to those before it waits for one that is. Otherwise
+// `driver ?d, tractor ?t, drives ?d ?t` would pair every driver with every tractor.
 fn join_order(clauses: [Clause]) -> List<Clause> {
   claim is_permutation(result, clauses)
 
-  clauses.sorted_by(clause => clause.is_negated)
+  var waiting = copy clauses, ordered = List<Clause>()
+  while not waiting.is_empty() {
+    invariant is_permutation(ordered + waiting, clauses)
+
+    next = waiting.find_where(clause => not clause.is_negated and clause.is_linked_to(ordered))
+      else waiting.find_where(clause => not clause.is_negated)
+      else 0
+    ordered.push(waiting.remove(next))
+  }
+
+  ordered
+}
+
+fn Clause.is_linked_to(self, others: [Clause]) -> Bool {
+  @terms.any(term => term is :variable(_) and others.any(other => other.terms.has(term)))
 }
