@@ -1,7 +1,9 @@
 // These tests run the real main on a simulated network and clock, so a wait takes no time and a
 // race can be repeated.
+import random
 import tasks
 import server/scenarios { checkpoint, close, move_clock, send_sigterm, wait, write_bytes }
+import ./model { Model }
 
 with scenarios
 
@@ -144,5 +146,90 @@ test "a renewal announces nothing, and setting the date doesn't expire a fact" {
     expect receive("dispatch") == ""
     wait(10s)
     expect receive("dispatch") == "UNMATCH up who=gate because expired alive gate"
+  })
+}
+
+// A tick is long beside the time that all of a test's requests take, and a ttl ends in the middle
+// of one, so the model needn't know exactly when a request arrives.
+const tick = 100s
+
+test "every announcement is the one that a plain model gives" {
+  var rng = random.new(each(0..40)), expected = Model {}
+  with_server(() => {
+    expect send("gate", "PING") == "OK"
+    for step in 0..60 {
+      fact = model.random_fact(edit rng)
+      var request = "PING", lines = List<Text>()
+      match rng.below(10) {
+        0..=4 => {
+          ticks = if rng.below(2) == 0 { some(1 + rng.below(2)) } else { none }
+          ttl = if ticks is some(count) { " ttl={tick * count - tick / 2}" } else { "" }
+          publish("gate", ["{fact}{ttl}"])
+          lines = expected.publish(fact, ticks)
+        }
+        5..=6 => {
+          expect (send("gate", "WITHDRAW {fact}") == "OK") == expected.has(fact)
+          lines = expected.remove(fact, "withdrawn")
+        }
+        7 => {
+          expect send("gate", "PING") == "OK"
+          wait(tick)
+          lines = expected.tick()
+        }
+        else => {
+          patterns = model.random_patterns(edit rng)
+          request = "SUBSCRIBE s{step} {patterns.join(", ")}"
+          lines = expected.subscribe("s{step}", patterns)
+        }
+      }
+
+      expect send("dispatch", request) == (lines + ["OK"]).join("\n")
+    }
+  })
+}
+
+// Returns the matches that these lines leave standing. None may be announced or withdrawn twice.
+fn standing_matches(transcript: Str) -> List<Text> {
+  var standing = Set<Text>()
+  for line in transcript.lines() {
+    if line.strip_prefix("MATCH ") is some(found) {
+      expect standing.add(found)
+    } else if line.strip_prefix("UNMATCH ") is some(rest) {
+      expect standing.swap_remove(rest.cut_text(" because ").0)
+    } else {
+      expect line == "OK"
+    }
+  }
+
+  standing.keys().sorted()
+}
+
+// `simulate` runs this many times, with the server's tasks in a different order each time.
+test "whatever order publishers and dispatchers act in, they end with the same matches" {
+  requests: List<Text> = [
+    "{ready}\nPING",
+    "SUBSCRIBE held hold ?trailer _\n{ready}",
+    "PUBLISH driver ana T7\nPUBLISH hitched T7 R2\nPUBLISH driver bo T8\nPUBLISH hitched T8 R3",
+    "PUBLISH tractor T8 ok\nPUBLISH hold R2 lights\nPUBLISH tractor T7 ok\nWITHDRAW hold R2 lights",
+    "PUBLISH paperwork R3 cleared\nPUBLISH paperwork R2 cleared\nPUBLISH hold R3 seal",
+  ]
+  with_server(() => {
+    replies =
+      simulate(only: [], () => tasks.map_index(requests.size, i => send("{i}", requests[i])))
+    expect standing_matches("{replies[0]}\n{send("0", "PING")}") == [load]
+    expect standing_matches("{replies[1]}\n{send("1", "PING")}") == ["held trailer=R3", load]
+  })
+}
+
+test "a dispatcher that stops reading delays nobody, and misses nothing" {
+  with_server(() => {
+    padding = "x".repeat(50)
+    expect send("slow", "SUBSCRIBE pairs driver ?a, driver ?b") == "OK"
+    for n in 0..40 { publish("gate", ["driver {padding}{n}"]) }
+    expect send("gate", "WITHDRAW driver {padding}0") == "OK"
+
+    expected = standing_matches(send("late", "SUBSCRIBE pairs driver ?a, driver ?b"))
+    expect expected.size == 39 * 39
+    expect standing_matches(send("slow", "PING")) == expected
   })
 }

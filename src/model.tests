@@ -1,0 +1,103 @@
+// A slow, plain broker for one dispatcher, written from SPEC.md and README.md. It works on the text
+// of the protocol, keeps no partial matches, and calls none of the real code.
+import random { Rng }
+
+// There are few words, so that random facts and patterns often meet.
+const kinds: List<Text> = ["p", "q"]
+const words: List<Text> = ["a", "b", "c"]
+const variables: List<Text> = ["?x", "?y", "?z"]
+
+pub fn random_fact(edit rng: Rng) -> Text { random_words(edit rng, words) }
+
+pub fn random_patterns(edit rng: Rng) -> List<Text> {
+  terms = variables + variables + ["a", "_"]
+  var patterns = List.filled_by(1 + rng.below(3), _ => random_words(edit rng, terms))
+
+  bound = terms.filter(term => not variables.has(term) or patterns.any(p => p.contains(term)))
+  for _ in 0..rng.below(3) { patterns.push("not {random_words(edit rng, bound)}") }
+  rng.shuffle(edit patterns)
+  patterns
+}
+
+fn random_words(edit rng: Rng, choices: [Text]) -> Text {
+  var text = copy kinds[rng.below(kinds.size)]
+  for _ in 0..1 + rng.below(2) { text.add(" {choices[rng.below(choices.size)]}") }
+  text
+}
+
+// Deadlines are in the test's own ticks, and none means never.
+data Published { fact: Text, deadline: Int? }
+data Subscribed { name: Text, patterns: List<Text> }
+
+// Each method that changes something returns the lines that the dispatcher should get.
+pub data Model {
+  now: Int = 0,
+  published: List<Published> = [],  // These are in the order that their deadlines were set.
+  subscribed: List<Subscribed> = [],
+}
+
+pub fn Model.has(self, fact: Str) -> Bool { @published.any(each => each.fact == fact) }
+
+pub fn Model.publish(edit self, fact: Str, ticks: Int?) -> List<Text> {
+  before = self
+  deadline = ticks.map(count => @now + count)
+  if @published.first_where(each => each.fact == fact) is some(current) {
+    if (current.deadline else 1_000_000) > (deadline else 1_000_000) { return [] }
+  }
+
+  @published.retain(each => each.fact != fact)
+  @published.push(Published { fact, deadline })
+  @news_since(before, "published {fact}")
+}
+
+pub fn Model.remove(edit self, fact: Str, event: Str) -> List<Text> {
+  before = self
+  @published.retain(each => each.fact != fact)
+  @news_since(before, "{event} {fact}")
+}
+
+pub fn Model.tick(edit self) -> List<Text> {
+  @now += 1
+  due = @published.filter(each => each.deadline == @now)
+  due.flat_map(each => @remove(each.fact, "expired"))
+}
+
+pub fn Model.subscribe(edit self, name: Str, patterns: [Text]) -> List<Text> {
+  @subscribed.push(Subscribed { name, patterns })
+  @matches(patterns).map(found => "MATCH {name}{found}")
+}
+
+fn Model.news_since(self, before: Model, cause: Str) -> List<Text> {
+  var lines = List<Text>()
+  for each in @subscribed {
+    (was, now) = (before.matches(each.patterns), @matches(each.patterns))
+    for found in was.filter(found => not now.has(found)) {
+      lines.push("UNMATCH {each.name}{found} because {cause}")
+    }
+
+    for found in now.filter(found => not was.has(found)) { lines.push("MATCH {each.name}{found}") }
+  }
+
+  lines
+}
+
+// Tries every word for every variable.
+fn Model.matches(self, patterns: [Text]) -> List<Text> {
+  var tries: List<(Text, List<Text>)> = [("", copy patterns)]
+  for variable in variables.filter(variable => patterns.any(p => p.contains(variable))) {
+    tries = tries.flat_map(((label, texts)) => words.map(word => {
+      ("{label} {variable[1..]}={word}", texts.map(text => text.replace(variable, word)))
+    }))
+  }
+
+  tries.filter(((_, texts)) => texts.all(text => @is_true(text))).map(((label, _)) => copy label)
+}
+
+fn Model.is_true(self, pattern: Str) -> Bool {
+  if pattern.strip_prefix("not ") is some(rest) { return not @is_true(rest) }
+  wanted = pattern.words().list()
+  @published.any(each => {
+    found = each.fact.words().list()
+    found.size == wanted.size and every at, word in wanted { word == "_" or word == found[at] }
+  })
+}
