@@ -95,34 +95,29 @@ fn is_word_byte(byte: u8) -> Bool {
 
 pub fn rejection_line(reason: Rejection) -> Text { "ERR {reason.code} {reason.explanation}\n" }
 
-pub fn match_lines(subscription: Str, names: [Text], matches: Set<Values>) -> Text {
-  var lines = ""
-  for text in bindings(names, matches) { lines.add("MATCH {subscription}{text}\n") }
-  lines
-}
+pub fn match_line(subscription: Str, bindings: Str) -> Text { "MATCH {subscription}{bindings}\n" }
 
-pub fn unmatch_lines(
-  subscription: Str,
-  names: [Text],
-  matches: Set<Values>,
-  cause: Change,
-) -> Text {
-  var lines = ""
-  for text in bindings(names, matches) {
-    lines.add("UNMATCH {subscription}{text} because {cause.event.name} {cause.fact.join(" ")}\n")
-  }
-
-  lines
+pub fn unmatch_line(subscription: Str, bindings: Str, cause: Change) -> Text {
+  "UNMATCH {subscription}{bindings} because {cause.event.name} {cause.fact.join(" ")}\n"
 }
 
 pub fn ended_line(subscription: Str) -> Text { "ENDED {subscription} too-many-matches\n" }
 
-// Writes each match as ` name=value` pairs. The pairs and the matches are both sorted, so that
-// neither shows the order in which the patterns were joined or the facts arrived.
-fn bindings(names: [Text], matches: Set<Values>) -> List<Text> {
-  if matches.is_empty() { return [] }
+// Passes each match to `use`, as ` name=value` pairs. The pairs and the matches are both sorted, so
+// that neither shows the order in which the patterns were joined or the facts arrived.
+pub fn each_as_bindings<E>(names: [Text], matches: Set<Values>, use: fn(Str) fails E) fails E {
+  if matches.is_empty() { return }
   numbers = List.filled_by(names.size, number => number).sorted_by(number => names[number][..])
-  matches
-    .map(values => numbers.map(number => " {names[number]}={values[number]}").join(""))
-    .sorted()
+
+  // Positions are sorted in place of the matches, which may be too large to copy.
+  var order = List.filled_by(matches.size, position => position)
+  order.sort_with((a, b) => comes_before(matches.key_at(a), matches.key_at(b), numbers))
+  for position in order {
+    values = matches.key_at(position)
+    use(numbers.map(number => " {names[number]}={values[number]}").join(""))
+  }
+}
+
+fn comes_before(a: Values, b: Values, numbers: [Int]) -> Bool {
+  numbers.first_where(number => a[number] != b[number]) is some(first) and a[first] < b[first]
 }

@@ -50,5 +50,7 @@ expect parse_query("a{", a".repeat(16)}") fails :too_many_patterns
 
 test "a match's variables are written in alphabetical order, and so are the matches" {
   matches = Set.of([fact("T1 bo").into_owned(), fact("T2 ana").into_owned()])
-  expect match_lines("ok", ["t", "d"], matches) == "MATCH ok d=ana t=T2\nMATCH ok d=bo t=T1\n"
+  var lines = ""
+  each_as_bindings(["t", "d"], matches, bindings => lines.add(match_line("ok", bindings)))
+  expect lines == "MATCH ok d=ana t=T2\nMATCH ok d=bo t=T1\n"
 }

@@ -24,12 +24,15 @@ pub fn Subscriptions.check_can_add(self, name: Str) {
   if @active.size >= max_subscriptions { fail Rejection.too_many_subscriptions }
 }
 
-// Adds a matcher that has seen the current facts, and returns the lines that announce its matches.
-pub fn Subscriptions.add(edit self, name: Str, take matcher: Matcher) -> Text {
+// Adds a matcher that has seen the current facts, and announces its matches.
+pub fn Subscriptions.add<E>(edit self, name: Str, take matcher: Matcher, announce: fn(Str) fails E)
+    fails E | Rejection {
   @check_can_add(name)
-  lines = protocol.match_lines(name, matcher.query.names, matcher.matches)
+  protocol.each_as_bindings(matcher.query.names, matcher.matches, bindings => {
+    announce(protocol.match_line(name, bindings))
+  })
+
   @active.push(Subscription { name, matcher })
-  lines
 }
 
 pub fn Subscriptions.remove(edit self, name: Str) {
@@ -38,22 +41,24 @@ pub fn Subscriptions.remove(edit self, name: Str) {
   _ = @active.remove(at)
 }
 
-// Takes in the next change, and returns the lines that announce its effects.
-pub fn Subscriptions.follow(edit self, change: Change) -> Text {
-  var lines = ""
-  for edit subscription in @active { lines.add(subscription.follow(change)) }
+// Takes in the next change, and announces its effects a line at a time.
+pub fn Subscriptions.follow<E>(edit self, change: Change, announce: fn(Str) fails E) fails E {
+  for edit subscription in @active { subscription.follow(change, announce) }
   @active.retain(subscription => not subscription.matcher.has_given_up)
-  lines
 }
 
-// Withdrawals come first, so that a client never holds a match that the facts no longer satisfy
-// beside one that replaces it.
-fn Subscription.follow(edit self, change: Change) -> Text {
+// Withdrawals come first, so that a client never holds a broken match beside one that replaces it.
+fn Subscription.follow<E>(edit self, change: Change, announce: fn(Str) fails E) fails E {
   difference = @matcher.update(change.fact, change.event.is_arrival) catch _ {
-    return protocol.ended_line(@name)
+    return announce(protocol.ended_line(@name))
   }
 
   names = @matcher.query.names
-  protocol.unmatch_lines(@name, names, difference.broken, change)
-    + protocol.match_lines(@name, names, difference.formed)
+  protocol.each_as_bindings(names, difference.broken, bindings => {
+    announce(protocol.unmatch_line(@name, bindings, change))
+  })
+
+  protocol.each_as_bindings(names, difference.formed, bindings => {
+    announce(protocol.match_line(@name, bindings))
+  })
 }

@@ -13,9 +13,11 @@ import ./subscriptions { Subscriptions }
 
 const idle_timeout = 10m
 const changes_per_read = 256
+const batch_size = 64 << 10
+const never_woken = tasks.Notify.new()
 
 pub const options: listener.Options = listener.Options {
-  limits: tasks.Limits { cpu: :per_slice(10s), memory: 512 << 20 },
+  limits: tasks.Limits { cpu: :per_slice(10s), memory: 1 << 30 },
   files_per_connection: 0,
   read_timeout: 60s,
   shutdown_timeout: 4s,
@@ -48,12 +50,13 @@ fn Client.serve(edit self, edit connection: Connection) {
   }
 }
 
-// Returns none if there's a change to follow first.
+// Returns none if there's a change to follow first. In a burst, `read_line_or` gives other tasks a
+// turn between lines, which keeps a publisher from outrunning the subscribers that are reading.
 fn Client.next_line(self, edit connection: Connection) -> List<u8>? {
   connection.mark_idle()  // A shutdown doesn't wait for a connection that is between requests.
   if @subscriptions.is_empty() {
     connection.idle_timeout = idle_timeout
-    return connection.read_line(protocol.max_line_size)
+    return connection.read_line_or(protocol.max_line_size, never_woken, () => false)
   }
 
   // A subscriber may only listen. TCP keepalive drops a dead one.
@@ -96,21 +99,42 @@ fn Client.subscribe(edit self, edit connection: Connection, name: Str, query: Qu
     let_others_run()
   }
 
-  connection.send(@subscriptions.add(name, matcher))
+  var batch = Batch {}
+  @subscriptions.add(name, matcher, line => batch.add(edit connection, line))
+  batch.send(edit connection)
 }
 
 fn Client.catch_up(edit self, edit connection: Connection, target: Int) {
   while @position < target and not @subscriptions.is_empty() {
-    (from, to) = (@position, min(@position + changes_per_read, target))
-    for change in broker.changes_between(from, to) {
-      connection.send(@subscriptions.follow(change))
+    var batch = Batch {}
+    to = min(@position + changes_per_read, target)
+    for change in broker.changes_between(@position, to) {
+      @subscriptions.follow(change, line => batch.add(edit connection, line))
       let_others_run()
     }
 
+    batch.send(edit connection)
     @position = to
   }
 
   @position = target
+}
+
+// Gathers announcements, so that a long run of them takes few writes and little memory.
+type Batch { lines: Text = "" }
+
+fn Batch.add(edit self, edit connection: Connection, line: Str) {
+  @lines.add(line)
+  if @lines.size >= batch_size {
+    @send(edit connection)
+    let_others_run()
+  }
+}
+
+fn Batch.send(edit self, edit connection: Connection) {
+  if @lines.is_empty() { return }
+  connection.send(@lines)
+  @lines.clear()
 }
 
 fn let_others_run() {
