@@ -1,8 +1,13 @@
 // A set of (key, item) pairs that can list the items of one key.
 
-pub type Index<K: Key + Copy + Owned, T: Key + Copy + Owned> { groups: Map<K, Set<T>> = Map() }
+// Most keys have one item, which takes much less memory by itself than in a Set.
+type Group<T: Key + Copy + Owned> = one(T) | many(Box<Set<T>>)
+
+pub type Index<K: Key + Copy + Owned, T: Key + Copy + Owned> { groups: Map<K, Group<T>> = Map() }
   // A key is forgotten with its last item, or every key ever seen would stay in memory.
-  claim every _, group in @groups { not group.is_empty() }
+  claim every _, group in @groups {
+    if group is :many(items) { not items.is_empty() }
+  }
 
 pub fn Index.new<K: Key + Copy + Owned, T: Key + Copy + Owned>() -> Index<K, T> {
   claim every key: K, item: T { not result.has(key, item) }
@@ -11,21 +16,30 @@ pub fn Index.new<K: Key + Copy + Owned, T: Key + Copy + Owned>() -> Index<K, T> 
 }
 
 pub fn Index.has(self, key: K, item: T) -> Bool {
-  @groups.get(key) is some(group) and group.has(item)
+  match @groups.get(key) {
+    none => false
+    some(:one(only)) => only == item
+    some(:many(items)) => items.has(item)
+  }
 }
 
 pub fn Index.has_key(self, key: K) -> Bool {
   claim result == any item: T { @has(key, item) }
 
-  // This names the item that the claim says there is.
-  prove if @groups.get(key) is some(group) { @has(key, group.key_at(0)) }
+  // These name the item that the claim says there is.
+  prove if @groups.get(key) is some(:one(only)) { @has(key, only) }
+  prove if @groups.get(key) is some(:many(items)) { @has(key, items.key_at(0)) }
   @groups.has(key)
 }
 
 pub fn Index.items(self, key: K) -> List<T> {
   claim every item: T { result.has(item) == @has(key, item) }
 
-  if @groups.get(key) is some(group) { group.keys() } else { [] }
+  match @groups.get(key) {
+    none => []
+    some(:one(only)) => [only]
+    some(:many(items)) => items.keys()
+  }
 }
 
 // Adds or removes a pair.
@@ -40,10 +54,17 @@ pub fn Index.set(edit self, key: K, item: T, is_present: Bool) {
   }
 
   if is_present {
-    @groups.get_or_insert(key, Set()).add(item)
-  } else if edit @groups.get(key) is some(group) {
-    group.swap_remove(item)
-    if group.is_empty() { @groups.swap_remove(key) }
+    edit group = @groups.get_or_insert(key, :one(item))
+    match edit group {
+      :one(only) => if only != item { group = :many(Box.of(Set.of([only, item]))) }
+      :many(items) => items.add(item)
+    }
+  } else if @has(key, item) {
+    if edit @groups[key] is :many(items) and items.size > 1 {
+      items.swap_remove(item)
+    } else {
+      @groups.swap_remove(key)
+    }
   }
 }
 
