@@ -233,3 +233,15 @@ test "a dispatcher that stops reading delays nobody, and misses nothing" {
     expect standing_matches(send("slow", "PING")) == expected
   })
 }
+
+test "a dispatcher hears news partway through a request, and hears of a shutdown" {
+  with_server(() => {
+    expect exchange("dispatch", "SUBSCRIBE all driver ?d\nPI") == "OK"
+    publish("gate", ["driver ana"])
+    expect receive("dispatch") == "MATCH all d=ana"
+    expect send("dispatch", "NG") == "OK"
+
+    send_sigterm()
+    expect receive("dispatch") == "BYE shutdown"
+  })
+}

@@ -1,27 +1,167 @@
-// Checks the built server on real sockets. PROGRAM is its path, and PORT is a free port.
+// Runs the built server at its largest sizes, on real sockets. PROGRAM is its path, and PORT is a
+// free port.
+import error
 import exec
 import net
 import settings
-import unix
+import tasks
+import server/listener { Connection }
+
+const max_facts = 100_000
 
 fn main() {
-  program = Env.get("PROGRAM") else panic("PROGRAM isn't set")
   port = settings.port("PORT") else panic("PORT isn't set")
+  with_server(port, () => a_full_yard(port))
+  with_server(port, () => the_largest_facts(port))
+  with_server(port, () => a_burst_with_a_stalled_dispatcher(port))
+  with_server(port, () => many_dispatchers(port))
+}
+
+fn a_full_yard(port: net.Port) {
+  var gate = connect(port), dispatch = connect(port)
+  loads = max_facts / 4
+  send_all(edit gate, loads, n => "PUBLISH driver D{n} T{n}")
+  send_all(edit gate, loads, n => "PUBLISH tractor T{n} ok")
+  send_all(edit gate, loads, n => "PUBLISH hitched T{n} R{n}")
+  patterns = "driver ?d ?t, tractor ?t ok, hitched ?t ?r, paperwork ?r cleared, not hold ?r _"
+  check(request(edit dispatch, "SUBSCRIBE ready {patterns}") == "OK", "nothing is ready yet")
+
+  send_all(edit gate, loads, n => "PUBLISH paperwork R{n} cleared ttl=1s")
+  var formed = 0, broken = 0
+  while broken < loads {
+    line = dispatch.next_line()
+    if line == "MATCH ready d=D{formed} r=R{formed} t=T{formed}" {
+      formed += 1
+    } else {
+      check(
+        line.starts_with("UNMATCH ready ") and line.contains(" because expired paperwork "),
+        line,
+      )
+      broken += 1
+    }
+  }
+
+  check(formed == loads, "every load was announced")
+
+  // These patterns have 625 million combinations.
+  runaway = "driver ?d _, hitched _ ?r"
+  check(
+    request(edit dispatch, "SUBSCRIBE all {runaway}").starts_with("ERR too-many-matches "),
+    runaway,
+  )
+  check(request(edit dispatch, "SUBSCRIBE later go, {runaway}") == "OK", "it has no matches yet")
+  check(request(edit dispatch, "PUBLISH go") == "ENDED later too-many-matches", "it's ended")
+}
+
+fn the_largest_facts(port: net.Port) {
+  var gate = connect(port), dispatch = connect(port)
+  send_all(edit gate, max_facts, n => "PUBLISH{" {n.zero_pad(64)}".repeat(16)} ttl=1h")
+  check(request(edit gate, "PUBLISH one more").starts_with("ERR too-many-facts "), "it's full")
+  check(
+    request(edit gate, "PUBLISH{" {"0".repeat(64)}".repeat(16)}") == "OK",
+    "renewing still works",
+  )
+
+  dispatch.send("SUBSCRIBE all {List.filled_by(16, n => "?v{n}").join(" ")}\n")
+  for n in 0..max_facts {
+    check(dispatch.next_line().starts_with("MATCH all v0={n.zero_pad(64)} "), "match {n}")
+  }
+
+  check(dispatch.next_line() == "OK", "that's all of them")
+}
+
+// The burst is longer than the broker's history, and than what the sockets can hold.
+fn a_burst_with_a_stalled_dispatcher(port: net.Port) {
+  changes = 600_000
+  var stalled = connect(port), reading = connect(port), gate = connect(port)
+  check(request(edit stalled, "SUBSCRIBE seen blink ?n") == "OK", "one subscribes")
+  check(request(edit reading, "SUBSCRIBE seen blink ?n") == "OK", "the other subscribes")
+
+  for start in 0..changes by 10_000 {
+    send_all(edit gate, 10_000, n => blink_request(start + n))
+    for n in start..start + 10_000 {
+      check(reading.next_line() == blink_announcement(n), "change {n}")
+    }
+  }
+
+  for n in 0..changes {
+    line = stalled.next_line()
+    if line == "BYE behind" { return }
+    check(line == blink_announcement(n), "nothing is skipped before the goodbye")
+  }
+
+  panic("the stalled dispatcher never fell behind")
+}
+
+fn blink_request(n: Int) -> Text {
+  "{if n % 2 == 0 { "PUBLISH" } else { "WITHDRAW" }} blink {(n / 2).zero_pad(64)}"
+}
+
+fn blink_announcement(n: Int) -> Text {
+  word = (n / 2).zero_pad(64)
+  if n % 2 == 0 {
+    "MATCH seen n={word}"
+  } else {
+    "UNMATCH seen n={word} because withdrawn blink {word}"
+  }
+}
+
+fn many_dispatchers(port: net.Port) {
+  _ = tasks.map_index(200, n => {
+    var client = connect(port)
+    client.send("PUBLISH driver D{n}\nSUBSCRIBE all driver ?d\n")
+    var seen = Set<Text>()
+    while seen.size < 200 {
+      line = client.next_line()
+      check(line == "OK" or (line.starts_with("MATCH all d=D") and seen.add(line)), line)
+    }
+  })
+}
+
+// ## Helpers
+
+fn with_server<E>(port: net.Port, scenario: fn() fails E) fails E | error.Error {
+  program = Env.get("PROGRAM") else panic("PROGRAM isn't set")
   command = exec.any_program(program, ["--listen", "127.0.0.1:{port}"])
   :started(server) = exec.start(command, exec.Start { output: :pipe, error: :inherit })
     else panic("the server didn't start")
   if Exec.stream(server, :output)?.next() is none { panic("the server didn't start") }
 
-  var clients = List<net.Conn>()
-  for _ in 0..100 { clients.push(net.connect("127.0.0.1", port)) }
-  for number, client in clients { client.add("PUBLISH driver D{number}\n".bytes) }
-  for client in clients {
-    if (client.next() else []) != "OK\n" { panic("a fact wasn't published") }
-  }
+  scenario()
+  check(exec.stop(server, :term, 10s) is :exited(0), "the server stops cleanly")
+}
 
-  // On Windows, :term is a kill.
-  stopped = exec.stop(server, :term, 10s)
-  if stopped is not :exited(0) and Process.system() is not :windows {
-    panic("the server didn't stop cleanly")
+// The socket is kept because dropping it would close the connection.
+type Client { socket: net.Conn, connection: Connection }
+
+fn connect(port: net.Port) -> Client {
+  socket = net.connect("127.0.0.1", port)
+  connection = listener.wrap_outgoing(socket.id(), 60s)
+  Client { socket, connection }
+}
+
+fn Client.send(edit self, text: Str) {
+  @connection.send(text)
+  @connection.flush()
+}
+
+fn Client.next_line(edit self) -> Text { @connection.read_line(4_096).utf8_lossy() }
+
+// Returns the first line that comes back.
+fn request(edit client: Client, line: Str) -> Text {
+  client.send("{line}\n")
+  client.next_line()
+}
+
+// Sends many requests, a thousand at a time. Each has to succeed.
+fn send_all(edit client: Client, count: Size, line: fn(Int) -> Text) {
+  for start in 0..count by 1_000 {
+    size = min(1_000, count - start)
+    client.send(List.filled_by(size, n => "{line(start + n)}\n").join(""))
+    for _ in 0..size { check(client.next_line() == "OK", "a request succeeds") }
   }
+}
+
+fn check(holds: Bool, what: Str) {
+  if not holds { panic("failed: {what}") }
 }
