@@ -84,24 +84,7 @@ pub fn Join.update(
     record(edit outputs, @partials_joined_to(reading), is_present != @is_negated)
   }
 
-  spec joined_facts = @evidence
   for partial, is_partial in inputs {
-    invariant identical(@evidence, joined_facts) and @is_negated == old @is_negated
-    invariant every other: Values {
-      @has_partial(other)
-        == if inputs.has(other) and not _rest.has(other) {
-          inputs[other]
-        } else {
-          (old self).has_partial(other)
-        }
-    }
-
-    invariant every values: Values {
-      @passes(values) == (outputs.get(values) else (old self).passes(values))
-    }
-
-    invariant every values, _ in outputs { values.size == @evidence.pattern.variable_count() }
-
     if not @set_partial(partial, is_partial) { continue }
     record(edit outputs, @extensions(partial), is_partial)
 

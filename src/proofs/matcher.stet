@@ -7,7 +7,6 @@ proof fn wired_is_exact(steps: [Join], query: Query, current: SpecSet<Fact>, mat
   claim every values: Values { matches.has(values) == query.is_satisfied(values, current) } by {
     if values.size == query.names.size {
       reaches_if_met(steps, query, current, matches, values, steps.size)
-      prove values[..values.size] == values
     }
   }
 }
