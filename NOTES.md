@@ -14,3 +14,16 @@ SPEC.md is silent on these. Each has the answer that the broker gives today.
 4. Every withdrawal names the fact whose arrival or removal caused it.
 5. A fact stays until it's withdrawn or its time is up, and no longer.
 6. I never miss an announcement without knowing it. If the broker can't keep me up to date, it ends my subscription or my connection, and other clients carry on.
+
+## Other rules
+- Publishing a fact that's already there succeeds and announces nothing. Withdrawing one that isn't there is an error, so that a misspelling gets noticed.
+- To shorten a fact's life, withdraw it and publish it again. Subscribers see both changes.
+- Facts expire one at a time, by deadline and then by their words. So a match can form and break at once if a hold expires just before a fact that the match needs.
+- A ttl is elapsed time, so setting the machine's date doesn't affect it.
+- A match is its variables' words. Facts that differ only where a pattern has `_` make one match, which lasts until the last of them goes.
+- Two variables may have the same word, and one fact may fit several patterns.
+- A subscription needs at least one pattern without `not`. Its name belongs to its connection.
+- A change is announced for each subscription in the order they were made, with its UNMATCH lines before its MATCH lines. Each kind is sorted, and so are a line's variables.
+- Commands are upper case, and `not` may be in any case.
+- When the process is short of memory, PUBLISH gets `ERR too-many-facts`, and a connection that needs more is reset.
+- A request that gets no reply before its connection ends may still have taken effect.
