@@ -245,3 +245,95 @@ test "a dispatcher hears news partway through a request, and hears of a shutdown
     expect receive("dispatch") == "BYE shutdown"
   })
 }
+
+// ## Requests that meet a change
+
+// The broker with a timer that's as late as it can be: only a request can expire a fact.
+fn main_without_timer() -> u8 {
+  with Shared = broker.new() {
+    _ = listener.serve(
+      "127.0.0.1",
+      scenarios.port,
+      talk.options,
+      _ => {},
+      connection => talk.handle_connection(edit connection),
+      talk.send_goodbye,
+    )
+  }
+
+  0
+}
+
+// Starts where `slot A` is overdue, and "dispatch" hasn't been told yet.
+fn with_overdue_slot(scenario: fn()) {
+  scenarios.run(main_without_timer, () => {
+    publish("gate", ["slot A ttl=10s", "slot B ttl=1h"])
+    expect send("dispatch", "SUBSCRIBE free slot ?s") == "MATCH free s=A\nMATCH free s=B\nOK"
+    wait(20s)
+    expect receive("dispatch") == ""
+    scenario()
+  })
+}
+
+const slot_expired = "UNMATCH free s=A because expired slot A"
+
+test "while the timer is late, a reply still comes after the expiry" {
+  with_overdue_slot(() => { expect send("dispatch", "PING") == "{slot_expired}\nOK" })
+}
+
+test "while the timer is late, an overdue fact can't be withdrawn" {
+  with_overdue_slot(() => {
+    expect send("gate", "WITHDRAW slot A").starts_with("ERR no-such-fact ")
+    expect receive("dispatch") == slot_expired
+  })
+}
+
+test "while the timer is late, publishing an overdue fact is a new arrival and not a renewal" {
+  with_overdue_slot(() => {
+    publish("gate", [each("slot A", "slot A ttl=10s")])
+    expect receive("dispatch") == "{slot_expired}\nMATCH free s=A"
+  })
+}
+
+test "while the timer is late, a new dispatcher isn't told of an overdue fact" {
+  with_overdue_slot(() => {
+    expect send("other", "SUBSCRIBE free slot ?s") == "MATCH free s=B\nOK"
+    expect receive("dispatch") == slot_expired
+  })
+}
+
+// The expiry lands after the connection's last catch-up, and before its SUBSCRIBE's snapshot.
+test "older subscriptions hear a change that's just before a SUBSCRIBE, and the new one doesn't" {
+  scenarios.run(main_without_timer, () => {
+    publish("gate", ["slot A", "hold A ttl=10s"])
+    expect send("dispatch", "SUBSCRIBE held hold ?s") == "MATCH held s=A\nOK"
+    wait(20s)
+    expect send("dispatch", "SUBSCRIBE free slot ?s, not hold ?s").lines()
+      == ["UNMATCH held s=A because expired hold A", "MATCH free s=A", "OK"]
+  })
+}
+
+test "a dispatcher that subscribes again while facts change misses none, and hears none twice" {
+  with_server(() => {
+    expect send("gate", "PING") == "OK"
+    expect send("dispatch", "SUBSCRIBE first driver ?d") == "OK"
+    replies = simulate(
+      only: [],
+      () => tasks.all(
+        () => send("gate", "PUBLISH driver blink\nWITHDRAW driver blink\nPUBLISH driver ana"),
+        () => send("dispatch", "SUBSCRIBE second driver ?d"),
+      ),
+    )
+
+    transcript = "{replies.1}\n{send("dispatch", "PING")}"
+    expect standing_matches(transcript) == ["first d=ana", "second d=ana"]
+    expect transcript.lines().filter(line => line.contains(" first ")) == [
+      "MATCH first d=blink",
+      "UNMATCH first d=blink because withdrawn driver blink",
+      "MATCH first d=ana",
+    ]
+
+    // The older subscription hears each change first.
+    expect transcript.cut_text("MATCH second d=ana").0.contains("MATCH first d=ana")
+  })
+}
