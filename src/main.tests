@@ -337,3 +337,9 @@ test "a dispatcher that subscribes again while facts change misses none, and hea
     expect transcript.cut_text("MATCH second d=ana").0.contains("MATCH first d=ana")
   })
 }
+
+test "UNSUBSCRIBE is answered after the announcements for earlier changes" {
+  with_overdue_slot(() => {
+    expect send("dispatch", "UNSUBSCRIBE free") == "{slot_expired}\nOK"
+  })
+}

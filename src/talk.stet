@@ -81,7 +81,7 @@ fn Client.run(edit self, edit connection: Connection, request: Request) {
     :publish(fact, lifetime) => broker.publish(fact, lifetime)
     :withdraw(fact) => broker.withdraw(fact)
     :subscribe(name, query) => @subscribe(edit connection, name, query)
-    :unsubscribe(name) => @subscriptions.remove(name)
+    :unsubscribe(name) => @unsubscribe(edit connection, name)
     :ping => {}
   }
 }
@@ -102,6 +102,12 @@ fn Client.subscribe(edit self, edit connection: Connection, name: Str, query: Qu
   var batch = Batch {}
   @subscriptions.add(name, matcher, line => batch.add(edit connection, line))
   batch.send(edit connection)
+}
+
+fn Client.unsubscribe(edit self, edit connection: Connection, name: Str) {
+  // The reply comes after the announcements for all earlier changes, this subscription's included.
+  @catch_up(edit connection, broker.end_of_history())
+  @subscriptions.remove(name)
 }
 
 fn Client.catch_up(edit self, edit connection: Connection, target: Int) {
