@@ -14,23 +14,60 @@ pub data Change { event: Event, fact: Fact }
 
 // A position is a count of the changes since the broker started.
 pub type History {
-  capacity: Size,
+  pub readonly capacity: Size,
   latest: Queue<Change> = Queue(),
   pub readonly end: Int = 0,  // The position after the last change.
+  // Every change since the start, including those that have been forgotten.
+  pub readonly changes: ProofOnly<List<Change>> = proof_only([]),
+}
+  claim @end == @changes.size and @latest.size() == min(@end, @capacity)
+  claim holds(@latest, @changes[@end - @latest.size()..])
+
+spec fn holds(queue: Queue<Change>, changes: [Change]) -> Bool {
+  queue.size() == changes.size and every at: Int {
+    item_at(queue, at) == if 0 <= at < changes.size { some(changes[at]) } else { none }
+  }
+}
+
+// A Queue has no claims of its own, so this gives the prover a name for its items.
+spec fn item_at(queue: Queue<Change>, at: Int) -> Change? {
+  opaque
+  queue.get(at)
 }
 
 // Some of the changes that were asked for have been forgotten.
 pub data FellBehind {}
 
-pub fn History.new(capacity: Size) -> History { History { capacity } }
+pub fn History.new(capacity: Size) -> History {
+  claim result.capacity == capacity and result.changes.is_empty()
+
+  History { capacity }
+}
 
 pub fn History.visit_tables(edit self, edit visitor: Visitor) { @latest.visit(edit visitor) }
 
 pub fn History.add(edit self, take change: Change) {
   claim @end == old @end + 1
+  claim @changes == old @changes + [old change] and @capacity == old @capacity
 
+  @changes = proof_only(@changes + [change])
+  prove item_at(@latest, @latest.size()) is none
   @latest.push_back(change)
-  if @latest.size() > @capacity { @latest.pop_front() }
+  spec longer = @latest
+  prove every at: Int {
+    item_at(longer, at)
+      == if at == (old @latest).size() { some(old change) } else { item_at(old @latest, at) }
+  }
+
+  prove holds(longer, @changes[@end - (old @latest).size()..])
+  if @latest.size() > @capacity {
+    prove item_at(longer, 0) is not none
+    @latest.pop_front()
+    prove every at: Int {
+      item_at(@latest, at) == if at == -1 { none } else { item_at(longer, at +% 1) }
+    }
+  }
+
   @end += 1
 }
 
@@ -38,9 +75,14 @@ pub fn History.add(edit self, take change: Change) {
 pub fn History.between(self, from: Int, to: Int) -> List<Change> {
   require from <= to <= @end
 
-  claim if succeeds { result.size == to - from }
+  claim if succeeds { result == @changes[from..to] }
+  claim fails == (from < 0 or @end - from > @capacity)
 
   start = @end - @latest.size()
   if from < start { fail FellBehind {} }
+  prove every i in 0..to - from { @latest.get(from - start + i) == @changes[from + i] } by {
+    prove item_at(@latest, from - start + i) == @changes[from + i]
+  }
+
   List.filled_by(to - from, i => @latest.get(from - start + i) else panic("it's before the end"))
 }
