@@ -19,6 +19,11 @@ pub type Board {
   pub readonly history: History = History(history_capacity),
 }
   claim @deadlines.size() <= max_facts
+  // **History.** Someone who follows the history from its start has exactly the current facts.
+  claim every fact: Fact {
+    @deadlines.has(fact) == history.replay(@history.changes).has(fact)
+  }
+  claim history.has_no_idle_change(@history.changes)
 
 // The facts as they were at one position in the history.
 pub data Snapshot { facts: List<Fact>, position: Int }
@@ -35,6 +40,11 @@ pub fn Board.visit_tables(edit self, edit visitor: Visitor) {
 pub fn Board.deadline(self, fact: Fact) -> MonotonicTime? { @deadlines.get(fact) }
 
 pub fn Board.snapshot(self) -> Snapshot {
+  claim result.position == @history.changes.size
+  claim every fact: Fact {
+    result.facts.has(fact) == history.replay(@history.changes).has(fact)
+  }
+
   Snapshot { facts: @deadlines.keys(), position: @history.end }
 }
 
@@ -49,6 +59,14 @@ pub fn Board.publish(edit self, fact: Fact, deadline: MonotonicTime) {
   }
 
   claim fails == ((old self).deadline(fact) is none and (old @deadlines).size() == max_facts)
+
+  // Only a new fact is recorded, and a refusal changes nothing.
+  claim @history.changes
+    == if succeeds and (old self).deadline(fact) is none {
+      old @history.changes + [Change { event: :published, fact }]
+    } else {
+      old @history.changes
+    }
 
   if @deadline(fact) is some(current) {
     if deadline <= current { return }
@@ -70,6 +88,14 @@ pub fn Board.withdraw(edit self, fact: Fact) {
     other == fact or @deadline(other) == (old self).deadline(other)
   }
 
+  claim fails == ((old self).deadline(fact) is none)
+  claim @history.changes
+    == if succeeds {
+      old @history.changes + [Change { event: :withdrawn, fact }]
+    } else {
+      old @history.changes
+    }
+
   if @deadline(fact) is none { fail Rejection.no_such_fact }
   @deadlines.remove(fact)
   @history.add(Change { event: :withdrawn, fact })
@@ -86,6 +112,14 @@ pub fn Board.expire(edit self, now: MonotonicTime) {
       or (@deadline(fact) is none
         and (old self).deadline(fact) is some(deadline)
         and deadline <= now)
+  }
+
+  // It only records expiries, and only of the facts that it removes.
+  claim (old @history.changes).is_prefix_of(@history.changes)
+  claim every change in @history.changes[old @history.end..] {
+    change.event == :expired
+      and (old self).deadline(change.fact) is not none
+      and @deadline(change.fact) is none
   }
 
   while @timers.first() is some((deadline, fact)) and deadline <= now {

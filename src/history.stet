@@ -12,6 +12,19 @@ pub table Event | is_arrival: Bool {
 
 pub data Change { event: Event, fact: Fact }
 
+// The facts that these changes leave, starting from none.
+pub spec fn replay(changes: [Change]) -> SpecSet<Fact> {
+  last = changes.last() else return SpecSet<Fact>()
+  facts.after(replay(changes[..changes.size - 1]), last.fact, last.event == :published)
+}
+
+// Each change does something: it publishes a fact that was absent, or removes one that was there.
+pub spec fn has_no_idle_change(changes: [Change]) -> Bool {
+  last = changes.last() else return true
+  earlier = changes[..changes.size - 1]
+  has_no_idle_change(earlier) and replay(earlier).has(last.fact) != (last.event == :published)
+}
+
 // A position is a count of the changes since the broker started.
 pub type History {
   pub readonly capacity: Size,
@@ -44,7 +57,11 @@ pub fn History.new(capacity: Size) -> History {
   History { capacity }
 }
 
-pub fn History.visit_tables(edit self, edit visitor: Visitor) { @latest.visit(edit visitor) }
+pub fn History.visit_tables(edit self, edit visitor: Visitor) {
+  claim @changes == old @changes and @capacity == old @capacity
+
+  @latest.visit(edit visitor)
+}
 
 pub fn History.add(edit self, take change: Change) {
   claim @end == old @end + 1
