@@ -1,8 +1,9 @@
 // The facts that hold now, and how they got that way. This is all that connections share.
-import shared_state { PriorityQueue, Table, Visitor }
+import shared_state { Table, Visitor }
 import ./facts { Fact }
 import ./history { Change, History }
 import ./rejection { Rejection }
+import ./timers { Timers }
 
 pub const max_facts = 100_000
 
@@ -15,7 +16,7 @@ pub const no_deadline = MonotonicTime.distant_future()
 pub type Board {
   deadlines: Table<Fact, MonotonicTime> = Table(),  // It has a row for every current fact.
   // An entry stays here when its fact is withdrawn or renewed, and is then out of date.
-  timers: PriorityQueue<(MonotonicTime, Fact)> = PriorityQueue(),
+  timers: Timers = Timers(),
   pub readonly history: History = History(history_capacity),
 }
   claim @deadlines.size() <= max_facts
@@ -24,6 +25,21 @@ pub type Board {
     @deadlines.has(fact) == history.replay(@history.changes).has(fact)
   }
   claim history.has_no_idle_change(@history.changes)
+  claim covers(@timers, @deadlines)
+
+// Every fact that's to expire has a timer for its current deadline.
+spec fn covers(timers: Timers, deadlines: Table<Fact, MonotonicTime>) -> Bool {
+  every fact: Fact {
+    if deadlines.get(fact) is some(deadline) and deadline != no_deadline {
+      timers.pending.has((deadline, fact))
+    }
+  }
+}
+
+// Whether this fact is still there at a time when it should be gone.
+pub spec fn Board.is_overdue(self, fact: Fact, now: MonotonicTime) -> Bool {
+  @deadline(fact) is some(deadline) and deadline != no_deadline and deadline <= now
+}
 
 // The facts as they were at one position in the history.
 pub data Snapshot { facts: List<Fact>, position: Int }
@@ -32,7 +48,7 @@ pub fn Board.new() -> Board { Board {} }
 
 pub fn Board.visit_tables(edit self, edit visitor: Visitor) {
   @deadlines.visit(edit visitor)
-  @timers.visit(edit visitor)
+  @timers.visit_tables(edit visitor)
   @history.visit_tables(edit visitor)
 }
 
@@ -76,7 +92,7 @@ pub fn Board.publish(edit self, fact: Fact, deadline: MonotonicTime) {
   }
 
   @deadlines.put(fact, deadline)
-  if deadline != no_deadline { @timers.push((deadline, fact)) }
+  if deadline != no_deadline { @timers.add((deadline, fact)) }
 
   // Without this, renewing one long-lived fact over and over would use up the memory.
   if @timers.size() > 2 * @deadlines.size() { @timers = timers_for(@deadlines) }
@@ -102,7 +118,15 @@ pub fn Board.withdraw(edit self, fact: Fact) {
 }
 
 // No fact expires before this.
-pub fn Board.next_timer(self) -> MonotonicTime { @timers.first()?.0 else no_deadline }
+pub fn Board.next_timer(self) -> MonotonicTime {
+  claim if @timers.is_in_order() {
+    every fact: Fact {
+      if @deadline(fact) is some(deadline) and deadline != no_deadline { result <= deadline }
+    }
+  }
+
+  @timers.first()?.0 else no_deadline
+}
 
 // Removes the facts whose time is up, earliest first.
 pub fn Board.expire(edit self, now: MonotonicTime) {
@@ -114,6 +138,11 @@ pub fn Board.expire(edit self, now: MonotonicTime) {
         and deadline <= now)
   }
 
+  // And none stays past its deadline.
+  claim if @timers.is_in_order() {
+    every fact: Fact { not @is_overdue(fact, now) }
+  }
+
   // It only records expiries, and only of the facts that it removes.
   claim (old @history.changes).is_prefix_of(@history.changes)
   claim every change in @history.changes[old @history.end..] {
@@ -123,17 +152,32 @@ pub fn Board.expire(edit self, now: MonotonicTime) {
   }
 
   while @timers.first() is some((deadline, fact)) and deadline <= now {
+    invariant covers(@timers, @deadlines)
+    invariant every other: Fact {
+      @deadline(other) == (old self).deadline(other)
+        or (@deadline(other) is none and (old self).deadline(other) is some(due) and due <= now)
+    }
+
+    invariant (old @history.changes).is_prefix_of(@history.changes)
+    invariant every change in @history.changes[old @history.end..] {
+      change.event == :expired
+        and (old self).deadline(change.fact) is not none
+        and @deadline(change.fact) is none
+    }
+
     if @deadlines.get(fact) == deadline {
       @deadlines.remove(fact)
       @history.add(Change { event: :expired, fact })
     }
 
-    _ = @timers.pop()
+    @timers.remove_first()
   }
 }
 
-fn timers_for(deadlines: Table<Fact, MonotonicTime>) -> PriorityQueue<(MonotonicTime, Fact)> {
-  var timers = PriorityQueue<(MonotonicTime, Fact)>()
-  deadlines.each((fact, deadline) => if deadline != no_deadline { timers.push((deadline, fact)) })
+fn timers_for(deadlines: Table<Fact, MonotonicTime>) -> Timers {
+  claim covers(result, deadlines)
+
+  var timers = Timers()
+  deadlines.each((fact, deadline) => if deadline != no_deadline { timers.add((deadline, fact)) })
   timers
 }

@@ -1,3 +1,4 @@
+import random
 import ./helpers { fact }
 
 fn Board.story(self) -> List<Text> {
@@ -60,4 +61,33 @@ test "renewals don't pile up timers, or lose another fact's" {
 
   board.expire(start + 2h)
   expect board.story()[2..] == ["expired slot", "expired alive"]
+}
+
+// Few facts and deadlines make for many ties, renewals and timers that are out of date.
+test "every overdue fact expires, by deadline and then by its words" {
+  var rng = random.new(each(0..50)), board = Board {}, now = Clock.monotonic()
+  var deadlines = Map<Text, MonotonicTime>()
+  for _ in 0..100 {
+    text = ["a", "a b", "a-b", "b", "c"][rng.below(5)]
+    match rng.below(5) {
+      0..=2 => {
+        deadline = if rng.below(8) == 0 { no_deadline } else { now + 1s * (1 + rng.below(6)) }
+        board.publish(fact(text), deadline)
+        deadlines[text] = max(deadline, deadlines.get(text) else deadline)
+      }
+      3 => if deadlines.swap_remove(text) is not none { board.withdraw(fact(text)) }
+      else => {
+        now += 1s * rng.below(4)
+        before = board.history.end
+        board.expire(now)
+
+        due = deadlines.keys().filter(name => deadlines[name] <= now)
+        in_order = due.sorted_by(name => (deadlines[name], name[..]))
+        expect board.story()[before..] == in_order.map(name => "expired {name}")
+        deadlines.retain((_, deadline) => deadline > now)
+      }
+    }
+
+    expect deadlines.all((_, deadline) => board.next_timer() <= deadline)
+  }
 }
