@@ -5,6 +5,24 @@ import ./facts { Fact }
 // One word of a pattern, as it was written.
 pub type Term = word(Text) | variable(Text) | anything
 
+// The meaning of a pattern as it was written: it spells this fact, if each of `names` stands for
+// the word at the same place in `values`.
+pub spec fn spells(terms: [Term], names: [Text], values: [Text], fact: Fact) -> Bool {
+  fact.size == terms.size and every place, term in terms {
+    match term {
+      :word(word) => fact[place] == word
+      :variable(name) => any at in 0..names.size {
+        names[at] == name and at < values.size and values[at] == fact[place]
+      }
+      :anything => true
+    }
+  }
+}
+
+pub spec fn are_distinct(names: [Text]) -> Bool {
+  every a in 0..names.size, b in 0..a { names[a] != names[b] }
+}
+
 // A Term whose variable has been given a number.
 type Slot = word(Text) | variable(Size) | anything
 
@@ -34,6 +52,16 @@ pub type Pattern {
 // `names` has the variables of the patterns before this one, and this one's new ones are added.
 pub fn Pattern.new(terms: [Term], edit names: List<Text>) -> Pattern {
   claim result.known_count == old names.size and result.variable_count() == names.size
+  claim result.is_numbering_of(terms, names)
+  claim (old names).is_prefix_of(names)
+  claim if are_distinct(old names) { are_distinct(names) }
+  claim every name: Text {
+    names.has(name) == ((old names).has(name) or terms.has(:variable(name)))
+  }
+
+  claim (names.size == old names.size) == every term in terms {
+    if term is :variable(name) { (old names).has(name) }
+  }
 
   known_count = names.size
   var slots = List<Slot>(), new_places = List<Size>()
@@ -54,6 +82,30 @@ pub fn Pattern.new(terms: [Term], edit names: List<Text>) -> Pattern {
   }
 
   Pattern { slots, known_count, new_places }
+}
+
+// Whether this has the same words and blanks as `terms`, and each variable's place in `names`.
+pub spec fn Pattern.is_numbering_of(self, terms: [Term], names: [Text]) -> Bool {
+  @slots.size == terms.size and every place, slot in @slots {
+    match slot {
+      :word(word) => terms[place] == :word(word)
+      :variable(number) => number < names.size and terms[place] == :variable(names[number])
+      :anything => terms[place] == :anything
+    }
+  }
+}
+
+pub proof fn numbering_keeps_meaning(
+  pattern: Pattern,
+  terms: [Term],
+  names: [Text],
+  values: [Text],
+) {
+  require pattern.is_numbering_of(terms, names) and are_distinct(names)
+
+  claim every fact: Fact {
+    pattern.describes(values, fact) == spells(terms, names, values, fact)
+  }
 }
 
 // The number of variables in this pattern and those before it.

@@ -6,6 +6,33 @@ import ./rejection { Rejection }
 // A pattern as it was written, with or without `not`.
 pub data Clause { terms: List<Term>, is_negated: Bool }
 
+// The meaning of a subscription as it was written. With a word for each name, each plain pattern
+// spells a current fact, and no negated one does.
+pub spec fn are_met(
+  clauses: [Clause],
+  names: [Text],
+  values: [Text],
+  current: SpecSet<Fact>,
+) -> Bool {
+  values.size == names.size and every clause in clauses {
+    clause.is_negated != any fact: Fact {
+      current.has(fact) and patterns.spells(clause.terms, names, values, fact)
+    }
+  }
+}
+
+// Whether a pattern without `not` has this variable.
+pub spec fn is_bound(clauses: [Clause], name: Text) -> Bool {
+  any clause in clauses { not clause.is_negated and clause.terms.has(:variable(name)) }
+}
+
+spec fn is_valid(clauses: [Clause]) -> Bool {
+  (any clause in clauses { not clause.is_negated })
+    and every clause in clauses, term in clause.terms {
+      if term is :variable(name) { is_bound(clauses, name) }
+    }
+}
+
 pub data Condition { pattern: Pattern, is_negated: Bool }
 
 pub type Query {
@@ -13,6 +40,7 @@ pub type Query {
   pub readonly conditions: List<Condition>,  // These are in the order that they're joined.
 }
   claim is_chain(@conditions, @names.size)
+  claim patterns.are_distinct(@names)
   claim not @conditions.is_empty() and not @conditions[0].is_negated
 
 // Each condition knows the variables of those before it, and a negated one adds none.
@@ -45,9 +73,68 @@ pub spec fn Query.is_upset_by(self, values: [Text], fact: Fact, is_arrival: Bool
   }
 }
 
+// Whether there's a condition for each of these clauses, and no other.
+pub spec fn Query.is_made_of(self, clauses: [Clause]) -> Bool {
+  (every clause in clauses {
+    any condition in @conditions { condition.is_made_of(clause, @names) }
+  })
+    and (every condition in @conditions {
+      any clause in clauses { condition.is_made_of(clause, @names) }
+    })
+}
+
+spec fn Condition.is_made_of(self, clause: Clause, names: [Text]) -> Bool {
+  @is_negated == clause.is_negated and @pattern.is_numbering_of(clause.terms, names)
+}
+
+// **Meaning.** A query asks for just what was written, in whatever order it's joined.
+pub proof fn means_what_was_written(
+  query: Query,
+  clauses: [Clause],
+  values: [Text],
+  current: SpecSet<Fact>,
+) {
+  require query.is_made_of(clauses)
+
+  claim query.is_satisfied(values, current) == are_met(clauses, query.names, values, current)
+  claim every fact: Fact, is_arrival: Bool {
+    query.is_upset_by(values, fact, is_arrival) == any clause in clauses {
+      patterns.spells(clause.terms, query.names, values, fact) and clause.is_negated == is_arrival
+    }
+  }
+
+  prove every condition in query.conditions, clause in clauses {
+    if condition.is_made_of(clause, query.names) {
+      every fact: Fact {
+        condition.pattern.describes(values, fact)
+          == patterns.spells(clause.terms, query.names, values, fact)
+      }
+    }
+  } by {
+    patterns.numbering_keeps_meaning(condition.pattern, clause.terms, query.names, values)
+  }
+}
+
 pub fn Query.new(clauses: [Clause]) -> Query {
+  claim succeeds == is_valid(clauses)
+  claim if succeeds { result.is_made_of(clauses) }
+
+  // A match has one word for each variable that was written.
+  claim if succeeds {
+    every name: Text { result.names.has(name) == is_bound(clauses, name) }
+  }
+
   var names = List<Text>(), conditions = List<Condition>()
-  for clause in join_order(clauses) {
+  ordered = join_order(clauses)
+  for at, clause in ordered {
+    invariant conditions.size == at and is_chain(conditions, names.size)
+    invariant patterns.are_distinct(names)
+    invariant every done in 0..at { conditions[done].is_made_of(ordered[done], names) }
+    invariant every name: Text { names.has(name) == is_bound(ordered[..at], name) }
+    invariant every done in 0..at, term in ordered[done].terms {
+      if term is :variable(name) { names.has(name) }
+    }
+
     pattern = Pattern(clause.terms, edit names)
 
     // This is most likely a misspelling, which would make the pattern rule out the wrong facts.
@@ -64,10 +151,20 @@ pub fn Query.new(clauses: [Clause]) -> Query {
 // `driver ?d, tractor ?t, drives ?d ?t` would pair every driver with every tractor.
 fn join_order(clauses: [Clause]) -> List<Clause> {
   claim is_permutation(result, clauses)
+  claim every later in 0..result.size, earlier in 0..later {
+    if result[earlier].is_negated { result[later].is_negated }
+  }
 
   var waiting = copy clauses, ordered = List<Clause>()
   while not waiting.is_empty() {
     invariant is_permutation(ordered + waiting, clauses)
+    invariant every later in 0..ordered.size, earlier in 0..later {
+      if ordered[earlier].is_negated { ordered[later].is_negated }
+    }
+
+    invariant every clause in ordered, other in waiting {
+      if clause.is_negated { other.is_negated }
+    }
 
     next = waiting.find_where(clause => not clause.is_negated and clause.is_linked_to(ordered))
       else waiting.find_where(clause => not clause.is_negated)
