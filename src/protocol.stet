@@ -21,6 +21,8 @@ pub type Request =
 // ## Requests
 
 pub fn parse(line: [u8]) -> Request {
+  claim if succeeds { result.is_written_as(line.utf8_lossy().words().list()) }
+
   text = line.utf8_lossy()
   words = text.words().list()
   match words[..] {
@@ -42,18 +44,27 @@ fn parse_lifetime(text: Str) -> Duration {
 }
 
 fn parse_fact(words: [Str]) -> Fact {
+  claim if succeeds { has_words(result, words) }
+
   check_shape(words)
   Frozen.of(words.map(word => parse_word(word)))
 }
 
 // Reads patterns such as `tractor ?t, not hold ?t _`.
 pub fn parse_query(text: Str) -> Query {
-  clauses = text.split(',').list()
-  if clauses.size > max_patterns { fail Rejection.too_many_patterns }
-  Query(clauses.map(clause => parse_clause(clause.words().list())))
+  claim if succeeds { asks_for(result, text) }
+
+  parts = text.split(',').list()
+  if parts.size > max_patterns { fail Rejection.too_many_patterns }
+  clauses = parts.map(part => parse_clause(part))
+  prove are_written_as(clauses, text.parts(','))
+  Query(clauses)
 }
 
-fn parse_clause(words: [Str]) -> Clause {
+fn parse_clause(text: Str) -> Clause {
+  claim if succeeds { is_clause_written_as(result, text.word_list()) }
+
+  words = text.words().list()
   is_negated = words.first() is some(first) and is_not(first)
   pattern = if is_negated { words[1..] } else { words }
   check_shape(pattern)
@@ -61,6 +72,8 @@ fn parse_clause(words: [Str]) -> Clause {
 }
 
 fn parse_term(word: Str) -> Term {
+  claim if succeeds { is_term_written_as(result, word) }
+
   if word == "_" { return :anything }
   if word.strip_prefix("?") is some(name) {
     if not is_word(name) { fail Rejection.bad_variable }
@@ -89,6 +102,58 @@ fn is_word(word: Str) -> Bool {
 
 fn is_word_byte(byte: u8) -> Bool {
   byte.is_letter() or byte.is_digit() or byte is '-' | '_' | '.' | ':' | '/' | '@' | '+' | '#'
+}
+
+// ## What a line means
+
+// Whether these are the words of a line that makes this request.
+spec fn Request.is_written_as(self, words: [Str]) -> Bool {
+  words.size > 0 and match self {
+    :publish(fact, none) => words[0] == "PUBLISH" and has_words(fact, words[1..])
+    :publish(fact, some(lifetime)) => words[0] == "PUBLISH"
+      and words.size > 1
+      and has_words(fact, words[1..words.size - 1])
+      and words[words.size - 1].strip_prefix("ttl=") is some(text)
+      and time.parse_duration(text) == lifetime
+    :withdraw(fact) => words[0] == "WITHDRAW" and has_words(fact, words[1..])
+    :subscribe(name, query) => words[0] == "SUBSCRIBE"
+      and words.size > 2
+      and words[1] == name
+      and asks_for(query, words[2..].join(" "))
+    :unsubscribe(name) => words.size == 2 and words[0] == "UNSUBSCRIBE" and words[1] == name
+    :ping => words.size == 1 and words[0] == "PING"
+  }
+}
+
+spec fn has_words(fact: Fact, words: [Str]) -> Bool {
+  fact.size == words.size and every at, word in words { fact[at] == word }
+}
+
+// Whether the query is made of the patterns that stand between this text's commas.
+spec fn asks_for(query: Query, text: [u8]) -> Bool {
+  any clauses: List<Clause> {
+    are_written_as(clauses, text.parts(',')) and query.is_made_of(clauses)
+  }
+}
+
+spec fn are_written_as(clauses: [Clause], parts: [[u8]]) -> Bool {
+  clauses.size == parts.size
+    and every at, clause in clauses { is_clause_written_as(clause, parts[at].word_list()) }
+}
+
+spec fn is_clause_written_as(clause: Clause, words: [[u8]]) -> Bool {
+  start = if clause.is_negated { 1 } else { 0 }
+  words.size == start + clause.terms.size
+    and clause.is_negated == (words.size > 0 and words[0].equals_no_case_ascii("not"))
+    and every at, term in clause.terms { is_term_written_as(term, words[start + at]) }
+}
+
+spec fn is_term_written_as(term: Term, word: [u8]) -> Bool {
+  match term {
+    :anything => word == "_"
+    :variable(name) => word == "?" + name
+    :word(text) => word == text and word != "_" and word.first() != '?'
+  }
 }
 
 // ## Replies and announcements
