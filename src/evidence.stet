@@ -59,6 +59,10 @@ pub fn Evidence.set(edit self, fact: Fact, is_present: Bool) -> Reading? {
   }
 
   claim if result is some(reading) {
+    @pattern.read(fact) == reading and (old @facts).has(fact) != is_present
+  }
+
+  claim if result is some(reading) {
     @pattern.known_count + reading.new_values.size == @pattern.variable_count()
   }
 

@@ -7,3 +7,8 @@ pub type Fact = Frozen<List<Text>>
 pub spec fn after(before: SpecSet<Fact>, fact: Fact, is_present: Bool) -> SpecSet<Fact> {
   if is_present { before.with_key(fact) } else { before.without(fact) }
 }
+
+// The facts that are there on either side of that change.
+pub spec fn before_or_after(before: SpecSet<Fact>, fact: Fact, is_present: Bool) -> SpecSet<Fact> {
+  if is_present { before.with_key(fact) } else { before }
+}

@@ -16,7 +16,10 @@ pub type Join {
   pub readonly is_negated: Bool,
   partials: Index<JoinKey, Values> = Index(),
   partial_count: Int = 0,
+  pub readonly counted: ProofOnly<SpecSet<Values>> = proof_only(SpecSet<Values>()),
 }
+  claim @partial_count == @counted.size()
+  claim every partial: Values { @counted.has(partial) == @has_partial(partial) }
   claim not @is_negated or @evidence.pattern.variable_count() == @evidence.pattern.known_count
   claim every key: JoinKey, partial: Values {
     if @partials.has(key, partial) {
@@ -30,6 +33,7 @@ pub fn Join.new(take pattern: Pattern, is_negated: Bool) -> Join {
   claim identical(result.evidence.pattern, pattern) and result.is_negated == is_negated
   claim identical(result.evidence.facts, SpecSet<Fact>())
   claim every values: Values { not result.has_partial(values) }
+  claim result.counted.size() == 0
 
   Join { evidence: Evidence(pattern), is_negated }
 }
@@ -48,6 +52,18 @@ pub spec fn Join.passes(self, values: Values) -> Bool {
   values.size == @evidence.pattern.variable_count()
     and @has_partial(values[..@evidence.pattern.known_count])
     and @allows(values)
+}
+
+// Whether these values are a partial match before an update, or one that the update is about.
+pub spec fn Join.may_reach(self, partial: Values, inputs: Updates) -> Bool {
+  @has_partial(partial) or inputs.has(partial)
+}
+
+// Whether they extend such a partial match, by one of these facts unless the step is negated.
+pub spec fn Join.may_pass(self, values: Values, inputs: Updates, seen: SpecSet<Fact>) -> Bool {
+  values.size == @evidence.pattern.variable_count()
+    and @may_reach(values[..@evidence.pattern.known_count], inputs)
+    and (@is_negated or @evidence.pattern.is_found(values, seen))
 }
 
 // Takes in a fact's arrival or removal, and what that did to the previous step. Returns what it
@@ -79,17 +95,46 @@ pub fn Join.update(
     every values, _ in result { values.size == @evidence.pattern.variable_count() }
   }
 
+  // What it passes on, and what it counts against the limit, are real combinations.
+  spec seen = facts.before_or_after(old @evidence.facts, fact, is_present)
+  claim if succeeds and (old @counted).size() <= limit { @counted.size() <= limit }
+  claim if succeeds {
+    every values, _ in result { (old self).may_pass(values, inputs, seen) }
+  }
+
+  claim if fails {
+    any crowd: SpecSet<Values> {
+      crowd.size() > limit
+        and ((every values: Values {
+          if crowd.has(values) { (old self).may_reach(values, inputs) }
+        })
+          or (every values: Values {
+            if crowd.has(values) { (old self).may_pass(values, inputs, seen) }
+          }))
+    }
+  }
+
   var outputs = Updates()
   if @evidence.set(fact, is_present) is some(reading) {
     record(edit outputs, @partials_joined_to(reading), is_present != @is_negated)
   }
 
   for partial, is_partial in inputs {
+    invariant if (old @counted).size() <= limit { @partial_count <= limit }
+    invariant every values, _ in outputs { (old self).may_pass(values, inputs, seen) }
+    invariant every values: Values {
+      if @has_partial(values) { (old self).may_reach(values, inputs) }
+    }
+
     if not @set_partial(partial, is_partial) { continue }
     record(edit outputs, @extensions(partial), is_partial)
 
     // This is checked as the outputs grow, since one fact can multiply them beyond any memory.
-    if outputs.size > limit or @partial_count > limit { fail TooManyMatches {} }
+    if outputs.size > limit or @partial_count > limit {
+      spec crowd = if outputs.size > limit { SpecSet.of(outputs.keys()) } else { @counted }
+      prove crowd.size() > limit
+      fail TooManyMatches {}
+    }
   }
 
   outputs
@@ -108,6 +153,8 @@ pub fn Join.set_partial(edit self, partial: Values, is_present: Bool) -> Bool {
   key = @evidence.pattern.key(partial)
   if @partials.has(key, partial) == is_present { return false }
   @partials.set(key, partial, is_present)
+  @counted =
+    proof_only(if is_present { @counted.with_key(partial) } else { @counted.without(partial) })
   @partial_count += if is_present { 1 } else { -1 }
   true
 }

@@ -13,7 +13,7 @@ pub type Matcher {
   pub readonly query: Query,
   pub readonly matches: Set<Values> = Set(),
   pub readonly has_given_up: Bool = false,
-  limit: Size,
+  pub readonly limit: Size,
   steps: List<Join>,  // There's one for each of the query's conditions.
   // The facts that it has been told of, less those that it has been told are gone.
   pub readonly facts: ProofOnly<SpecSet<Fact>> = proof_only(SpecSet<Fact>()),
@@ -22,6 +22,11 @@ pub type Matcher {
   // **Exact.** The matches are exactly the combinations that the current facts satisfy.
   claim @has_given_up
     or every values: Values { @matches.has(values) == @query.is_satisfied(values, @facts) }
+  claim @has_given_up or are_within(@steps, @matches, @limit)
+
+spec fn are_within(steps: [Join], matches: Set<Values>, limit: Int) -> Bool {
+  matches.size <= limit and every at in 1..steps.size { steps[at].counted.size() <= limit }
+}
 
 // Each step holds just what the one before it passes on, and the matches are what the last does.
 spec fn is_wired(
@@ -54,6 +59,7 @@ pub fn Matcher.new(take query: Query, limit: Size) -> Matcher {
   claim identical(result.query, query)
     and identical(result.facts, SpecSet<Fact>())
     and not result.has_given_up
+  claim result.limit == limit
 
   var steps = query.conditions.map(condition => Join(condition.pattern, condition.is_negated))
   _ = steps[0].set_partial([], true)
@@ -69,6 +75,12 @@ pub fn Matcher.update(edit self, fact: Fact, is_present: Bool) -> Difference {
   claim identical(@facts, facts.after(old @facts, fact, is_present))
   claim @has_given_up == fails
 
+  // **Limit.** It gives up exactly when the facts now give some step too many combinations.
+  claim @limit == old @limit and fails == @query.is_over(@limit, @facts)
+
+  // So a withdrawal or an expiry never costs a dispatcher its subscription.
+  claim is_present or succeeds
+
   // The difference is exactly the matches that are new, and exactly those that are gone.
   claim if succeeds {
     every values: Values {
@@ -83,6 +95,9 @@ pub fn Matcher.update(edit self, fact: Fact, is_present: Bool) -> Difference {
     every values in result.broken { @query.is_upset_by(values, fact, is_present) }
   }
 
+  spec seen = facts.before_or_after(@facts, fact, is_present)
+  proof within_is_not_over(@steps, @query, @facts, @matches, @limit)
+  proof partials_are_combinations(@steps, @query, @facts, @matches, seen)
   @facts = proof_only(facts.after(@facts, fact, is_present))
   @has_given_up = true  // This stands if a step fails partway.
   var updates = Updates()
@@ -102,12 +117,22 @@ pub fn Matcher.update(edit self, fact: Fact, is_present: Bool) -> Difference {
       values.size == queries.count_before(@query.conditions, at)
     }
 
+    invariant every done in 1..at { @steps[done].counted.size() <= @limit }
+    invariant every values, _ in updates { @query.is_combination(at, values, seen) }
+    invariant at > 0 or updates.is_empty()
+
+    proof step_has_only_combinations(@steps[at], @query, at, updates, seen, @limit)
     updates = @steps[at].update(fact, is_present, updates, @limit)
   }
 
   difference = apply(updates, edit @matches)
-  if @matches.size > @limit { fail TooManyMatches {} }
   proof wired_is_exact(@steps, @query, @facts, @matches)
+  if @matches.size > @limit {
+    proof crowd_is_over(@query, @steps.size, SpecSet.of(@matches.keys()), seen, @limit)
+    fail TooManyMatches {}
+  }
+
+  proof within_is_not_over(@steps, @query, @facts, @matches, @limit)
   prove every values in difference.broken { @query.is_upset_by(values, fact, is_present) } by {
     only_its_own_facts_break_a_match(@query, values, old @facts, fact, is_present)
   }

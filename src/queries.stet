@@ -1,6 +1,6 @@
 // What a subscription asks for: several patterns, linked by the variables that they share.
 import ./facts { Fact }
-import ./patterns { Pattern, Term }
+import ./patterns { Pattern, Term, Values }
 import ./rejection { Rejection }
 
 // A pattern as it was written, with or without `not`.
@@ -42,6 +42,9 @@ pub type Query {
   claim is_chain(@conditions, @names.size)
   claim patterns.are_distinct(@names)
   claim not @conditions.is_empty() and not @conditions[0].is_negated
+  claim every later in 0..@conditions.size, earlier in 0..later {
+    if @conditions[earlier].is_negated { @conditions[later].is_negated }
+  }
 
 // Each condition knows the variables of those before it, and a negated one adds none.
 pub spec fn is_chain(conditions: [Condition], variable_count: Int) -> Bool {
@@ -62,6 +65,25 @@ pub spec fn count_before(conditions: [Condition], at: Int) -> Int {
 pub spec fn Query.is_satisfied(self, values: [Text], current: SpecSet<Fact>) -> Bool {
   values.size == @names.size and every condition in @conditions {
     condition.pattern.is_found(values, current) != condition.is_negated
+  }
+}
+
+// Whether the facts give these values to the plain patterns among the first `count` conditions. The
+// negated ones are left out, since a combination that's ruled out still has to be remembered.
+pub spec fn Query.is_combination(self, count: Int, values: [Text], current: SpecSet<Fact>) -> Bool {
+  0 <= count <= @conditions.size
+    and values.size == count_before(@conditions, count)
+    and every at in 0..count {
+      @conditions[at].is_negated or @conditions[at].pattern.is_found(values, current)
+    }
+}
+
+// Whether some step of the join has over `limit` different combinations.
+pub spec fn Query.is_over(self, limit: Int, current: SpecSet<Fact>) -> Bool {
+  any count in 1..=@conditions.size, crowd: SpecSet<Values> {
+    crowd.size() > limit and every values: Values {
+      if crowd.has(values) { @is_combination(count, values, current) }
+    }
   }
 }
 
