@@ -44,6 +44,12 @@ pub spec fn Board.is_overdue(self, fact: Fact, now: MonotonicTime) -> Bool {
 // The facts as they were at one position in the history.
 pub data Snapshot { facts: List<Fact>, position: Int }
 
+pub spec fn Snapshot.is_from(self, changes: [Change]) -> Bool {
+  0 <= @position <= changes.size and every fact: Fact {
+    @facts.has(fact) == history.replay(changes[..@position]).has(fact)
+  }
+}
+
 pub fn Board.new() -> Board { Board {} }
 
 pub fn Board.visit_tables(edit self, edit visitor: Visitor) {
@@ -56,12 +62,15 @@ pub fn Board.visit_tables(edit self, edit visitor: Visitor) {
 pub fn Board.deadline(self, fact: Fact) -> MonotonicTime? { @deadlines.get(fact) }
 
 pub fn Board.snapshot(self) -> Snapshot {
-  claim result.position == @history.changes.size
-  claim every fact: Fact {
-    result.facts.has(fact) == history.replay(@history.changes).has(fact)
+  claim result.position == @history.changes.size and result.is_from(@history.changes)
+
+  current = facts_of(@deadlines)
+  prove @history.changes[..@history.end] == @history.changes
+  prove every fact: Fact {
+    current.has(fact) == history.replay(@history.changes).has(fact)
   }
 
-  Snapshot { facts: @deadlines.keys(), position: @history.end }
+  Snapshot { facts: current, position: @history.end }
 }
 
 pub fn Board.publish(edit self, fact: Fact, deadline: MonotonicTime) {
@@ -180,4 +189,10 @@ fn timers_for(deadlines: Table<Fact, MonotonicTime>) -> Timers {
   var timers = Timers()
   deadlines.each((fact, deadline) => if deadline != no_deadline { timers.add((deadline, fact)) })
   timers
+}
+
+fn facts_of(deadlines: Table<Fact, MonotonicTime>) -> List<Fact> {
+  claim every fact: Fact { result.has(fact) == deadlines.has(fact) }
+
+  deadlines.keys()
 }

@@ -12,10 +12,14 @@ pub table Event | is_arrival: Bool {
 
 pub data Change { event: Event, fact: Fact }
 
+pub spec fn applied(before: SpecSet<Fact>, change: Change) -> SpecSet<Fact> {
+  facts.after(before, change.fact, change.event == :published)
+}
+
 // The facts that these changes leave, starting from none.
 pub spec fn replay(changes: [Change]) -> SpecSet<Fact> {
   last = changes.last() else return SpecSet<Fact>()
-  facts.after(replay(changes[..changes.size - 1]), last.fact, last.event == :published)
+  applied(replay(changes[..changes.size - 1]), last)
 }
 
 // Each change does something: it publishes a fact that was absent, or removes one that was there.

@@ -54,6 +54,10 @@ spec fn reaches(steps: [Join], at: Int, values: Values) -> Bool {
   if 0 < at <= steps.size { steps[at - 1].passes(values) } else { values.is_empty() }
 }
 
+pub spec fn Matcher.has_seen(self, current: SpecSet<Fact>) -> Bool {
+  not @has_given_up and every fact: Fact { @facts.has(fact) == current.has(fact) }
+}
+
 // It gives up if the query's first patterns, or all of them, ever have over `limit` combinations.
 pub fn Matcher.new(take query: Query, limit: Size) -> Matcher {
   claim identical(result.query, query)

@@ -1,6 +1,7 @@
 // One client's subscriptions, and what it has to be told about them. They belong to that client's
 // connection, so a costly or broken one can't disturb the facts or anyone else's matches.
 import ./board
+import ./facts { Fact }
 import ./history { Change }
 import ./matcher { Matcher }
 import ./protocol
@@ -15,6 +16,15 @@ data Subscription { name: Text, matcher: Matcher }
 
 pub type Subscriptions { active: List<Subscription> = [] }
 
+// Whether every subscription is live, and has the matches for exactly these facts.
+pub spec fn Subscriptions.have_seen(self, current: SpecSet<Fact>) -> Bool {
+  every subscription in @active { subscription.matcher.has_seen(current) }
+}
+
+pub spec fn Subscriptions.has(self, name: Str) -> Bool {
+  any subscription in @active { subscription.name == name }
+}
+
 pub fn Subscriptions.new() -> Subscriptions { Subscriptions {} }
 
 pub fn Subscriptions.is_empty(self) -> Bool { @active.is_empty() }
@@ -27,6 +37,12 @@ pub fn Subscriptions.check_can_add(self, name: Str) {
 // Adds a matcher that has seen the current facts, and announces its matches.
 pub fn Subscriptions.add<E>(edit self, name: Str, take matcher: Matcher, announce: fn(Str) fails E)
     fails E | Rejection {
+  claim if succeeds { @has(name) }
+  claim every kept in old @active { @has(kept.name) }
+  claim every current: SpecSet<Fact> {
+    if (old self).have_seen(current) and (old matcher).has_seen(current) { @have_seen(current) }
+  }
+
   @check_can_add(name)
   protocol.each_as_bindings(matcher.query.names, matcher.matches, bindings => {
     announce(protocol.match_line(name, bindings))
@@ -36,6 +52,11 @@ pub fn Subscriptions.add<E>(edit self, name: Str, take matcher: Matcher, announc
 }
 
 pub fn Subscriptions.remove(edit self, name: Str) {
+  claim every kept in old @active { kept.name == name or @has(kept.name) }
+  claim every current: SpecSet<Fact> {
+    if (old self).have_seen(current) { @have_seen(current) }
+  }
+
   at = @active.find_where(subscription => subscription.name == name)
     else fail Rejection.no_such_subscription
   _ = @active.remove(at)
@@ -43,12 +64,34 @@ pub fn Subscriptions.remove(edit self, name: Str) {
 
 // Takes in the next change, and announces its effects a line at a time.
 pub fn Subscriptions.follow<E>(edit self, change: Change, announce: fn(Str) fails E) fails E {
+  claim if succeeds {
+    every current: SpecSet<Fact> {
+      if (old self).have_seen(current) { @have_seen(history.applied(current, change)) }
+    }
+  }
+
+  // Only a subscription that's over its limit is dropped.
+  claim every kept in old @active {
+    @has(kept.name)
+      or kept.matcher.query.is_over(kept.matcher.limit, history.applied(kept.matcher.facts, change))
+  }
+
   for edit subscription in @active { subscription.follow(change, announce) }
   @active.retain(subscription => not subscription.matcher.has_given_up)
 }
 
 // Withdrawals come first, so that a client never holds a broken match beside one that replaces it.
 fn Subscription.follow<E>(edit self, change: Change, announce: fn(Str) fails E) fails E {
+  claim @name == old @name
+    and identical(@matcher.query, old @matcher.query)
+    and @matcher.limit == old @matcher.limit
+  claim @matcher.has_given_up == @matcher.query.is_over(@matcher.limit, @matcher.facts)
+  claim identical(@matcher.facts, history.applied(old @matcher.facts, change))
+
+  // It's never ended in silence, and each withdrawal names this change.
+  claim @matcher.has_given_up == (protocol.ended_line called)
+  claim before protocol.unmatch_line(_, _, cause) { cause == change }
+
   difference = @matcher.update(change.fact, change.event.is_arrival) catch _ {
     return announce(protocol.ended_line(@name))
   }

@@ -4,7 +4,8 @@ import net
 import tasks
 import server/listener { Connection, EndReason }
 import ./broker
-import ./history { FellBehind }
+import ./facts { Fact }
+import ./history { Change, FellBehind }
 import ./matcher { Matcher }
 import ./protocol { Request }
 import ./queries { Query }
@@ -28,13 +29,44 @@ type Client {
   position: Int = 0,  // The subscriptions have seen the history up to here.
 }
 
+// Whether each snapshot and each run of changes that the broker has given is from this one history.
+spec fn broker_tells(changes: [Change]) -> Bool {
+  (every broker.changes_between(from, to) returned given {
+    0 <= from <= to <= changes.size and given == changes[from..to]
+  }) and (every broker.snapshot() returned snapshot { snapshot.is_from(changes) })
+}
+
+// Whether the subscriptions have the matches for the facts as they were at the client's position.
+spec fn Client.is_in_step(self, changes: [Change]) -> Bool {
+  @subscriptions.is_empty()
+    or (0 <= @position <= changes.size
+      and @subscriptions.have_seen(history.replay(changes[..@position])))
+}
+
+spec fn Client.has_kept_in_step(self, before: Client) -> Bool {
+  every changes: List<Change> {
+    if broker_tells(changes) and before.is_in_step(changes) { @is_in_step(changes) }
+  }
+}
+
 pub fn handle_connection(edit connection: Connection) {
   var client = Client {}
   client.serve(edit connection) catch FellBehind(_) { connection.send("BYE behind\n") }
 }
 
 fn Client.serve(edit self, edit connection: Connection) {
+  proved require @subscriptions.is_empty()
+
+  // **In step.** No change is skipped or followed twice, whenever the subscriptions were made.
+  claim before Client.next_line(client, _) {
+    every changes: List<Change> {
+      if broker_tells(changes) { client.is_in_step(changes) }
+    }
+  }
+
   loop {
+    invariant @has_kept_in_step(old self)
+
     @catch_up(edit connection, broker.end_of_history())
     line = @next_line(edit connection) else continue
     rejection = @attempt(edit connection, line)
@@ -70,11 +102,15 @@ fn Client.next_line(self, edit connection: Connection) -> List<u8>? {
 }
 
 fn Client.attempt(edit self, edit connection: Connection, line: [u8]) -> Rejection? {
+  claim if succeeds { @has_kept_in_step(old self) }
+
   @run(edit connection, protocol.parse(line)) catch Rejection(reason) { return reason }
   none
 }
 
 fn Client.run(edit self, edit connection: Connection, request: Request) {
+  claim if succeeds or fails Rejection(_) { @has_kept_in_step(old self) }
+
   // The timer may be late, and a request mustn't see or renew a fact whose time is up.
   broker.expire_overdue_facts()
   match request {
@@ -87,6 +123,8 @@ fn Client.run(edit self, edit connection: Connection, request: Request) {
 }
 
 fn Client.subscribe(edit self, edit connection: Connection, name: Str, query: Query) {
+  claim if succeeds or fails Rejection(_) { @has_kept_in_step(old self) }
+
   @subscriptions.check_can_add(name)
 
   // The new subscription starts at the snapshot, so the others are brought to exactly that point.
@@ -94,7 +132,10 @@ fn Client.subscribe(edit self, edit connection: Connection, name: Str, query: Qu
   @catch_up(edit connection, snapshot.position)
 
   var matcher = Matcher(query, subscriptions.max_combinations)
-  for fact in snapshot.facts {
+  for at, fact in snapshot.facts {
+    invariant not matcher.has_given_up
+    invariant every other: Fact { matcher.facts.has(other) == snapshot.facts[..at].has(other) }
+
     _ = matcher.update(fact, true) catch _ { fail Rejection.too_many_matches }
     let_others_run()
   }
@@ -105,16 +146,35 @@ fn Client.subscribe(edit self, edit connection: Connection, name: Str, query: Qu
 }
 
 fn Client.unsubscribe(edit self, edit connection: Connection, name: Str) {
+  claim if succeeds or fails Rejection(_) { @has_kept_in_step(old self) }
+
   // The reply comes after the announcements for all earlier changes, this subscription's included.
   @catch_up(edit connection, broker.end_of_history())
   @subscriptions.remove(name)
 }
 
 fn Client.catch_up(edit self, edit connection: Connection, target: Int) {
+  require @position <= target
+
+  claim if succeeds { @position == target }
+  claim if succeeds { @has_kept_in_step(old self) }
+
   while @position < target and not @subscriptions.is_empty() {
+    invariant @position <= target
+    invariant @has_kept_in_step(old self)
+
     var batch = Batch {}
     to = min(@position + changes_per_read, target)
-    for change in broker.changes_between(@position, to) {
+    spec before = self
+    news = broker.changes_between(@position, to)
+    for at, change in news {
+      invariant @position == before.position
+      invariant every changes: List<Change> {
+        if before.is_in_step(changes) and to <= changes.size and news == changes[@position..to] {
+          @subscriptions.have_seen(history.replay(changes[..@position + at]))
+        }
+      }
+
       @subscriptions.follow(change, line => batch.add(edit connection, line))
       let_others_run()
     }
