@@ -48,6 +48,16 @@ test "a bad argument leaves the connection open, and an unknown command closes i
   })
 }
 
+// Cut short, this line would clear the paperwork for good.
+test "a line that's cut off by its connection's end does nothing" {
+  with_server(() => {
+    expect exchange("customs", "PING\nPUBLISH paperwork R2 cleared") == "OK"
+    close("customs")
+    wait(1s)
+    expect send("dispatch", "SUBSCRIBE all paperwork ?trailer cleared") == "OK"
+  })
+}
+
 test "a client is told why its connection ends" {
   with_server(() => {
     expect send("wordy", "PUBLISH {"a".repeat(5_000)}") == "BYE line-too-long"

@@ -1,0 +1,37 @@
+import ./helpers { fact }
+
+with Shared = new()
+
+fn has(text: Str) -> Bool { snapshot().facts.has(fact(text)) }
+
+test "a request finds a fact until the very moment that its time is up" {
+  publish(fact("hold R2"), 90s)
+  _ = tasks.sleep(90s - 1ms)
+  expire_overdue_facts()
+  expect has("hold R2")
+
+  _ = tasks.sleep(1ms)
+  expire_overdue_facts()
+  expect not has("hold R2")
+}
+
+test "the timer expires a fact within a millisecond, whatever it was waiting for" {
+  tasks.cancel_when(() => {
+    match each(0..4) {
+      0 => {}
+      1 => publish(fact("slot A"), 1h)
+      2 => publish(fact("hold R2"), 30s)
+      else => {
+        publish(fact("hold R2"), 1h)
+        withdraw(fact("hold R2"))
+      }
+    }
+
+    _ = tasks.sleep(1s)
+    publish(fact("hold R2"), 90s)
+    _ = tasks.sleep(90s - 1ms)
+    expect has("hold R2")
+    _ = tasks.sleep(2ms)
+    expect not has("hold R2")
+  }, keep_expiring_facts)
+}
