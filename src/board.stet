@@ -26,6 +26,7 @@ pub type Board {
   }
   claim history.has_no_idle_change(@history.changes)
   claim covers(@timers, @deadlines)
+  claim @history.capacity == 200_000  // README.md says that a dispatcher may fall this far behind.
 
 // Every fact that's to expire has a timer for its current deadline.
 spec fn covers(timers: Timers, deadlines: Table<Fact, MonotonicTime>) -> Bool {

@@ -14,6 +14,8 @@ fn main() {
   with_server(port, () => a_full_yard(port))
   with_server(port, () => the_largest_facts(port))
   with_server(port, () => a_burst_with_a_stalled_dispatcher(port))
+  with_server(port, () => a_stalled_dispatcher_within_its_limit(port))
+  with_server(port, () => exactly_the_most_combinations(port))
   with_server(port, () => many_dispatchers(port))
 }
 
@@ -91,6 +93,46 @@ fn a_burst_with_a_stalled_dispatcher(port: net.Port) {
   }
 
   panic("the stalled dispatcher never fell behind")
+}
+
+// Every fact comes and then expires, which makes 200,000 changes, before it reads any.
+fn a_stalled_dispatcher_within_its_limit(port: net.Port) {
+  var stalled = connect(port), gate = connect(port)
+  check(request(edit stalled, "SUBSCRIBE seen blink ?n") == "OK", "it subscribes")
+  send_all(edit gate, max_facts, n => "PUBLISH blink {n.zero_pad(64)} ttl=1s")
+  _ = tasks.sleep(1100ms)
+  check(request(edit gate, "SUBSCRIBE left blink ?n") == "OK", "no fact outlives its ttl")
+
+  var formed = 0, broken = 0
+  while broken < max_facts {
+    line = stalled.next_line()
+    if line == "MATCH seen n={formed.zero_pad(64)}" {
+      formed += 1
+    } else {
+      word = broken.zero_pad(64)
+      check(broken < formed and line == "UNMATCH seen n={word} because expired blink {word}", line)
+      broken += 1
+    }
+  }
+
+  check(request(edit stalled, "PING") == "OK", "it's still connected")
+}
+
+// 400 drivers and 250 tractors make 100,000 pairs. There's no `go`, so none is announced.
+fn exactly_the_most_combinations(port: net.Port) {
+  var gate = connect(port), dispatch = connect(port)
+  send_all(edit gate, 400, n => "PUBLISH driver D{n}")
+  send_all(edit gate, 250, n => "PUBLISH tractor T{n}")
+  subscribe = "SUBSCRIBE pairs driver ?d, tractor ?t, go"
+  check(request(edit dispatch, subscribe) == "OK", "it's at the limit")
+  check(request(edit dispatch, "WITHDRAW driver D0") == "OK", "it goes under the limit")
+  check(request(edit dispatch, "PUBLISH driver D0") == "OK", "it's at the limit again")
+  check(
+    request(edit dispatch, "PUBLISH driver D400") == "ENDED pairs too-many-matches",
+    "it's over",
+  )
+  check(dispatch.next_line() == "OK", "the fact is still published")
+  check(request(edit dispatch, subscribe).starts_with("ERR too-many-matches "), "it's refused")
 }
 
 fn blink_request(n: Int) -> Text {
