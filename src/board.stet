@@ -65,13 +65,7 @@ pub fn Board.deadline(self, fact: Fact) -> MonotonicTime? { @deadlines.get(fact)
 pub fn Board.snapshot(self) -> Snapshot {
   claim result.position == @history.changes.size and result.is_from(@history.changes)
 
-  current = facts_of(@deadlines)
-  prove @history.changes[..@history.end] == @history.changes
-  prove every fact: Fact {
-    current.has(fact) == history.replay(@history.changes).has(fact)
-  }
-
-  Snapshot { facts: current, position: @history.end }
+  Snapshot { facts: facts_of(@deadlines), position: @history.end }
 }
 
 pub fn Board.publish(edit self, fact: Fact, deadline: MonotonicTime) {

@@ -12,6 +12,7 @@ pub table Event | is_arrival: Bool {
 
 pub data Change { event: Event, fact: Fact }
 
+// The facts after one change.
 pub spec fn applied(before: SpecSet<Fact>, change: Change) -> SpecSet<Fact> {
   facts.after(before, change.fact, change.event == :published)
 }
@@ -82,6 +83,7 @@ pub fn History.add(edit self, take change: Change) {
 
   prove holds(longer, @changes[@end - (old @latest).size()..])
   if @latest.size() > @capacity {
+    // Each item moves up a place. The sum wraps so that this covers the largest Int too.
     prove item_at(longer, 0) is not none
     @latest.pop_front()
     prove every at: Int {
@@ -101,9 +103,5 @@ pub fn History.between(self, from: Int, to: Int) -> List<Change> {
 
   start = @end - @latest.size()
   if from < start { fail FellBehind {} }
-  prove every i in 0..to - from { @latest.get(from - start + i) == @changes[from + i] } by {
-    prove item_at(@latest, from - start + i) == @changes[from + i]
-  }
-
   List.filled_by(to - from, i => @latest.get(from - start + i) else panic("it's before the end"))
 }

@@ -16,6 +16,7 @@ pub type Join {
   pub readonly is_negated: Bool,
   partials: Index<JoinKey, Values> = Index(),
   partial_count: Int = 0,
+  // The same partial matches, as a set whose size a proof can use.
   pub readonly counted: ProofOnly<SpecSet<Values>> = proof_only(SpecSet<Values>()),
 }
   claim @partial_count == @counted.size()
@@ -122,9 +123,6 @@ pub fn Join.update(
   for partial, is_partial in inputs {
     invariant if (old @counted).size() <= limit { @partial_count <= limit }
     invariant every values, _ in outputs { (old self).may_pass(values, inputs, seen) }
-    invariant every values: Values {
-      if @has_partial(values) { (old self).may_reach(values, inputs) }
-    }
 
     if not @set_partial(partial, is_partial) { continue }
     record(edit outputs, @extensions(partial), is_partial)

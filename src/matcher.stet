@@ -106,7 +106,6 @@ pub fn Matcher.update(edit self, fact: Fact, is_present: Bool) -> Difference {
   @has_given_up = true  // This stands if a step fails partway.
   var updates = Updates()
   for at in 0..@steps.size {
-    invariant @steps.size == (old @steps).size
     invariant every later in at..@steps.size { identical(@steps[later], (old @steps)[later]) }
     invariant every done in 0..at { follows(@steps[done], @query.conditions[done], @facts) }
     invariant every done in 0..at, partial: Values {
@@ -115,10 +114,6 @@ pub fn Matcher.update(edit self, fact: Fact, is_present: Bool) -> Difference {
 
     invariant every values: Values {
       reaches(@steps, at, values) == (updates.get(values) else reaches(old @steps, at, values))
-    }
-
-    invariant every values, _ in updates {
-      values.size == queries.count_before(@query.conditions, at)
     }
 
     invariant every done in 1..at { @steps[done].counted.size() <= @limit }

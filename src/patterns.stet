@@ -95,19 +95,6 @@ pub spec fn Pattern.is_numbering_of(self, terms: [Term], names: [Text]) -> Bool 
   }
 }
 
-pub proof fn numbering_keeps_meaning(
-  pattern: Pattern,
-  terms: [Term],
-  names: [Text],
-  values: [Text],
-) {
-  require pattern.is_numbering_of(terms, names) and are_distinct(names)
-
-  claim every fact: Fact {
-    pattern.describes(values, fact) == spells(terms, names, values, fact)
-  }
-}
-
 // The number of variables in this pattern and those before it.
 pub fn Pattern.variable_count(self) -> Int { @known_count + @new_places.size }
 

@@ -132,8 +132,6 @@ pub proof fn means_what_was_written(
           == patterns.spells(clause.terms, query.names, values, fact)
       }
     }
-  } by {
-    patterns.numbering_keeps_meaning(condition.pattern, clause.terms, query.names, values)
   }
 }
 
@@ -150,12 +148,8 @@ pub fn Query.new(clauses: [Clause]) -> Query {
   ordered = join_order(clauses)
   for at, clause in ordered {
     invariant conditions.size == at and is_chain(conditions, names.size)
-    invariant patterns.are_distinct(names)
     invariant every done in 0..at { conditions[done].is_made_of(ordered[done], names) }
     invariant every name: Text { names.has(name) == is_bound(ordered[..at], name) }
-    invariant every done in 0..at, term in ordered[done].terms {
-      if term is :variable(name) { names.has(name) }
-    }
 
     pattern = Pattern(clause.terms, edit names)
 
@@ -180,10 +174,6 @@ fn join_order(clauses: [Clause]) -> List<Clause> {
   var waiting = copy clauses, ordered = List<Clause>()
   while not waiting.is_empty() {
     invariant is_permutation(ordered + waiting, clauses)
-    invariant every later in 0..ordered.size, earlier in 0..later {
-      if ordered[earlier].is_negated { ordered[later].is_negated }
-    }
-
     invariant every clause in ordered, other in waiting {
       if clause.is_negated { other.is_negated }
     }

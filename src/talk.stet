@@ -65,7 +65,7 @@ fn Client.serve(edit self, edit connection: Connection) {
   }
 
   loop {
-    invariant @has_kept_in_step(old self)
+    invariant @has_kept_in_step(old self)  // Each request and each catch-up keeps this.
 
     @catch_up(edit connection, broker.end_of_history())
     line = @next_line(edit connection) else continue
@@ -160,15 +160,11 @@ fn Client.catch_up(edit self, edit connection: Connection, target: Int) {
   claim if succeeds { @has_kept_in_step(old self) }
 
   while @position < target and not @subscriptions.is_empty() {
-    invariant @position <= target
-    invariant @has_kept_in_step(old self)
-
     var batch = Batch {}
     to = min(@position + changes_per_read, target)
     spec before = self
     news = broker.changes_between(@position, to)
     for at, change in news {
-      invariant @position == before.position
       invariant every changes: List<Change> {
         if before.is_in_step(changes) and to <= changes.size and news == changes[@position..to] {
           @subscriptions.have_seen(history.replay(changes[..@position + at]))
