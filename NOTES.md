@@ -26,4 +26,5 @@ SPEC.md is silent on these. Each has the answer that the broker gives today.
 - A change is announced for each subscription in the order they were made, with its UNMATCH lines before its MATCH lines. Each kind is sorted, and so are a line's variables.
 - Commands are upper case, and `not` may be in any case.
 - When the process is short of memory, PUBLISH gets `ERR too-many-facts`, and a connection that needs more is reset.
+- A line that's cut off by the end of its connection does nothing.
 - A request that gets no reply before its connection ends may still have taken effect.
