@@ -1,11 +1,9 @@
 // Runs the built server at its largest sizes, on real sockets. PROGRAM is its path, and PORT is a
 // free port.
-import error
-import exec
 import net
 import settings
 import tasks
-import server/listener { Connection }
+import ./harness { check, connect, request, send_all, with_server }
 
 const max_facts = 100_000
 
@@ -158,52 +156,4 @@ fn many_dispatchers(port: net.Port) {
       check(line == "OK" or (line.starts_with("MATCH all d=D") and seen.add(line)), line)
     }
   })
-}
-
-// ## Helpers
-
-fn with_server<E>(port: net.Port, scenario: fn() fails E) fails E | error.Error {
-  program = Env.get("PROGRAM") else panic("PROGRAM isn't set")
-  command = exec.any_program(program, ["--listen", "127.0.0.1:{port}"])
-  :started(server) = exec.start(command, exec.Start { output: :pipe, error: :inherit })
-    else panic("the server didn't start")
-  if Exec.stream(server, :output)?.next() is none { panic("the server didn't start") }
-
-  scenario()
-  check(exec.stop(server, :term, 10s) is :exited(0), "the server stops cleanly")
-}
-
-// The socket is kept because dropping it would close the connection.
-type Client { socket: net.Conn, connection: Connection }
-
-fn connect(port: net.Port) -> Client {
-  socket = net.connect("127.0.0.1", port)
-  connection = listener.wrap_outgoing(socket.id(), 60s)
-  Client { socket, connection }
-}
-
-fn Client.send(edit self, text: Str) {
-  @connection.send(text)
-  @connection.flush()
-}
-
-fn Client.next_line(edit self) -> Text { @connection.read_line(4_096).utf8_lossy() }
-
-// Returns the first line that comes back.
-fn request(edit client: Client, line: Str) -> Text {
-  client.send("{line}\n")
-  client.next_line()
-}
-
-// Sends many requests, a thousand at a time. Each has to succeed.
-fn send_all(edit client: Client, count: Size, line: fn(Int) -> Text) {
-  for start in 0..count by 1_000 {
-    size = min(1_000, count - start)
-    client.send(List.filled_by(size, n => "{line(start + n)}\n").join(""))
-    for _ in 0..size { check(client.next_line() == "OK", "a request succeeds") }
-  }
-}
-
-fn check(holds: Bool, what: Str) {
-  if not holds { panic("failed: {what}") }
 }

@@ -1,0 +1,55 @@
+// Starts the built server, whose path is in PROGRAM, and talks to it on real sockets.
+import error
+import exec
+import net
+import server/listener { Connection }
+
+// `memory` limits the server's process, as in "64M".
+pub fn with_server<E>(port: net.Port, memory: Str? = none, scenario: fn() fails E)
+    fails E | error.Error {
+  program = Env.get("PROGRAM") else panic("PROGRAM isn't set")
+  command = exec.any_program(program, ["--listen", "127.0.0.1:{port}"])
+  var env = List<exec.Variable>()
+  if memory is some(value) { env.push(exec.Variable { name: "STET_MEMORY", value }) }
+  :started(server) = exec.start(command, exec.Start { output: :pipe, error: :inherit, env })
+    else panic("the server didn't start")
+  if Exec.stream(server, :output)?.next() is none { panic("the server didn't start") }
+
+  scenario()
+  check(exec.stop(server, :term, 10s) is :exited(0), "the server stops cleanly")
+}
+
+// The socket is kept because dropping it would close the connection.
+pub type Client { socket: net.Conn, connection: Connection }
+
+pub fn connect(port: net.Port) -> Client {
+  socket = net.connect("127.0.0.1", port)
+  connection = listener.wrap_outgoing(socket.id(), 60s)
+  Client { socket, connection }
+}
+
+pub fn Client.send(edit self, text: Str) {
+  @connection.send(text)
+  @connection.flush()
+}
+
+pub fn Client.next_line(edit self) -> Text { @connection.read_line(4_096).utf8_lossy() }
+
+// Returns the first line that comes back.
+pub fn request(edit client: Client, line: Str) -> Text {
+  client.send("{line}\n")
+  client.next_line()
+}
+
+// Sends many requests, a thousand at a time. Each has to succeed.
+pub fn send_all(edit client: Client, count: Size, line: fn(Int) -> Text) {
+  for start in 0..count by 1_000 {
+    size = min(1_000, count - start)
+    client.send(List.filled_by(size, n => "{line(start + n)}\n").join(""))
+    for _ in 0..size { check(client.next_line() == "OK", "a request succeeds") }
+  }
+}
+
+pub fn check(holds: Bool, what: Str) {
+  if not holds { panic("failed: {what}") }
+}
