@@ -10,6 +10,10 @@ pub const max_facts = 100_000
 // A subscriber that's up to date still has room to spare if every fact goes at once.
 const history_capacity = 2 * max_facts
 
+// A change takes memory for each row that it edits, and is stopped if that's too much. So this is
+// the most that one change handles of a job that may be large.
+const rows_per_change = 250
+
 // The deadline of a fact that doesn't expire.
 pub const no_deadline = MonotonicTime.distant_future()
 
@@ -146,6 +150,9 @@ pub fn Board.expire(edit self, now: MonotonicTime) {
   claim if @timers.is_in_order() {
     every fact: Fact { not @is_overdue(fact, now) }
   }
+
+  // However many are due, a change stays small enough to be made when memory is short.
+  claim @history.end <= old @history.end + rows_per_change
 
   // It only records expiries, and only of the facts that it removes.
   claim (old @history.changes).is_prefix_of(@history.changes)

@@ -2,11 +2,17 @@
 // and PORT is a free port.
 import net
 import settings
+import server/listener { EndReason }
 import ./harness { Client, check, connect, request, send_all, with_server }
+
+const max_facts = 100_000
 
 fn main() {
   port = settings.port("PORT") else panic("PORT isn't set")
   with_server(port, "32M", () => a_shift_ends(port))
+  for (before, after) in [(40_000, 0), (0, max_facts), (20_000, max_facts)] {
+    with_server(port, "64M", () => no_expiry_is_missed(port, before, after))
+  }
 }
 
 // All the paperwork that the broker has room for runs out at once.
@@ -14,13 +20,60 @@ fn a_shift_ends(port: net.Port) {
   var gate = connect(port), dispatch = connect(port)
   end = Clock.monotonic() + 5s
   watch_paperwork(edit dispatch, end)
-  _ = fill(edit gate, n => "PUBLISH paperwork T{n} {ttl_until(end)}")
+  _ = fill(edit gate, max_facts, n => "PUBLISH paperwork T{n} {ttl_until(end)}")
 
   check(dispatch.next_line() == paperwork_expired, "the dispatcher hears of the expiry")
   check(request(edit gate, "SUBSCRIBE left paperwork R2") == "OK", "requests still work")
 }
 
+// However facts and dispatchers share the memory, a dispatcher hears of an expiry or loses its
+// connection. The counts are of the facts that come before the dispatchers and after them.
+fn no_expiry_is_missed(port: net.Port, before: Size, after: Size) {
+  var gate = connect(port), dispatch = connect(port)
+  end = Clock.monotonic() + 5s
+  watch_paperwork(edit dispatch, end)
+  send_all(edit gate, 1_000, n => "PUBLISH driver D{n}")
+  send_all(edit gate, before, n => "PUBLISH paperwork T{n} {ttl_until(end)}")
+  crowd = fill_with_dispatchers(port)
+  _ = is_cut_off(() => {
+    _ = fill(edit gate, after, n => "PUBLISH {large_fact(n)} {ttl_until(end)}")
+  })
+
+  _ = is_cut_off(() => {
+    line = dispatch.next_line()
+    check(line == paperwork_expired or line == "BYE behind", line)
+  })
+
+  check(crowd.size > 10, "the other dispatchers held memory until now")
+}
+
 // ## Helpers
+
+// Whether the server ends the connection. If it stays silent, the test fails.
+fn is_cut_off(talk: fn() fails EndReason) -> Bool {
+  talk() catch reason {
+    check(reason is :closed | :aborted, "{reason}")
+    return true
+  }
+
+  false
+}
+
+// Adds dispatchers that follow every driver, until one of them doesn't fit.
+fn fill_with_dispatchers(port: net.Port) -> List<Client> {
+  var crowd = List<Client>()
+  loop {
+    var client = connect(port)
+    is_full = is_cut_off(() => {
+      check(request(edit client, "SUBSCRIBE busy driver ?d, driver ?d, never") == "OK", "it fits")
+    })
+
+    if is_full { return crowd }
+    crowd.push(client)
+  }
+}
+
+fn large_fact(n: Int) -> Text { "large{" {n.zero_pad(64)}".repeat(15)}" }
 
 const paperwork_expired = "UNMATCH cleared because expired paperwork R2"
 
@@ -33,10 +86,10 @@ fn watch_paperwork(edit dispatch: Client, end: MonotonicTime) {
 
 fn ttl_until(end: MonotonicTime) -> Text { "ttl={max(end - Clock.monotonic(), 1ms)}" }
 
-// Publishes until the broker has no room, and returns the numbers of the facts that it took.
-fn fill(edit client: Client, line: fn(Int) -> Text) -> List<Int> {
+// Publishes until the broker has no room or has `most` more facts, and returns their numbers.
+fn fill(edit client: Client, most: Size, line: fn(Int) -> Text) -> List<Int> {
   var taken = List<Int>()
-  for start in 0..100_000 by 1_000 {
+  for start in 0..most by 1_000 {
     client.send(List.filled_by(1_000, n => "{line(start + n)}\n").join(""))
     for n in start..start + 1_000 {
       reply = client.next_line()
