@@ -136,8 +136,8 @@ pub fn Board.next_timer(self) -> MonotonicTime {
   @timers.first()?.0 else no_deadline
 }
 
-// Removes the facts whose time is up, earliest first.
-pub fn Board.expire(edit self, now: MonotonicTime) {
+// Removes facts whose time is up, earliest first. Returns false if there may be more.
+pub fn Board.expire(edit self, now: MonotonicTime) -> Bool {
   // No fact expires early, and none comes back.
   claim every fact: Fact {
     @deadline(fact) == (old self).deadline(fact)
@@ -146,8 +146,8 @@ pub fn Board.expire(edit self, now: MonotonicTime) {
         and deadline <= now)
   }
 
-  // And none stays past its deadline.
-  claim if @timers.is_in_order() {
+  // And once it's done, none stays past its deadline.
+  claim if result and @timers.is_in_order() {
     every fact: Fact { not @is_overdue(fact, now) }
   }
 
@@ -162,7 +162,9 @@ pub fn Board.expire(edit self, now: MonotonicTime) {
       and @deadline(change.fact) is none
   }
 
+  var count = 0
   while @timers.first() is some((deadline, fact)) and deadline <= now {
+    invariant 0 <= count <= rows_per_change and @history.end <= old @history.end + count
     invariant covers(@timers, @deadlines)
     invariant every other: Fact {
       @deadline(other) == (old self).deadline(other)
@@ -176,6 +178,8 @@ pub fn Board.expire(edit self, now: MonotonicTime) {
         and @deadline(change.fact) is none
     }
 
+    if count == rows_per_change { return false }
+    count += 1
     if @deadlines.get(fact) == deadline {
       @deadlines.remove(fact)
       @history.add(Change { event: :expired, fact })
@@ -183,6 +187,8 @@ pub fn Board.expire(edit self, now: MonotonicTime) {
 
     @timers.remove_first()
   }
+
+  true
 }
 
 fn timers_for(deadlines: Table<Fact, MonotonicTime>) -> Timers {

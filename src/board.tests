@@ -22,9 +22,9 @@ test "facts expire at their deadlines, earliest first" {
     board.publish(fact(text), start + lifetime)
   }
 
-  board.expire(start + 999ms)
+  expect board.expire(start + 999ms)
   expect board.history.end == 3
-  board.expire(start + 2s)
+  expect board.expire(start + 2s)
   expect board.story()[3..] == ["expired b", "expired a"]
   expect board.next_timer() == start + 3s
 }
@@ -37,7 +37,7 @@ test "the later of two deadlines counts, in either order" {
     board.publish(fact("hold"), deadline)
   }
 
-  board.expire(start + 8s)
+  expect board.expire(start + 8s)
   expect board.story() == ["published hold"] and board.deadline(fact("hold")) == later
 }
 
@@ -48,7 +48,7 @@ test "a withdrawn fact's deadline doesn't apply when it's published again" {
   board.withdraw(fact("hold"))
   board.publish(fact("hold"), no_deadline)
 
-  board.expire(start + 1h)
+  expect board.expire(start + 1h)
   expect board.story() == ["published hold", "withdrawn hold", "published hold"]
 }
 
@@ -59,7 +59,7 @@ test "renewals don't pile up timers, or lose another fact's" {
   for n in 0..100 { board.publish(fact("alive"), start + 1h + 1s * n) }
   expect board.timers.size() <= 4
 
-  board.expire(start + 2h)
+  expect board.expire(start + 2h)
   expect board.story()[2..] == ["expired slot", "expired alive"]
 }
 
@@ -79,7 +79,7 @@ test "every overdue fact expires, by deadline and then by its words" {
       else => {
         now += 1s * rng.below(4)
         before = board.history.end
-        board.expire(now)
+        expect board.expire(now)
 
         due = deadlines.keys().filter(name => deadlines[name] <= now)
         in_order = due.sorted_by(name => (deadlines[name], name[..]))

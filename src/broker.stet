@@ -9,8 +9,8 @@ import ./rejection { Rejection }
 
 pub shared port Shared = SharedState<Board>
 
-// This is woken whenever the history grows.
-pub const history_grew = tasks.Notify.new()
+// This is woken whenever the history grows, and when the timer fails to expire a fact.
+pub const news_arrived = tasks.Notify.new()
 const timer_moved_up = tasks.Notify.new()
 
 pub fn new() -> SharedState<Board> { shared_state.new(Board(), Board.visit_tables) }
@@ -28,13 +28,19 @@ pub fn snapshot() -> Snapshot { shared_state.read(Shared, state => state.snapsho
 
 pub fn end_of_history() -> Int { shared_state.read(Shared, state => state.history.end) }
 
+// Whether there's a change after this position, or an expiry is due that would make one.
+pub fn has_news_since(position: Int) -> Bool {
+  end_of_history() > position or next_timer() <= Clock.monotonic()
+}
+
 pub fn changes_between(from: Int, to: Int) -> List<Change> {
   shared_state.read(Shared, state => state.history.between(from, to))
 }
 
 pub fn expire_overdue_facts() {
   now = Clock.monotonic()
-  if next_timer() <= now { change(state => state.expire(now)) }
+  if next_timer() > now { return }
+  while not change(state => state.expire(now)) {}
 }
 
 // Expires each fact when its time is up, until this task is canceled.
@@ -43,6 +49,9 @@ pub fn keep_expiring_facts() {
     // A failed attempt, as when memory is short, mustn't end the process and lose every fact.
     tasks.isolated(expire_overdue_facts) catch why {
       Log.line("couldn't expire facts: {why}")
+
+      // Each dispatcher's connection now tries. It ends if it fails, which also frees its memory.
+      news_arrived.wake_all()
       _ = tasks.sleep(1s)
     }
 
@@ -54,11 +63,12 @@ pub fn keep_expiring_facts() {
 
 fn next_timer() -> MonotonicTime { shared_state.read(Shared, state => state.next_timer()) }
 
-fn change<E>(apply: pure fn(edit Board) fails E uses nothing) fails E {
+fn change<R: Owned, E>(apply: pure fn(edit Board) -> R fails E uses nothing) -> R fails E {
   shared_state.change(Shared, (state, tx) => {
     (end, timer) = (state.history.end, state.next_timer())
-    apply(edit state)
-    if state.history.end > end { tx.wake_all(history_grew) }
+    outcome = apply(edit state)
+    if state.history.end > end { tx.wake_all(news_arrived) }
     if state.next_timer() < timer { tx.wake_all(timer_moved_up) }
+    outcome
   })
 }

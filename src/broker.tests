@@ -35,3 +35,11 @@ test "the timer expires a fact within a millisecond, whatever it was waiting for
     expect not has("hold R2")
   }, keep_expiring_facts)
 }
+
+test "one call expires every overdue fact, however many changes that takes" {
+  count = each(249, 250, 251, 600)
+  for n in 0..count { publish(fact("slot {n}"), 1s) }
+  _ = tasks.sleep(1s)
+  expire_overdue_facts()
+  expect snapshot() == Snapshot { facts: [], position: 2 * count }
+}

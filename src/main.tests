@@ -291,6 +291,13 @@ test "while the timer is late, a reply still comes after the expiry" {
   with_overdue_slot(() => { expect send("dispatch", "PING") == "{slot_expired}\nOK" })
 }
 
+test "when the timer gives up and wakes a dispatcher, its own connection expires the fact" {
+  with_overdue_slot(() => {
+    broker.news_arrived.wake_all()
+    expect receive("dispatch") == slot_expired
+  })
+}
+
 test "while the timer is late, an overdue fact can't be withdrawn" {
   with_overdue_slot(() => {
     expect send("gate", "WITHDRAW slot A").starts_with("ERR no-such-fact ")

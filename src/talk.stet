@@ -68,7 +68,11 @@ fn Client.serve(edit self, edit connection: Connection) {
     invariant @has_kept_in_step(old self)  // Each request and each catch-up keeps this.
 
     @catch_up(edit connection, broker.end_of_history())
-    line = @next_line(edit connection) else continue
+    line = @next_line(edit connection) else {
+      broker.expire_overdue_facts()  // The timer may have failed to.
+      continue
+    }
+
     rejection = @attempt(edit connection, line)
 
     // A reply tells the client that it has heard about everything up to its request.
@@ -82,7 +86,7 @@ fn Client.serve(edit self, edit connection: Connection) {
   }
 }
 
-// Returns none if there's a change to follow first. In a burst, `read_line_or` gives other tasks a
+// Returns none if there's news to follow first. In a burst, `read_line_or` gives other tasks a
 // turn between lines, which keeps a publisher from outrunning the subscribers that are reading.
 fn Client.next_line(self, edit connection: Connection) -> List<u8>? {
   connection.mark_idle()  // A shutdown doesn't wait for a connection that is between requests.
@@ -96,8 +100,8 @@ fn Client.next_line(self, edit connection: Connection) -> List<u8>? {
   position = @position
   connection.read_line_or(
     protocol.max_line_size,
-    broker.history_grew,
-    () => broker.end_of_history() > position,
+    broker.news_arrived,
+    () => broker.has_news_since(position),
   )
 }
 
