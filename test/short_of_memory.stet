@@ -10,6 +10,7 @@ const max_facts = 100_000
 fn main() {
   port = settings.port("PORT") else panic("PORT isn't set")
   with_server(port, "32M", () => a_shift_ends(port))
+  with_server(port, "32M", () => a_hold_is_renewed(port))
   for (before, after) in [(40_000, 0), (0, max_facts), (20_000, max_facts)] {
     with_server(port, "64M", () => no_expiry_is_missed(port, before, after))
   }
@@ -24,6 +25,13 @@ fn a_shift_ends(port: net.Port) {
 
   check(dispatch.next_line() == paperwork_expired, "the dispatcher hears of the expiry")
   check(request(edit gate, "SUBSCRIBE left paperwork R2") == "OK", "requests still work")
+}
+
+fn a_hold_is_renewed(port: net.Port) {
+  var gate = connect(port), customs = connect(port)
+  check(request(edit customs, "PUBLISH hold R2 x-ray ttl=1h") == "OK", "there's a hold")
+  _ = fill(edit gate, max_facts, n => "PUBLISH {large_fact(n)}")
+  check(request(edit customs, "PUBLISH hold R2 x-ray ttl=1h") == "OK", "it's renewed")
 }
 
 // However facts and dispatchers share the memory, a dispatcher hears of an expiry or loses its
