@@ -84,6 +84,9 @@ pub fn Board.publish(edit self, fact: Fact, deadline: MonotonicTime) {
 
   claim fails == ((old self).deadline(fact) is none and (old @deadlines).size() == max_facts)
 
+  // A renewal takes no more room, so it's never necessary to refuse one.
+  claim if (old self).deadline(fact) is not none { identical(@timers, old @timers) }
+
   // Only a new fact is recorded, and a refusal changes nothing.
   claim @history.changes
     == if succeeds and (old self).deadline(fact) is none {

@@ -11,6 +11,8 @@ fn main() {
   port = settings.port("PORT") else panic("PORT isn't set")
   with_server(port, "32M", () => a_shift_ends(port))
   with_server(port, "32M", () => a_hold_is_renewed(port))
+  with_server(port, "32M", () => every_fact_can_be_renewed(port, small_fact))
+  with_server(port, "32M", () => every_fact_can_be_renewed(port, large_fact))
   for (before, after) in [(40_000, 0), (0, max_facts), (20_000, max_facts)] {
     with_server(port, "64M", () => no_expiry_is_missed(port, before, after))
   }
@@ -32,6 +34,15 @@ fn a_hold_is_renewed(port: net.Port) {
   check(request(edit customs, "PUBLISH hold R2 x-ray ttl=1h") == "OK", "there's a hold")
   _ = fill(edit gate, max_facts, n => "PUBLISH {large_fact(n)}")
   check(request(edit customs, "PUBLISH hold R2 x-ray ttl=1h") == "OK", "it's renewed")
+}
+
+// However full the broker is, each of its facts can be published again, with any lifetime.
+fn every_fact_can_be_renewed(port: net.Port, fact: fn(Int) -> Text) {
+  var gate = connect(port)
+  taken = fill(edit gate, max_facts, n => "PUBLISH {fact(n)} ttl=1h")
+  for ttl in [" ttl=1h", " ttl=1m", " ttl=2h", " ttl=3h", "", " ttl=1h"] {
+    send_all(edit gate, taken.size, at => "PUBLISH {fact(taken[at])}{ttl}")
+  }
 }
 
 // However facts and dispatchers share the memory, a dispatcher hears of an expiry or loses its
@@ -80,6 +91,8 @@ fn fill_with_dispatchers(port: net.Port) -> List<Client> {
     crowd.push(client)
   }
 }
+
+fn small_fact(n: Int) -> Text { "paperwork T{n} cleared" }
 
 fn large_fact(n: Int) -> Text { "large{" {n.zero_pad(64)}".repeat(15)}" }
 
