@@ -19,7 +19,7 @@ pub const no_deadline = MonotonicTime.distant_future()
 
 pub type Board {
   deadlines: Table<Fact, MonotonicTime> = Table(),  // It has a row for every current fact.
-  // An entry stays here when its fact is withdrawn or renewed, and is then out of date.
+  // A timer stays when its fact is withdrawn. If the fact is renewed, it's set again when it's due.
   timers: Timers = Timers(),
   pub readonly history: History = History(history_capacity),
 }
@@ -32,11 +32,11 @@ pub type Board {
   claim covers(@timers, @deadlines)
   claim @history.capacity == 200_000  // README.md says that a dispatcher may fall this far behind.
 
-// Every fact that's to expire has a timer for its current deadline.
+// Every fact that's to expire has a timer that's due by its deadline.
 spec fn covers(timers: Timers, deadlines: Table<Fact, MonotonicTime>) -> Bool {
   every fact: Fact {
     if deadlines.get(fact) is some(deadline) and deadline != no_deadline {
-      timers.pending.has((deadline, fact))
+      any due: MonotonicTime { due <= deadline and timers.pending.has((due, fact)) }
     }
   }
 }
@@ -96,16 +96,16 @@ pub fn Board.publish(edit self, fact: Fact, deadline: MonotonicTime) {
     }
 
   if @deadline(fact) is some(current) {
-    if deadline <= current { return }
-  } else {
-    if @deadlines.size() >= max_facts { fail Rejection.too_many_facts }
-    @history.add(Change { event: :published, fact })
+    if deadline > current { @deadlines.put(fact, deadline) }
+    return
   }
 
+  if @deadlines.size() >= max_facts { fail Rejection.too_many_facts }
+  @history.add(Change { event: :published, fact })
   @deadlines.put(fact, deadline)
   if deadline != no_deadline { @timers.add((deadline, fact)) }
 
-  // Without this, renewing one long-lived fact over and over would use up the memory.
+  // Without this, withdrawing and publishing a long-lived fact over and over would fill the memory.
   if @timers.size() > 2 * @deadlines.size() { @timers = timers_for(@deadlines) }
 }
 
@@ -166,7 +166,7 @@ pub fn Board.expire(edit self, now: MonotonicTime) -> Bool {
   }
 
   var count = 0
-  while @timers.first() is some((deadline, fact)) and deadline <= now {
+  while @timers.first() is some((time, fact)) and time <= now {
     invariant 0 <= count <= rows_per_change and @history.end <= old @history.end + count
     invariant covers(@timers, @deadlines)
     invariant every other: Fact {
@@ -183,15 +183,26 @@ pub fn Board.expire(edit self, now: MonotonicTime) -> Bool {
 
     if count == rows_per_change { return false }
     count += 1
-    if @deadlines.get(fact) == deadline {
+    if @deadlines.get(fact) == time {
       @deadlines.remove(fact)
       @history.add(Change { event: :expired, fact })
     }
 
-    @timers.remove_first()
+    pass_first_timer(edit @timers, @deadlines)
   }
 
   true
+}
+
+// Removes the first timer, and sets it again if its fact has been renewed.
+fn pass_first_timer(edit timers: Timers, deadlines: Table<Fact, MonotonicTime>) {
+  claim if covers(old timers, deadlines) { covers(timers, deadlines) }
+
+  (time, fact) = copy timers.first() else panic("there's a timer")
+  timers.remove_first()
+  if deadlines.get(fact) is some(deadline) and time <= deadline and deadline != no_deadline {
+    timers.add((deadline, fact))
+  }
 }
 
 fn timers_for(deadlines: Table<Fact, MonotonicTime>) -> Timers {

@@ -52,15 +52,20 @@ test "a withdrawn fact's deadline doesn't apply when it's published again" {
   expect board.story() == ["published hold", "withdrawn hold", "published hold"]
 }
 
-test "renewals don't pile up timers, or lose another fact's" {
+test "renewals and withdrawals don't pile up timers, or lose another fact's" {
   start = Clock.monotonic()
   var board = Board {}
   board.publish(fact("slot"), start + 1s)
-  for n in 0..100 { board.publish(fact("alive"), start + 1h + 1s * n) }
+  withdraws = each(false, true)
+  for n in 0..100 {
+    if withdraws and n > 0 { board.withdraw(fact("alive")) }
+    board.publish(fact("alive"), start + 1h + 1s * n)
+  }
+
   expect board.timers.size() <= 4
 
   expect board.expire(start + 2h)
-  expect board.story()[2..] == ["expired slot", "expired alive"]
+  expect board.story()[if withdraws { 200 } else { 2 }..] == ["expired slot", "expired alive"]
 }
 
 // Few facts and deadlines make for many ties, renewals and timers that are out of date.

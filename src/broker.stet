@@ -17,7 +17,8 @@ pub fn new() -> SharedState<Board> { shared_state.new(Board(), Board.visit_table
 
 // A fact with no lifetime stays until it's withdrawn.
 pub fn publish(fact: Fact, lifetime: Duration?) {
-  if not config.has_memory_for_growth() { fail Rejection.too_many_facts }
+  // A renewal is never refused, or a hold could run out for want of room.
+  if not config.has_memory_for_growth() and is_new(fact) { fail Rejection.too_many_facts }
   deadline = if lifetime is some(time) { Clock.monotonic() + time } else { board.no_deadline }
   change(state => state.publish(fact, deadline))
 }
@@ -59,6 +60,10 @@ pub fn keep_expiring_facts() {
     wait = if timer == board.no_deadline { forever } else { timer - Clock.monotonic() }
     _ = timer_moved_up.wait_until(wait, () => next_timer() < timer)
   }
+}
+
+fn is_new(fact: Fact) -> Bool {
+  shared_state.read(Shared, state => state.deadline(fact) is none)
 }
 
 fn next_timer() -> MonotonicTime { shared_state.read(Shared, state => state.next_timer()) }
