@@ -13,6 +13,7 @@ fn main() {
   with_server(port, "32M", () => a_hold_is_renewed(port))
   with_server(port, "32M", () => every_fact_can_be_renewed(port, small_fact))
   with_server(port, "32M", () => every_fact_can_be_renewed(port, large_fact))
+  with_server(port, "32M", () => loads_come_and_go(port))
   for (before, after) in [(40_000, 0), (0, max_facts), (20_000, max_facts)] {
     with_server(port, "64M", () => no_expiry_is_missed(port, before, after))
   }
@@ -43,6 +44,14 @@ fn every_fact_can_be_renewed(port: net.Port, fact: fn(Int) -> Text) {
   for ttl in [" ttl=1h", " ttl=1m", " ttl=2h", " ttl=3h", "", " ttl=1h"] {
     send_all(edit gate, taken.size, at => "PUBLISH {fact(taken[at])}{ttl}")
   }
+}
+
+// The broker never has more than one fact.
+fn loads_come_and_go(port: net.Port) {
+  var gate = connect(port)
+  send_all(edit gate, 300_000, n => {
+    "{if n % 2 == 0 { "PUBLISH" } else { "WITHDRAW" }} {small_fact(n / 2)}"
+  })
 }
 
 // However facts and dispatchers share the memory, a dispatcher hears of an expiry or loses its
