@@ -2,6 +2,7 @@
 // and PORT is a free port.
 import net
 import settings
+import tasks
 import server/listener { EndReason }
 import ./harness { Client, check, connect, request, send_all, with_server }
 
@@ -14,6 +15,11 @@ fn main() {
   with_server(port, "32M", () => every_fact_can_be_renewed(port, small_fact))
   with_server(port, "32M", () => every_fact_can_be_renewed(port, large_fact))
   with_server(port, "32M", () => loads_come_and_go(port))
+  for ending in Ending.all {
+    with_server(port, "32M", () => room_comes_back(port, small_fact, ending))
+    with_server(port, "32M", () => room_comes_back(port, large_fact, ending))
+  }
+
   for (before, after) in [(40_000, 0), (0, max_facts), (20_000, max_facts)] {
     with_server(port, "64M", () => no_expiry_is_missed(port, before, after))
   }
@@ -52,6 +58,28 @@ fn loads_come_and_go(port: net.Port) {
   send_all(edit gate, 300_000, n => {
     "{if n % 2 == 0 { "PUBLISH" } else { "WITHDRAW" }} {small_fact(n / 2)}"
   })
+}
+
+type Ending = withdrawn | withdrawn_early | expired
+
+// A full broker has every other fact end. However they do, most of their room can be used again.
+fn room_comes_back(port: net.Port, fact: fn(Int) -> Text, ending: Ending) {
+  var gate = connect(port)
+  end = Clock.monotonic() + 3s
+  taken = fill(edit gate, max_facts, n => match ending {
+    :withdrawn_early if n % 2 == 0 => "PUBLISH {fact(n)} ttl=1h"
+    :expired if n % 2 == 0 => "PUBLISH {fact(n)} {ttl_until(end)}"
+    else => "PUBLISH {fact(n)}"
+  })
+
+  leaving = taken.filter(n => n % 2 == 0)
+  if ending is :expired {
+    _ = tasks.sleep(end - Clock.monotonic() + 100ms)
+  } else {
+    send_all(edit gate, leaving.size, at => "WITHDRAW {fact(leaving[at])}")
+  }
+
+  send_all(edit gate, leaving.size * 3 / 4, n => "PUBLISH {fact(max_facts + n)}")
 }
 
 // However facts and dispatchers share the memory, a dispatcher hears of an expiry or loses its
