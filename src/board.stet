@@ -10,6 +10,9 @@ pub const max_facts = 100_000
 // A subscriber that's up to date still has room to spare if every fact goes at once.
 const history_capacity = 2 * max_facts
 
+// However short memory is, it keeps this many changes for the subscribers that are up to date.
+const least_history = 1_000
+
 // A change takes memory for each row that it edits, and is stopped if that's too much. So this is
 // the most that one change handles of a job that may be large.
 const rows_per_change = 250
@@ -17,25 +20,34 @@ const rows_per_change = 250
 // The deadline of a fact that doesn't expire.
 pub const no_deadline = MonotonicTime.distant_future()
 
+// A row repeats its key, so that a withdrawal can put that copy in the history and take no more
+// room.
+data Row { fact: Fact, deadline: MonotonicTime }
+
 pub type Board {
-  deadlines: Table<Fact, MonotonicTime> = Table(),  // It has a row for every current fact.
+  rows: Table<Fact, Row> = Table(),  // There's one for every current fact.
   // A timer stays when its fact is withdrawn. If the fact is renewed, it's set again when it's due.
   timers: Timers = Timers(),
   pub readonly history: History = History(history_capacity),
 }
-  claim @deadlines.size() <= max_facts
+  claim @rows.size() <= max_facts
+  claim every fact: Fact {
+    if @rows.get(fact) is some(row) { row.fact == fact }
+  }
   // **History.** Someone who follows the history from its start has exactly the current facts.
   claim every fact: Fact {
-    @deadlines.has(fact) == history.replay(@history.changes).has(fact)
+    @rows.has(fact) == history.replay(@history.changes).has(fact)
   }
   claim history.has_no_idle_change(@history.changes)
-  claim covers(@timers, @deadlines)
+  claim covers(@timers, @rows)
   claim @history.capacity == 200_000  // README.md says that a dispatcher may fall this far behind.
+  // And this far, always.
+  claim @history.earliest == 0 or @history.end - @history.earliest >= 1_000
 
 // Every fact that's to expire has a timer that's due by its deadline.
-spec fn covers(timers: Timers, deadlines: Table<Fact, MonotonicTime>) -> Bool {
+spec fn covers(timers: Timers, rows: Table<Fact, Row>) -> Bool {
   every fact: Fact {
-    if deadlines.get(fact) is some(deadline) and deadline != no_deadline {
+    if rows.get(fact)?.deadline is some(deadline) and deadline != no_deadline {
       any due: MonotonicTime { due <= deadline and timers.pending.has((due, fact)) }
     }
   }
@@ -58,18 +70,18 @@ pub spec fn Snapshot.is_from(self, changes: [Change]) -> Bool {
 pub fn Board.new() -> Board { Board {} }
 
 pub fn Board.visit_tables(edit self, edit visitor: Visitor) {
-  @deadlines.visit(edit visitor)
+  @rows.visit(edit visitor)
   @timers.visit_tables(edit visitor)
   @history.visit_tables(edit visitor)
 }
 
 // Returns none if the fact isn't current.
-pub fn Board.deadline(self, fact: Fact) -> MonotonicTime? { @deadlines.get(fact) }
+pub fn Board.deadline(self, fact: Fact) -> MonotonicTime? { @rows.get(fact)?.deadline }
 
 pub fn Board.snapshot(self) -> Snapshot {
   claim result.position == @history.changes.size and result.is_from(@history.changes)
 
-  Snapshot { facts: facts_of(@deadlines), position: @history.end }
+  Snapshot { facts: facts_of(@rows), position: @history.end }
 }
 
 pub fn Board.publish(edit self, fact: Fact, deadline: MonotonicTime) {
@@ -82,7 +94,7 @@ pub fn Board.publish(edit self, fact: Fact, deadline: MonotonicTime) {
     other == fact or @deadline(other) == (old self).deadline(other)
   }
 
-  claim fails == ((old self).deadline(fact) is none and (old @deadlines).size() == max_facts)
+  claim fails == ((old self).deadline(fact) is none and (old @rows).size() == max_facts)
 
   // A renewal takes no more room, so it's never necessary to refuse one.
   claim if (old self).deadline(fact) is not none { identical(@timers, old @timers) }
@@ -95,18 +107,18 @@ pub fn Board.publish(edit self, fact: Fact, deadline: MonotonicTime) {
       old @history.changes
     }
 
-  if @deadline(fact) is some(current) {
-    if deadline > current { @deadlines.put(fact, deadline) }
+  if @rows.get(fact) is some(row) {
+    if deadline > row.deadline { @rows.put(fact, Row { ..row, deadline }) }
     return
   }
 
-  if @deadlines.size() >= max_facts { fail Rejection.too_many_facts }
+  if @rows.size() >= max_facts { fail Rejection.too_many_facts }
   @history.add(Change { event: :published, fact })
-  @deadlines.put(fact, deadline)
+  @rows.put(fact, Row { fact, deadline })
   if deadline != no_deadline { @timers.add((deadline, fact)) }
 
   // Without this, withdrawing and publishing a long-lived fact over and over would fill the memory.
-  if @timers.size() > 2 * @deadlines.size() { @timers = timers_for(@deadlines) }
+  if @timers.size() > 2 * @rows.size() { @timers = timers_for(@rows) }
 }
 
 pub fn Board.withdraw(edit self, fact: Fact) {
@@ -123,9 +135,18 @@ pub fn Board.withdraw(edit self, fact: Fact) {
       old @history.changes
     }
 
-  if @deadline(fact) is none { fail Rejection.no_such_fact }
-  @deadlines.remove(fact)
-  @history.add(Change { event: :withdrawn, fact })
+  row = @rows.get(fact) else fail Rejection.no_such_fact
+  @history.add(Change { event: :withdrawn, fact: row.fact })
+  @rows.remove(fact)
+}
+
+// Frees the memory of some old changes. Returns false if there are none to spare.
+pub fn Board.forget_old_changes(edit self) -> Bool {
+  claim identical(@rows, old @rows)
+
+  if @history.size() < least_history + rows_per_change { return false }
+  for _ in 0..rows_per_change { @history.forget_oldest() }
+  true
 }
 
 // No fact expires before this.
@@ -168,7 +189,7 @@ pub fn Board.expire(edit self, now: MonotonicTime) -> Bool {
   var count = 0
   while @timers.first() is some((time, fact)) and time <= now {
     invariant 0 <= count <= rows_per_change and @history.end <= old @history.end + count
-    invariant covers(@timers, @deadlines)
+    invariant covers(@timers, @rows)
     invariant every other: Fact {
       @deadline(other) == (old self).deadline(other)
         or (@deadline(other) is none and (old self).deadline(other) is some(due) and due <= now)
@@ -183,38 +204,38 @@ pub fn Board.expire(edit self, now: MonotonicTime) -> Bool {
 
     if count == rows_per_change { return false }
     count += 1
-    if @deadlines.get(fact) == time {
-      @deadlines.remove(fact)
+    if @deadline(fact) == time {
+      @rows.remove(fact)
       @history.add(Change { event: :expired, fact })
     }
 
-    pass_first_timer(edit @timers, @deadlines)
+    pass_first_timer(edit @timers, @rows)
   }
 
   true
 }
 
 // Removes the first timer, and sets it again if its fact has been renewed.
-fn pass_first_timer(edit timers: Timers, deadlines: Table<Fact, MonotonicTime>) {
-  claim if covers(old timers, deadlines) { covers(timers, deadlines) }
+fn pass_first_timer(edit timers: Timers, rows: Table<Fact, Row>) {
+  claim if covers(old timers, rows) { covers(timers, rows) }
 
   (time, fact) = copy timers.first() else panic("there's a timer")
   timers.remove_first()
-  if deadlines.get(fact) is some(deadline) and time <= deadline and deadline != no_deadline {
+  if rows.get(fact)?.deadline is some(deadline) and time <= deadline and deadline != no_deadline {
     timers.add((deadline, fact))
   }
 }
 
-fn timers_for(deadlines: Table<Fact, MonotonicTime>) -> Timers {
-  claim covers(result, deadlines)
+fn timers_for(rows: Table<Fact, Row>) -> Timers {
+  claim covers(result, rows)
 
   var timers = Timers()
-  deadlines.each((fact, deadline) => if deadline != no_deadline { timers.add((deadline, fact)) })
+  rows.each((fact, row) => if row.deadline != no_deadline { timers.add((row.deadline, fact)) })
   timers
 }
 
-fn facts_of(deadlines: Table<Fact, MonotonicTime>) -> List<Fact> {
-  claim every fact: Fact { result.has(fact) == deadlines.has(fact) }
+fn facts_of(rows: Table<Fact, Row>) -> List<Fact> {
+  claim every fact: Fact { result.has(fact) == rows.has(fact) }
 
-  deadlines.keys()
+  rows.keys()
 }

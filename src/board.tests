@@ -96,3 +96,20 @@ test "every overdue fact expires, by deadline and then by its words" {
     expect deadlines.all((_, deadline) => board.next_timer() <= deadline)
   }
 }
+
+test "freeing memory keeps the facts, their timers and the last 1,000 changes" {
+  start = Clock.monotonic()
+  var board = Board {}
+  for n in 0..2_100 { board.publish(fact("slot {n}"), start + 1s) }
+  for n in 0..1_000 { board.withdraw(fact("slot {n}")) }
+  snapshot = board.snapshot()
+  latest = board.history.between(2_000, 3_100)
+
+  while board.forget_old_changes() {}
+  expect board.snapshot() == snapshot
+  expect board.history.between(2_000, 3_100) == latest
+  expect board.history.between(1_999, 3_100) fails history.FellBehind {}
+
+  while not board.expire(start + 1s) {}
+  expect board.snapshot().facts.is_empty()
+}

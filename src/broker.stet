@@ -18,12 +18,24 @@ pub fn new() -> SharedState<Board> { shared_state.new(Board(), Board.visit_table
 // A fact with no lifetime stays until it's withdrawn.
 pub fn publish(fact: Fact, lifetime: Duration?) {
   // A renewal is never refused, or a hold could run out for want of room.
-  if not config.has_memory_for_growth() and is_new(fact) { fail Rejection.too_many_facts }
+  if is_new(fact) and not make_room() { fail Rejection.too_many_facts }
   deadline = if lifetime is some(time) { Clock.monotonic() + time } else { board.no_deadline }
   change(state => state.publish(fact, deadline))
 }
 
-pub fn withdraw(fact: Fact) { change(state => state.withdraw(fact)) }
+pub fn withdraw(fact: Fact) {
+  _ = make_room()  // A withdrawal adds to the history too, but it's never refused.
+  change(state => state.withdraw(fact))
+}
+
+// Forgets old changes for as long as memory is short. Returns false if that isn't enough.
+fn make_room() -> Bool {
+  while not config.has_memory_for_growth() {
+    if not change(state => state.forget_old_changes()) { return false }
+  }
+
+  true
+}
 
 pub fn snapshot() -> Snapshot { shared_state.read(Shared, state => state.snapshot()) }
 

@@ -34,11 +34,13 @@ pub spec fn has_no_idle_change(changes: [Change]) -> Bool {
 pub type History {
   pub readonly capacity: Size,
   latest: Queue<Change> = Queue(),
-  pub readonly end: Int = 0,  // The position after the last change.
+  pub readonly end: Int = 0,       // The position after the last change.
+  pub readonly earliest: Int = 0,  // Changes before this position were forgotten to free memory.
   // Every change since the start, including those that have been forgotten.
   pub readonly changes: ProofOnly<List<Change>> = proof_only([]),
 }
-  claim @end == @changes.size and @latest.size() == min(@end, @capacity)
+  claim @end == @changes.size and 0 <= @earliest <= @end
+  claim @latest.size() == min(@end - @earliest, @capacity)
   claim holds(@latest, @changes[@end - @latest.size()..])
 
 spec fn holds(queue: Queue<Change>, changes: [Change]) -> Bool {
@@ -57,19 +59,19 @@ spec fn item_at(queue: Queue<Change>, at: Int) -> Change? {
 pub data FellBehind {}
 
 pub fn History.new(capacity: Size) -> History {
-  claim result.capacity == capacity and result.changes.is_empty()
+  claim result.capacity == capacity and result.changes.is_empty() and result.earliest == 0
 
   History { capacity }
 }
 
 pub fn History.visit_tables(edit self, edit visitor: Visitor) {
-  claim @changes == old @changes and @capacity == old @capacity
+  claim @changes == old @changes and @capacity == old @capacity and @earliest == old @earliest
 
   @latest.visit(edit visitor)
 }
 
 pub fn History.add(edit self, take change: Change) {
-  claim @end == old @end + 1
+  claim @end == old @end + 1 and @earliest == old @earliest
   claim @changes == old @changes + [old change] and @capacity == old @capacity
 
   @changes = proof_only(@changes + [change])
@@ -82,16 +84,36 @@ pub fn History.add(edit self, take change: Change) {
   }
 
   prove holds(longer, @changes[@end - (old @latest).size()..])
-  if @latest.size() > @capacity {
-    // Each item moves up a place. The sum wraps so that this covers the largest Int too.
-    prove item_at(longer, 0) is not none
-    @latest.pop_front()
-    prove every at: Int {
-      item_at(@latest, at) == if at == -1 { none } else { item_at(longer, at +% 1) }
-    }
+  if @latest.size() > @capacity { drop_first(edit @latest) }
+  @end += 1
+}
+
+// How many of the latest changes it has.
+pub fn History.size(self) -> Size { @latest.size() }
+
+pub fn History.forget_oldest(edit self) {
+  require @size() > 0
+
+  claim @size() == (old self).size() - 1 and @earliest == @end - @size()
+  claim @changes == old @changes and @capacity == old @capacity
+
+  drop_first(edit @latest)
+  @earliest = @end - @latest.size()
+}
+
+fn drop_first(edit queue: Queue<Change>) {
+  claim every changes: List<Change> {
+    if holds(old queue, changes) and not changes.is_empty() { holds(queue, changes[1..]) }
   }
 
-  @end += 1
+  queue.pop_front()
+
+  // Each item moves up a place. The sum wraps so that this covers the largest Int too.
+  prove if item_at(old queue, 0) is not none {
+    every at: Int {
+      item_at(queue, at) == if at == -1 { none } else { item_at(old queue, at +% 1) }
+    }
+  }
 }
 
 // Returns every change from one position up to another, or fails. It never leaves one out.
@@ -99,7 +121,7 @@ pub fn History.between(self, from: Int, to: Int) -> List<Change> {
   require from <= to <= @end
 
   claim if succeeds { result == @changes[from..to] }
-  claim fails == (from < 0 or @end - from > @capacity)
+  claim fails == (from < @earliest or @end - from > @capacity)
 
   start = @end - @latest.size()
   if from < start { fail FellBehind {} }
