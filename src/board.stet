@@ -3,7 +3,7 @@ import shared_state { Table, Visitor }
 import ./facts { Fact }
 import ./history { Change, History }
 import ./rejection { Rejection }
-import ./timers { Timers }
+import ./timers { Timer, Timers }
 
 pub const max_facts = 100_000
 
@@ -40,6 +40,10 @@ pub type Board {
   }
   claim history.has_no_idle_change(@history.changes)
   claim covers(@timers, @rows)
+  // No timer outlasts its fact, and keeps it in memory.
+  claim every timer: Timer {
+    if @timers.pending.has(timer) { @rows.has(timer.1) }
+  }
   claim @history.capacity == 200_000  // README.md says that a dispatcher may fall this far behind.
   // And this far, always.
   claim @history.earliest == 0 or @history.end - @history.earliest >= 1_000

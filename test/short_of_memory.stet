@@ -67,7 +67,7 @@ fn room_comes_back(port: net.Port, fact: fn(Int) -> Text, ending: Ending) {
   var gate = connect(port)
   end = Clock.monotonic() + 3s
   taken = fill(edit gate, max_facts, n => match ending {
-    :withdrawn_early if n % 2 == 0 => "PUBLISH {fact(n)} ttl=1h"
+    :withdrawn_early => "PUBLISH {fact(n)} ttl=1h"
     :expired if n % 2 == 0 => "PUBLISH {fact(n)} {ttl_until(end)}"
     else => "PUBLISH {fact(n)}"
   })
