@@ -3,7 +3,7 @@ import shared_state { Table, Visitor }
 import ./facts { Fact }
 import ./history { Change, History }
 import ./rejection { Rejection }
-import ./timers { Timer, Timers }
+import ./timers { Timers }
 
 pub const max_facts = 100_000
 
@@ -20,13 +20,11 @@ const rows_per_change = 250
 // The deadline of a fact that doesn't expire.
 pub const no_deadline = MonotonicTime.distant_future()
 
-// A row repeats its key, so that a withdrawal can put that copy in the history and take no more
-// room.
+// A row repeats its key, so that a renewal or a withdrawal can use that copy and take no more room.
 data Row { fact: Fact, deadline: MonotonicTime }
 
 pub type Board {
   rows: Table<Fact, Row> = Table(),  // There's one for every current fact.
-  // A timer stays when its fact is withdrawn. If the fact is renewed, it's set again when it's due.
   timers: Timers = Timers(),
   pub readonly history: History = History(history_capacity),
 }
@@ -39,21 +37,15 @@ pub type Board {
     @rows.has(fact) == history.replay(@history.changes).has(fact)
   }
   claim history.has_no_idle_change(@history.changes)
-  claim covers(@timers, @rows)
-  // No timer outlasts its fact, and keeps it in memory.
-  claim every timer: Timer {
-    if @timers.pending.has(timer) { @rows.has(timer.1) }
-  }
+  claim are_for(@timers, @rows)
   claim @history.capacity == 200_000  // README.md says that a dispatcher may fall this far behind.
   // And this far, always.
   claim @history.earliest == 0 or @history.end - @history.earliest >= 1_000
 
-// Every fact that's to expire has a timer that's due by its deadline.
-spec fn covers(timers: Timers, rows: Table<Fact, Row>) -> Bool {
-  every fact: Fact {
-    if rows.get(fact)?.deadline is some(deadline) and deadline != no_deadline {
-      any due: MonotonicTime { due <= deadline and timers.pending.has((due, fact)) }
-    }
+// There's a timer for each deadline, and none that outlasts its fact and keeps it in memory.
+spec fn are_for(timers: Timers, rows: Table<Fact, Row>) -> Bool {
+  every time: MonotonicTime, fact: Fact {
+    timers.has((time, fact)) == (time != no_deadline and rows.get(fact)?.deadline == time)
   }
 }
 
@@ -75,7 +67,6 @@ pub fn Board.new() -> Board { Board {} }
 
 pub fn Board.visit_tables(edit self, edit visitor: Visitor) {
   @rows.visit(edit visitor)
-  @timers.visit_tables(edit visitor)
   @history.visit_tables(edit visitor)
 }
 
@@ -100,9 +91,6 @@ pub fn Board.publish(edit self, fact: Fact, deadline: MonotonicTime) {
 
   claim fails == ((old self).deadline(fact) is none and (old @rows).size() == max_facts)
 
-  // A renewal takes no more room, so it's never necessary to refuse one.
-  claim if (old self).deadline(fact) is not none { identical(@timers, old @timers) }
-
   // Only a new fact is recorded, and a refusal changes nothing.
   claim @history.changes
     == if succeeds and (old self).deadline(fact) is none {
@@ -111,18 +99,18 @@ pub fn Board.publish(edit self, fact: Fact, deadline: MonotonicTime) {
       old @history.changes
     }
 
-  if @rows.get(fact) is some(row) {
-    if deadline > row.deadline { @rows.put(fact, Row { ..row, deadline }) }
-    return
+  var row = Row { fact, deadline }
+  if @rows.get(fact) is some(current) {
+    if deadline <= current.deadline { return }
+    row.fact = current.fact
+    @timers.remove((current.deadline, fact))
+  } else {
+    if @rows.size() >= max_facts { fail Rejection.too_many_facts }
+    @history.add(Change { event: :published, fact })
   }
 
-  if @rows.size() >= max_facts { fail Rejection.too_many_facts }
-  @history.add(Change { event: :published, fact })
-  @rows.put(fact, Row { fact, deadline })
-  if deadline != no_deadline { @timers.add((deadline, fact)) }
-
-  // Without this, withdrawing and publishing a long-lived fact over and over would fill the memory.
-  if @timers.size() > 2 * @rows.size() { @timers = timers_for(@rows) }
+  if deadline != no_deadline { @timers.add((deadline, row.fact)) }
+  @rows.put(row.fact, row)
 }
 
 pub fn Board.withdraw(edit self, fact: Fact) {
@@ -141,6 +129,7 @@ pub fn Board.withdraw(edit self, fact: Fact) {
 
   row = @rows.get(fact) else fail Rejection.no_such_fact
   @history.add(Change { event: :withdrawn, fact: row.fact })
+  @timers.remove((row.deadline, fact))
   @rows.remove(fact)
 }
 
@@ -155,10 +144,8 @@ pub fn Board.forget_old_changes(edit self) -> Bool {
 
 // No fact expires before this.
 pub fn Board.next_timer(self) -> MonotonicTime {
-  claim if @timers.is_in_order() {
-    every fact: Fact {
-      if @deadline(fact) is some(deadline) and deadline != no_deadline { result <= deadline }
-    }
+  claim every fact: Fact {
+    if @deadline(fact) is some(deadline) and deadline != no_deadline { result <= deadline }
   }
 
   @timers.first()?.0 else no_deadline
@@ -175,7 +162,7 @@ pub fn Board.expire(edit self, now: MonotonicTime) -> Bool {
   }
 
   // And once it's done, none stays past its deadline.
-  claim if result and @timers.is_in_order() {
+  claim if result {
     every fact: Fact { not @is_overdue(fact, now) }
   }
 
@@ -191,9 +178,9 @@ pub fn Board.expire(edit self, now: MonotonicTime) -> Bool {
   }
 
   var count = 0
-  while @timers.first() is some((time, fact)) and time <= now {
+  while @timers.first() is some((deadline, fact)) and deadline <= now {
     invariant 0 <= count <= rows_per_change and @history.end <= old @history.end + count
-    invariant covers(@timers, @rows)
+    invariant are_for(@timers, @rows)
     invariant every other: Fact {
       @deadline(other) == (old self).deadline(other)
         or (@deadline(other) is none and (old self).deadline(other) is some(due) and due <= now)
@@ -208,34 +195,12 @@ pub fn Board.expire(edit self, now: MonotonicTime) -> Bool {
 
     if count == rows_per_change { return false }
     count += 1
-    if @deadline(fact) == time {
-      @rows.remove(fact)
-      @history.add(Change { event: :expired, fact })
-    }
-
-    pass_first_timer(edit @timers, @rows)
+    @timers.remove((deadline, fact))
+    @rows.remove(fact)
+    @history.add(Change { event: :expired, fact })
   }
 
   true
-}
-
-// Removes the first timer, and sets it again if its fact has been renewed.
-fn pass_first_timer(edit timers: Timers, rows: Table<Fact, Row>) {
-  claim if covers(old timers, rows) { covers(timers, rows) }
-
-  (time, fact) = copy timers.first() else panic("there's a timer")
-  timers.remove_first()
-  if rows.get(fact)?.deadline is some(deadline) and time <= deadline and deadline != no_deadline {
-    timers.add((deadline, fact))
-  }
-}
-
-fn timers_for(rows: Table<Fact, Row>) -> Timers {
-  claim covers(result, rows)
-
-  var timers = Timers()
-  rows.each((fact, row) => if row.deadline != no_deadline { timers.add((row.deadline, fact)) })
-  timers
 }
 
 fn facts_of(rows: Table<Fact, Row>) -> List<Fact> {

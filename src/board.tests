@@ -62,7 +62,12 @@ test "renewals and withdrawals don't pile up timers, or lose another fact's" {
     board.publish(fact("alive"), start + 1h + 1s * n)
   }
 
-  expect board.timers.size() <= 4
+  var timers = copy board.timers
+  for timer in [(start + 1s, fact("slot")), (start + 1h + 99s, fact("alive"))] {
+    timers.remove(timer)
+  }
+
+  expect timers.first() is none
 
   expect board.expire(start + 2h)
   expect board.story()[if withdraws { 200 } else { 2 }..] == ["expired slot", "expired alive"]

@@ -1,3 +1,4 @@
+import runtime
 import ./helpers { fact }
 
 with Shared = new()
@@ -42,4 +43,20 @@ test "one call expires every overdue fact, however many changes that takes" {
   _ = tasks.sleep(1s)
   expire_overdue_facts()
   expect snapshot() == Snapshot { facts: [], position: 2 * count }
+}
+
+test "while memory is short, only a new fact is refused" {
+  publish(fact("hold R2"), 90s)
+  publish(fact("slot A"), 1h)
+  runtime.simulate_memory_shortage(true)
+  expect publish(fact("slot B"), none) fails :too_many_facts
+  withdraw(fact("slot A"))
+  publish(fact("hold R2"), 100s)
+
+  _ = tasks.sleep(99s)
+  expire_overdue_facts()
+  expect snapshot().facts == [fact("hold R2")]
+  _ = tasks.sleep(1s)
+  expire_overdue_facts()
+  expect not has("hold R2")
 }

@@ -1,7 +1,17 @@
 import random
 import ./helpers { fact }
 
-// This is what `is_in_order` assumes. Each step is on a copy, as it is in a change to the board.
+// The proofs cover which timers there are, and their order. This is what keeps the tree fast.
+fn Tree.is_balanced(self) -> Bool {
+  :node(node) = self else return true
+  (left, right) = (node.before.height(), node.after.height())
+  node.height == 1 + max(left, right)
+    and (left - right).abs() <= 1
+    and node.before.is_balanced()
+    and node.after.is_balanced()
+}
+
+// Each step is on a copy, as it is in a change to the board.
 test "the first timer is the earliest of those that haven't been removed" {
   start = Clock.monotonic()
   var rng = random.new(each(0..20)), timers = Timers(), pending = List<Timer>()
@@ -10,14 +20,13 @@ test "the first timer is the earliest of those that haven't been removed" {
     if step < 300 and rng.below(3) > 0 {
       timer = (start + 1s * rng.below(50), fact("slot {rng.below(3)}"))
       draft.add(timer)
-      pending.push(timer)
+      pending.push_unique(timer)
       pending.sort()
-    } else {
-      draft.remove_first()
-      if not pending.is_empty() { _ = pending.remove(0) }
+    } else if not pending.is_empty() {
+      draft.remove(pending.remove(if rng.below(2) == 0 { 0 } else { rng.below(pending.size) }))
     }
 
     timers = draft
-    expect timers.first() == pending.first() and timers.size() == pending.size
+    expect timers.first() == pending.first() and timers.tree.is_balanced()
   }
 }
