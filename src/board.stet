@@ -135,7 +135,7 @@ pub fn Board.withdraw(edit self, fact: Fact) {
 
 // Frees the memory of some old changes. Returns false if there are none to spare.
 pub fn Board.forget_old_changes(edit self) -> Bool {
-  claim identical(@rows, old @rows)
+  claim identical(@rows, old @rows) and @history.changes == old @history.changes
 
   if @history.size() < least_history + rows_per_change { return false }
   for _ in 0..rows_per_change { @history.forget_oldest() }

@@ -73,7 +73,7 @@ test "renewals and withdrawals don't pile up timers, or lose another fact's" {
   expect board.story()[if withdraws { 200 } else { 2 }..] == ["expired slot", "expired alive"]
 }
 
-// Few facts and deadlines make for many ties, renewals and timers that are out of date.
+// Few facts and deadlines make for many ties and renewals.
 test "every overdue fact expires, by deadline and then by its words" {
   var rng = random.new(each(0..50)), board = Board {}, now = Clock.monotonic()
   var deadlines = Map<Text, MonotonicTime>()

@@ -1,5 +1,5 @@
 // Runs the built server with too little memory for what its clients ask of it. PROGRAM is its path,
-// and PORT is a free port.
+// and PORT and the next one are free ports.
 import net
 import settings
 import tasks
@@ -10,25 +10,31 @@ const max_facts = 100_000
 
 fn main() {
   port = settings.port("PORT") else panic("PORT isn't set")
-  with_server(port, "32M", () => a_shift_ends(port))
-  with_server(port, "32M", () => a_hold_is_renewed(port))
-  with_server(port, "32M", () => every_fact_can_be_renewed(port, small_fact))
-  with_server(port, "32M", () => every_fact_can_be_renewed(port, large_fact))
-  with_server(port, "32M", () => loads_come_and_go(port))
-  for ending in Ending.all {
-    with_server(port, "32M", () => room_comes_back(port, small_fact, ending))
-    with_server(port, "32M", () => room_comes_back(port, large_fact, ending))
-  }
+  _ = tasks.all(() => try_expiry(port), () => try_publishing(net.Port(port + 1)))
+}
 
+fn try_expiry(port: net.Port) {
+  with_server(port, "32M", () => a_shift_ends(port))
   for (before, after) in [(40_000, 0), (0, max_facts), (20_000, max_facts)] {
     with_server(port, "64M", () => no_expiry_is_missed(port, before, after))
+  }
+}
+
+fn try_publishing(port: net.Port) {
+  with_server(port, "32M", () => a_hold_is_renewed(port))
+  with_server(port, "32M", () => loads_come_and_go(port))
+  for fact in [small_fact, large_fact] {
+    with_server(port, "32M", () => every_fact_can_be_renewed(port, fact))
+    for ending in Ending.all {
+      with_server(port, "32M", () => room_comes_back(port, fact, ending))
+    }
   }
 }
 
 // All the paperwork that the broker has room for runs out at once.
 fn a_shift_ends(port: net.Port) {
   var gate = connect(port), dispatch = connect(port)
-  end = Clock.monotonic() + 5s
+  end = Clock.monotonic() + 10s  // The publishing is over by then, even on a slow machine.
   watch_paperwork(edit dispatch, end)
   _ = fill(edit gate, max_facts, n => "PUBLISH paperwork T{n} {ttl_until(end)}")
 
