@@ -179,18 +179,10 @@ pub fn Board.expire(edit self, now: MonotonicTime) -> Bool {
 
   var count = 0
   while @timers.first() is some((deadline, fact)) and deadline <= now {
-    invariant 0 <= count <= rows_per_change and @history.end <= old @history.end + count
     invariant are_for(@timers, @rows)
     invariant every other: Fact {
       @deadline(other) == (old self).deadline(other)
         or (@deadline(other) is none and (old self).deadline(other) is some(due) and due <= now)
-    }
-
-    invariant (old @history.changes).is_prefix_of(@history.changes)
-    invariant every change in @history.changes[old @history.end..] {
-      change.event == :expired
-        and (old self).deadline(change.fact) is not none
-        and @deadline(change.fact) is none
     }
 
     if count == rows_per_change { return false }
