@@ -1,5 +1,5 @@
 // Runs the built server with too little memory for what its clients ask of it. PROGRAM is its path,
-// and PORT and the next one are free ports.
+// and PORT and the next two are free ports.
 import net
 import settings
 import tasks
@@ -10,7 +10,16 @@ const max_facts = 100_000
 
 fn main() {
   port = settings.port("PORT") else panic("PORT isn't set")
-  _ = tasks.all(() => try_expiry(port), () => try_publishing(net.Port(port + 1)))
+  with_server(port, "32M", () => a_hold_is_renewed(port))
+  for some_stay in [false, true] {
+    with_server(port, "32M", () => loads_come_and_go(port, some_stay))
+  }
+
+  _ = tasks.all(
+    () => try_expiry(port),
+    () => try_publishing(net.Port(port + 1), small_fact),
+    () => try_publishing(net.Port(port + 2), large_fact),
+  )
 }
 
 fn try_expiry(port: net.Port) {
@@ -20,14 +29,10 @@ fn try_expiry(port: net.Port) {
   }
 }
 
-fn try_publishing(port: net.Port) {
-  with_server(port, "32M", () => a_hold_is_renewed(port))
-  with_server(port, "32M", () => loads_come_and_go(port))
-  for fact in [small_fact, large_fact] {
-    with_server(port, "32M", () => every_fact_can_be_renewed(port, fact))
-    for ending in Ending.all {
-      with_server(port, "32M", () => room_comes_back(port, fact, ending))
-    }
+fn try_publishing(port: net.Port, fact: fn(Int) -> Text) {
+  with_server(port, "32M", () => every_fact_can_be_renewed(port, fact))
+  for ending in Ending.all {
+    with_server(port, "32M", () => room_comes_back(port, fact, ending))
   }
 }
 
@@ -58,11 +63,12 @@ fn every_fact_can_be_renewed(port: net.Port, fact: fn(Int) -> Text) {
   }
 }
 
-// The broker never has more than one fact.
-fn loads_come_and_go(port: net.Port) {
+// None of the facts stays, or one in three does, which is about half of what the broker can hold.
+fn loads_come_and_go(port: net.Port, some_stay: Bool) {
   var gate = connect(port)
   send_all(edit gate, 300_000, n => {
-    "{if n % 2 == 0 { "PUBLISH" } else { "WITHDRAW" }} {small_fact(n / 2)}"
+    is_published = n % 2 == 0 or (some_stay and n % 6 == 1)
+    "{if is_published { "PUBLISH" } else { "WITHDRAW" }} {small_fact(n / 2)}"
   })
 }
 
@@ -71,7 +77,7 @@ type Ending = withdrawn | withdrawn_early | expired
 // A full broker has every other fact end. However they do, most of their room can be used again.
 fn room_comes_back(port: net.Port, fact: fn(Int) -> Text, ending: Ending) {
   var gate = connect(port)
-  end = Clock.monotonic() + 3s
+  end = Clock.monotonic() + 10s  // The broker has to be full before any room is freed.
   taken = fill(edit gate, max_facts, n => match ending {
     :withdrawn_early => "PUBLISH {fact(n)} ttl=1h"
     :expired if n % 2 == 0 => "PUBLISH {fact(n)} {ttl_until(end)}"
