@@ -25,6 +25,7 @@ data Row { fact: Fact, deadline: MonotonicTime }
 
 pub type Board {
   rows: Table<Fact, Row> = Table(),  // There's one for every current fact.
+  most_rows: Size = 0,               // The most that there have ever been.
   timers: Timers = Timers(),
   pub readonly history: History = History(history_capacity),
 }
@@ -73,6 +74,8 @@ pub fn Board.visit_tables(edit self, edit visitor: Visitor) {
 // Returns none if the fact isn't current.
 pub fn Board.deadline(self, fact: Fact) -> MonotonicTime? { @rows.get(fact)?.deadline }
 
+pub fn Board.has_been_fuller(self) -> Bool { @rows.size() < @most_rows }
+
 pub fn Board.snapshot(self) -> Snapshot {
   claim result.position == @history.changes.size and result.is_from(@history.changes)
 
@@ -111,6 +114,7 @@ pub fn Board.publish(edit self, fact: Fact, deadline: MonotonicTime) {
 
   if deadline != no_deadline { @timers.add((deadline, row.fact)) }
   @rows.put(row.fact, row)
+  @most_rows = max(@most_rows, @rows.size())
 }
 
 pub fn Board.withdraw(edit self, fact: Fact) {

@@ -1,7 +1,7 @@
 // Shares the board among the connections, and keeps it in step with the clock.
+import runtime
 import shared_state { SharedState }
 import tasks
-import server/config
 import ./board { Board, Snapshot }
 import ./facts { Fact }
 import ./history { Change }
@@ -18,23 +18,14 @@ pub fn new() -> SharedState<Board> { shared_state.new(Board(), Board.visit_table
 // A fact with no lifetime stays until it's withdrawn.
 pub fn publish(fact: Fact, lifetime: Duration?) {
   // A renewal is never refused, or a hold could run out for want of room.
-  if is_new(fact) and not make_room() { fail Rejection.too_many_facts }
+  if is_new(fact) and not make_room_for_a_fact() { fail Rejection.too_many_facts }
   deadline = if lifetime is some(time) { Clock.monotonic() + time } else { board.no_deadline }
   change(state => state.publish(fact, deadline))
 }
 
 pub fn withdraw(fact: Fact) {
-  _ = make_room()  // A withdrawal adds to the history too, but it's never refused.
+  trim_history()  // A withdrawal adds to the history too, but it's never refused.
   change(state => state.withdraw(fact))
-}
-
-// Forgets old changes for as long as memory is short. Returns false if that isn't enough.
-fn make_room() -> Bool {
-  while not config.has_memory_for_growth() {
-    if not change(state => state.forget_old_changes()) { return false }
-  }
-
-  true
 }
 
 pub fn snapshot() -> Snapshot { shared_state.read(Shared, state => state.snapshot()) }
@@ -88,4 +79,29 @@ fn change<R: Owned, E>(apply: pure fn(edit Board) -> R fails E uses nothing) -> 
     if state.next_timer() < timer { tx.wake_all(timer_moved_up) }
     outcome
   })
+}
+
+// ## Memory
+// The runtime counts a page as used while anything is left on it, so room that's freed here and
+// there can be used again but doesn't show. At 75%, a change that adds a row panics.
+
+// Returns false if there's none to be had.
+fn make_room_for_a_fact() -> Bool {
+  trim_history()
+
+  // A fact that takes the place of an earlier one probably fits in its room.
+  is_replacement = shared_state.read(Shared, state => state.has_been_fuller())
+  memory_percent() < if is_replacement { 73 } else { 70 }
+}
+
+// This starts early, so that the history alone never takes memory to where facts are refused.
+fn trim_history() {
+  while memory_percent() >= 60 and change(state => state.forget_old_changes()) {}
+}
+
+// How much of the process's limit is in use, apart from what belongs to connections.
+fn memory_percent() -> Int {
+  limit = runtime.read(:memory_limit) else return 0
+  used = runtime.read(:memory_long_lived) else return 0
+  100 * used / limit
 }
