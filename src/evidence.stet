@@ -5,7 +5,7 @@ import ./patterns { JoinKey, Pattern, Reading, Values }
 
 pub type Evidence {
   pub readonly pattern: Pattern,
-  // Facts that differ only where the pattern has a `_` give the same reading.
+  // Facts that differ only where the pattern has `_` or `*` give the same reading.
   sources: Index<Reading, Fact> = Index(),
   readings: Index<JoinKey, Values> = Index(),
   // Every current fact, whether or not it fits.

@@ -2,7 +2,7 @@ import ./helpers { fact }
 
 test "a reading lasts until the last fact that gives it is gone" {
   var names: List<Text> = ["tractor"]
-  var holds = Evidence(Pattern([:word("hold"), :variable("tractor"), :anything], edit names))
+  var holds = Evidence(Pattern([:word("hold"), :variable("tractor"), :anything], false, edit names))
   brakes = fact("hold T7 brakes")
   lights = fact("hold T7 lights")
   reading = Reading { key: holds.pattern.key(["T7"]), new_values: [] }

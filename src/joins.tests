@@ -3,7 +3,7 @@ import ./helpers { fact }
 // The step `WORD ?tractor LAST`, after one that has found ?tractor.
 fn step(word: Str, last: patterns.Term, is_negated: Bool) -> Join {
   var names: List<Text> = ["tractor"]
-  Join(Pattern([:word(word), :variable("tractor"), last], edit names), is_negated)
+  Join(Pattern([:word(word), :variable("tractor"), last], false, edit names), is_negated)
 }
 
 fn updates(values: Str, passes: Bool) -> Updates {

@@ -76,7 +76,7 @@ test "a client is told why its connection ends" {
 }
 
 const ready = "SUBSCRIBE ready driver ?driver ?tractor, tractor ?tractor ok, "
-  + "hitched ?tractor ?trailer, paperwork ?trailer cleared, not hold ?trailer _"
+  + "hitched ?tractor ?trailer, paperwork ?trailer cleared, not hold ?trailer *"
 
 const load = "ready driver=ana tractor=T7 trailer=R2"
 
@@ -158,6 +158,59 @@ test "a renewal announces nothing, and setting the date doesn't expire a fact" {
     expect receive("dispatch") == "UNMATCH up who=gate because expired alive gate"
   })
 }
+
+// ## Patterns that end with *
+
+test "a hold that's ruled out with * blocks a load, however many words it has" {
+  with_server(() => {
+    expect send("both", "SUBSCRIBE ready paperwork ?r cleared, not hold ?r *") == "OK"
+    expect send("both", "PUBLISH paperwork R2 cleared") == "MATCH ready r=R2\nOK"
+    expect send("both", "PUBLISH hold R2") == "UNMATCH ready r=R2 because published hold R2\nOK"
+    expect send("both", "PUBLISH hold R2 secondary inspection") == "OK"
+    expect send("both", "WITHDRAW hold R2") == "OK"
+    expect send("both", "WITHDRAW hold R2 secondary inspection") == "MATCH ready r=R2\nOK"
+    publish("both", ["hold", "hold R22", "hold R3 R2"])
+
+    for count in 0..=14 {
+      hold = "hold R2{" more".repeat(count)}"
+      expect send("both", "PUBLISH {hold}") == "UNMATCH ready r=R2 because published {hold}\nOK"
+      expect send("both", "WITHDRAW {hold}") == "MATCH ready r=R2\nOK"
+    }
+  })
+}
+
+test "facts that differ only at the * make one match, until the last of them goes" {
+  with_server(() => {
+    expect send(
+      "both",
+      "PUBLISH hold R2 x ray\nPUBLISH hold R2\nPUBLISH hold R1 dog ttl=1s\nSUBSCRIBE held hold ?r *",
+    ).lines() == ["OK", "OK", "OK", "MATCH held r=R1", "MATCH held r=R2", "OK"]
+    wait(1s)
+    expect receive("both") == "UNMATCH held r=R1 because expired hold R1 dog"
+    expect send("both", "WITHDRAW hold R2") == "OK"
+    expect send("both", "WITHDRAW hold R2 x ray")
+      == "UNMATCH held r=R2 because withdrawn hold R2 x ray\nOK"
+  })
+}
+
+test "a _ before the * still needs its word" {
+  with_server(() => {
+    expect send("both", "SUBSCRIBE why hold ?r _ *") == "OK"
+    expect send("both", "PUBLISH hold R2") == "OK"
+    expect send("both", "PUBLISH hold R2 x-ray") == "MATCH why r=R2\nOK"
+    expect send("both", "PUBLISH hold R3{" more".repeat(14)}") == "MATCH why r=R3\nOK"
+  })
+}
+
+test "a pattern without * only fits facts with as many words" {
+  with_server(() => {
+    expect send("both", "SUBSCRIBE old paperwork ?r cleared, not hold ?r _") == "OK"
+    expect send("both", "PUBLISH paperwork R2 cleared") == "MATCH old r=R2\nOK"
+    publish("both", ["hold R2", "hold R2 x ray"])
+  })
+}
+
+// ## Random sessions and races
 
 // A tick is long beside the time that all of a test's requests take, and a ttl ends in the middle
 // of one, so the model needn't know exactly when a request arrives.

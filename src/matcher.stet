@@ -154,6 +154,26 @@ pub proof fn a_hold_always_blocks(
   claim not matcher.matches.has(values)
 }
 
+// **Any further words.** If `not hold ?trailer` would rule out the `start` of a hold, then
+// `not hold ?trailer *` rules out the hold, whatever follows.
+pub proof fn further_words_never_hide_a_hold(
+  matcher: Matcher,
+  values: Values,
+  clauses: [queries.Clause],
+  clause: queries.Clause,
+  start: Fact,
+  hold: Fact,
+) {
+  require not matcher.has_given_up and matcher.facts.has(hold) and start.is_prefix_of(hold)
+  require matcher.query.is_made_of(clauses) and clauses.has(clause)
+  require clause.is_negated and clause.is_open
+  require patterns.spells(clause.terms, false, matcher.query.names, values, start)
+
+  claim not matcher.matches.has(values)
+
+  queries.means_what_was_written(matcher.query, clauses, values, matcher.facts)
+}
+
 // **Order.** The matches depend on which facts there are, and not on how they came to be there.
 pub proof fn history_is_ignored(a: Matcher, b: Matcher) {
   require not a.has_given_up and not b.has_given_up

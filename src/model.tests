@@ -11,12 +11,22 @@ pub fn random_fact(edit rng: Rng) -> Text { random_words(edit rng, words) }
 
 pub fn random_patterns(edit rng: Rng) -> List<Text> {
   terms = variables + variables + ["a", "_"]
-  var patterns = List.filled_by(1 + rng.below(3), _ => random_words(edit rng, terms))
+  var patterns = List.filled_by(1 + rng.below(3), _ => random_pattern(edit rng, terms))
 
   bound = terms.filter(term => not variables.has(term) or patterns.any(p => p.contains(term)))
-  for _ in 0..rng.below(3) { patterns.push("not {random_words(edit rng, bound)}") }
+  for _ in 0..rng.below(3) { patterns.push("not {random_pattern(edit rng, bound)}") }
   rng.shuffle(edit patterns)
   patterns
+}
+
+// A `*` comes after the last word, or takes its place.
+fn random_pattern(edit rng: Rng, terms: [Text]) -> Text {
+  text = random_words(edit rng, terms)
+  match rng.below(6) {
+    0 => "{text} *"
+    1 => "{text.cut_last(' ').0} *"
+    else => text
+  }
 }
 
 fn random_words(edit rng: Rng, choices: [Text]) -> Text {
@@ -95,9 +105,10 @@ fn Model.matches(self, patterns: [Text]) -> List<Text> {
 
 fn Model.is_true(self, pattern: Str) -> Bool {
   if pattern.strip_prefix("not ") is some(rest) { return not @is_true(rest) }
-  wanted = pattern.words().list()
+  wanted = pattern.trim_suffix(" *").words().list()
   @published.any(each => {
-    found = each.fact.words().list()
+    var found = each.fact.words().list()
+    if pattern.ends_with(" *") { found.truncate(wanted.size) }
     found.size == wanted.size and every at, word in wanted { word == "_" or word == found[at] }
   })
 }

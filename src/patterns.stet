@@ -6,17 +6,24 @@ import ./facts { Fact }
 pub type Term = word(Text) | variable(Text) | anything
 
 // The meaning of a pattern as it was written: it spells this fact, if each of `names` stands for
-// the word at the same place in `values`.
-pub spec fn spells(terms: [Term], names: [Text], values: [Text], fact: Fact) -> Bool {
-  fact.size == terms.size and every place, term in terms {
-    match term {
-      :word(word) => fact[place] == word
-      :variable(name) => any at in 0..names.size {
-        names[at] == name and at < values.size and values[at] == fact[place]
+// the word at the same place in `values`. An open pattern has `*` after its terms.
+pub spec fn spells(
+  terms: [Term],
+  is_open: Bool,
+  names: [Text],
+  values: [Text],
+  fact: Fact,
+) -> Bool {
+  (if is_open { fact.size >= terms.size } else { fact.size == terms.size })
+    and every place, term in terms {
+      match term {
+        :word(word) => fact[place] == word
+        :variable(name) => any at in 0..names.size {
+          names[at] == name and at < values.size and values[at] == fact[place]
+        }
+        :anything => true
       }
-      :anything => true
     }
-  }
 }
 
 pub spec fn are_distinct(names: [Text]) -> Bool {
@@ -39,6 +46,7 @@ pub data Reading { key: JoinKey, new_values: Values }
 
 pub type Pattern {
   slots: List<Slot>,
+  is_open: Bool,                   // Whether a fact may have further words.
   pub readonly known_count: Size,  // Variables with lower numbers come from earlier patterns.
   new_places: List<Size>,          // Where each of the others first appears.
 }
@@ -50,9 +58,9 @@ pub type Pattern {
   }
 
 // `names` has the variables of the patterns before this one, and this one's new ones are added.
-pub fn Pattern.new(terms: [Term], edit names: List<Text>) -> Pattern {
+pub fn Pattern.new(terms: [Term], is_open: Bool, edit names: List<Text>) -> Pattern {
   claim result.known_count == old names.size and result.variable_count() == names.size
-  claim result.is_numbering_of(terms, names)
+  claim result.is_numbering_of(terms, is_open, names)
   claim (old names).is_prefix_of(names)
   claim if are_distinct(old names) { are_distinct(names) }
   claim every name: Text {
@@ -81,12 +89,12 @@ pub fn Pattern.new(terms: [Term], edit names: List<Text>) -> Pattern {
     }
   }
 
-  Pattern { slots, known_count, new_places }
+  Pattern { slots, is_open, known_count, new_places }
 }
 
 // Whether this has the same words and blanks as `terms`, and each variable's place in `names`.
-pub spec fn Pattern.is_numbering_of(self, terms: [Term], names: [Text]) -> Bool {
-  @slots.size == terms.size and every place, slot in @slots {
+pub spec fn Pattern.is_numbering_of(self, terms: [Term], is_open: Bool, names: [Text]) -> Bool {
+  @slots.size == terms.size and @is_open == is_open and every place, slot in @slots {
     match slot {
       :word(word) => terms[place] == :word(word)
       :variable(number) => number < names.size and terms[place] == :variable(names[number])
@@ -100,13 +108,14 @@ pub fn Pattern.variable_count(self) -> Int { @known_count + @new_places.size }
 
 // The meaning of a pattern: with these values for its variables, it spells this fact.
 pub spec fn Pattern.describes(self, values: [Text], fact: Fact) -> Bool {
-  fact.size == @slots.size and every place, slot in @slots {
-    match slot {
-      :word(word) => fact[place] == word
-      :variable(number) => number < values.size and fact[place] == values[number]
-      :anything => true
+  (if @is_open { fact.size >= @slots.size } else { fact.size == @slots.size })
+    and every place, slot in @slots {
+      match slot {
+        :word(word) => fact[place] == word
+        :variable(number) => number < values.size and fact[place] == values[number]
+        :anything => true
+      }
     }
-  }
 }
 
 pub spec fn Pattern.is_found(self, values: [Text], current: SpecSet<Fact>) -> Bool {
@@ -147,7 +156,7 @@ pub fn Pattern.read(self, fact: Fact) -> Reading? {
 
   claim if result is some(reading) { @known_count + reading.new_values.size == @variable_count() }
 
-  if fact.size != @slots.size { return none }
+  if fact.size < @slots.size or (fact.size > @slots.size and not @is_open) { return none }
   for place, slot in @slots {
     match slot {
       :word(word) => if fact[place] != word { return none }

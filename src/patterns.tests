@@ -3,7 +3,11 @@ import ./helpers { fact }
 // `hitched ?tractor ?trailer _`, after a pattern that has found ?driver and ?tractor.
 fn hitched() -> Pattern {
   var names: List<Text> = ["driver", "tractor"]
-  Pattern([:word("hitched"), :variable("tractor"), :variable("trailer"), :anything], edit names)
+  Pattern(
+    [:word("hitched"), :variable("tractor"), :variable("trailer"), :anything],
+    false,
+    edit names,
+  )
 }
 
 test "a fact has the same key as the values that it can join" {
@@ -20,7 +24,7 @@ test "a fact has to have the pattern's words, and as many" {
 
 test "a variable that appears twice needs the same word twice" {
   var names = List<Text>()
-  twice = Pattern([:variable("x"), :variable("y"), :variable("x")], edit names)
+  twice = Pattern([:variable("x"), :variable("y"), :variable("x")], false, edit names)
   expect names == ["x", "y"]
   expect twice.read(fact("a b a"))?.new_values == ["a", "b"]
   expect twice.read(fact("a b b")) is none

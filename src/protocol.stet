@@ -50,7 +50,7 @@ fn parse_fact(words: [Str]) -> Fact {
   Frozen.of(words.map(word => parse_word(word)))
 }
 
-// Reads patterns such as `tractor ?t, not hold ?t _`.
+// Reads patterns such as `tractor ?t, not hold ?t *`.
 pub fn parse_query(text: Str) -> Query {
   claim if succeeds { asks_for(result, text) }
 
@@ -67,7 +67,9 @@ fn parse_clause(text: Str) -> Clause {
   is_negated = words.first() is some(first) and is_not(first)
   pattern = if is_negated { words[1..] } else { words }
   check_shape(pattern)
-  Clause { terms: pattern.map(word => parse_term(word)), is_negated }
+  is_open = pattern.size > 1 and pattern[pattern.size - 1] == "*"
+  terms = if is_open { pattern[..pattern.size - 1] } else { pattern }
+  Clause { terms: terms.map(word => parse_term(word)), is_open, is_negated }
 }
 
 fn parse_term(word: Str) -> Term {
@@ -142,7 +144,8 @@ spec fn are_written_as(clauses: [Clause], parts: [[u8]]) -> Bool {
 
 spec fn is_clause_written_as(clause: Clause, words: [[u8]]) -> Bool {
   start = if clause.is_negated { 1 } else { 0 }
-  words.size == start + clause.terms.size
+  words.size == start + clause.terms.size + (if clause.is_open { 1 } else { 0 })
+    and clause.is_open == (words.size > 0 and words[words.size - 1] == "*")
     and clause.is_negated == (words.size > 0 and words[0].equals_no_case_ascii("not"))
     and every at, term in clause.terms { is_term_written_as(term, words[start + at]) }
 }
@@ -151,7 +154,7 @@ spec fn is_term_written_as(term: Term, word: [u8]) -> Bool {
   match term {
     :anything => word == "_"
     :variable(name) => word == "?" + name
-    :word(text) => word == text and word != "_" and word.first() != '?'
+    :word(text) => word == text and word != "_" and word != "*" and word.first() != '?'
   }
 }
 

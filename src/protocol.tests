@@ -30,6 +30,19 @@ test "a word can't pass for a part of the protocol" {
   expect parse("PUBLISH hold {word}") fails :bad_word
 }
 
+test "a * can only be the last of a pattern's words, and not the only one" {
+  expect parse(
+    "SUBSCRIBE s {each("hold * R2", "hold * *", "hold R*", "*", "a, not *")}"
+  ) fails :bad_word
+  expect parse(each("PUBLISH hold *", "WITHDRAW hold *", "SUBSCRIBE * hold")) fails :bad_word
+}
+
+test "a * counts among a pattern's 16 words" {
+  start = each("SUBSCRIBE s", "SUBSCRIBE s b, not")
+  expect parse("{start}{" a".repeat(15)} *") is :subscribe(_, _)
+  expect parse("{start}{" a".repeat(16)} *") fails :bad_fact
+}
+
 test "any line is parsed or rejected" (line: List<u8>) {
   _ = parse(concat([each("", "PUBLISH ", "WITHDRAW ", "SUBSCRIBE ok "), line])) catch _ {}
 }

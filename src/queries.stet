@@ -3,8 +3,8 @@ import ./facts { Fact }
 import ./patterns { Pattern, Term, Values }
 import ./rejection { Rejection }
 
-// A pattern as it was written, with or without `not`.
-pub data Clause { terms: List<Term>, is_negated: Bool }
+// A pattern as it was written, with or without `not`. If it's open, its terms were followed by `*`.
+pub data Clause { terms: List<Term>, is_open: Bool, is_negated: Bool }
 
 // The meaning of a subscription as it was written. With a word for each name, each plain pattern
 // spells a current fact, and no negated one does.
@@ -16,7 +16,7 @@ pub spec fn are_met(
 ) -> Bool {
   values.size == names.size and every clause in clauses {
     clause.is_negated != any fact: Fact {
-      current.has(fact) and patterns.spells(clause.terms, names, values, fact)
+      current.has(fact) and patterns.spells(clause.terms, clause.is_open, names, values, fact)
     }
   }
 }
@@ -106,7 +106,7 @@ pub spec fn Query.is_made_of(self, clauses: [Clause]) -> Bool {
 }
 
 spec fn Condition.is_made_of(self, clause: Clause, names: [Text]) -> Bool {
-  @is_negated == clause.is_negated and @pattern.is_numbering_of(clause.terms, names)
+  @is_negated == clause.is_negated and @pattern.is_numbering_of(clause.terms, clause.is_open, names)
 }
 
 // **Meaning.** A query asks for just what was written, in whatever order it's joined.
@@ -121,7 +121,8 @@ pub proof fn means_what_was_written(
   claim query.is_satisfied(values, current) == are_met(clauses, query.names, values, current)
   claim every fact: Fact, is_arrival: Bool {
     query.is_upset_by(values, fact, is_arrival) == any clause in clauses {
-      patterns.spells(clause.terms, query.names, values, fact) and clause.is_negated == is_arrival
+      patterns.spells(clause.terms, clause.is_open, query.names, values, fact)
+        and clause.is_negated == is_arrival
     }
   }
 
@@ -129,7 +130,7 @@ pub proof fn means_what_was_written(
     if condition.is_made_of(clause, query.names) {
       every fact: Fact {
         condition.pattern.describes(values, fact)
-          == patterns.spells(clause.terms, query.names, values, fact)
+          == patterns.spells(clause.terms, clause.is_open, query.names, values, fact)
       }
     }
   }
@@ -151,7 +152,7 @@ pub fn Query.new(clauses: [Clause]) -> Query {
     invariant every done in 0..at { conditions[done].is_made_of(ordered[done], names) }
     invariant every name: Text { names.has(name) == is_bound(ordered[..at], name) }
 
-    pattern = Pattern(clause.terms, edit names)
+    pattern = Pattern(clause.terms, clause.is_open, edit names)
 
     // This is most likely a misspelling, which would make the pattern rule out the wrong facts.
     if clause.is_negated and names.size > pattern.known_count { fail Rejection.unbound_variable }
