@@ -50,9 +50,11 @@ spec fn are_for(timers: Timers, rows: Table<Fact, Row>) -> Bool {
   }
 }
 
-// Whether this fact is still there at a time when it should be gone.
-pub spec fn Board.is_overdue(self, fact: Fact, now: MonotonicTime) -> Bool {
-  @deadline(fact) is some(deadline) and deadline != no_deadline and deadline <= now
+// Whether no fact is still there at a time when it should be gone.
+pub spec fn Board.has_none_overdue(self, now: MonotonicTime) -> Bool {
+  every fact: Fact {
+    if @deadline(fact) is some(deadline) { deadline == no_deadline or now < deadline }
+  }
 }
 
 // The facts as they were at one position in the history.
@@ -166,9 +168,7 @@ pub fn Board.expire(edit self, now: MonotonicTime) -> Bool {
   }
 
   // And once it's done, none stays past its deadline.
-  claim if result {
-    every fact: Fact { not @is_overdue(fact, now) }
-  }
+  claim if result { @has_none_overdue(now) }
 
   // However many are due, a change stays small enough to be made when memory is short.
   claim @history.end <= old @history.end + rows_per_change

@@ -42,6 +42,12 @@ pub fn changes_between(from: Int, to: Int) -> List<Change> {
 }
 
 pub fn expire_overdue_facts() {
+  // **Overdue.** However many facts are due, it only returns once it has seen that none is left.
+  claim any Clock.monotonic() returned now {
+    (any Board.next_timer(state) returned _ { state.has_none_overdue(now) })
+      or (any Board.expire(state, _) returned _ { state.has_none_overdue(now) })
+  }
+
   now = Clock.monotonic()
   if next_timer() > now { return }
   while not change(state => state.expire(now)) {}

@@ -372,6 +372,15 @@ test "while the timer is late, a new dispatcher isn't told of an overdue fact" {
   })
 }
 
+test "while the timer is late, a new dispatcher isn't told of any of 600 overdue facts" {
+  scenarios.run(main_without_timer, () => {
+    publishing = List.filled_by(600, n => "PUBLISH slot {n} ttl=10s").join("\n")
+    expect send("gate", publishing).lines() == List.filled(600, "OK")
+    wait(20s)
+    expect send("dispatch", "SUBSCRIBE free slot ?s") == "OK"
+  })
+}
+
 // The expiry lands after the connection's last catch-up, and before its SUBSCRIBE's snapshot.
 test "older subscriptions hear a change that's just before a SUBSCRIBE, and the new one doesn't" {
   scenarios.run(main_without_timer, () => {

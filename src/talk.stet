@@ -116,6 +116,11 @@ fn Client.run(edit self, edit connection: Connection, request: Request) {
   claim if succeeds or fails Rejection(_) { @has_kept_in_step(old self) }
 
   // The timer may be late, and a request mustn't see or renew a fact whose time is up.
+  claim before broker.publish(_, _) { broker.expire_overdue_facts returned _ }
+  claim before broker.withdraw(_) { broker.expire_overdue_facts returned _ }
+  claim before broker.snapshot() { broker.expire_overdue_facts returned _ }
+  claim if succeeds { broker.expire_overdue_facts returned _ }
+
   broker.expire_overdue_facts()
   match request {
     :publish(fact, lifetime) => broker.publish(fact, lifetime)
