@@ -1,8 +1,12 @@
 // These tests run the real main on a simulated network and clock, so a wait takes no time and a
 // race can be repeated.
 import random
+import shared_state { Visitor }
+import sim
 import tasks
 import server/scenarios { checkpoint, close, move_clock, send_sigterm, wait, write_bytes }
+import ./board { Board }
+import ./helpers
 import ./model { Model }
 
 with scenarios
@@ -314,15 +318,38 @@ test "a dispatcher hears news partway through a request, and hears of a shutdown
 // The broker with a timer that's as late as it can be: only a request can expire a fact.
 fn main_without_timer() -> u8 {
   with Shared = broker.new() {
-    _ = listener.serve(
-      "127.0.0.1",
-      scenarios.port,
-      talk.options,
-      _ => {},
-      connection => talk.handle_connection(edit connection),
-      talk.send_goodbye,
-    )
+    serve_beside(() => {})
   }
+}
+
+// The broker with its real timer, which fails at every attempt to expire `slot A ttl=10s`. So that
+// only the timer fails, it has that fact on a board of its own.
+fn main_with_failing_timer() -> u8 {
+  var own = Board()
+  deadline = Clock.monotonic() + 10s
+  own.publish(helpers.fact("slot A"), deadline) catch _ { panic("it has room") }
+  with Shared = broker.new() {
+    serve_beside(() => {
+      with Shared = shared_state.new(own, stop_any_expiry) { broker.keep_expiring_facts() }
+    })
+  }
+}
+
+fn stop_any_expiry(edit state: Board, edit visitor: Visitor) {
+  if state.history.end > 1 { panic("there's no memory for this change") }
+  state.visit_tables(edit visitor)
+}
+
+fn serve_beside(background: concurrent fn()) -> u8 {
+  _ = listener.serve(
+    "127.0.0.1",
+    scenarios.port,
+    talk.options,
+    _ => {},
+    connection => talk.handle_connection(edit connection),
+    talk.send_goodbye,
+    background: background,
+  )
 
   0
 }
@@ -348,6 +375,20 @@ test "when the timer gives up and wakes a dispatcher, its own connection expires
   with_overdue_slot(() => {
     broker.news_arrived.wake_all()
     expect receive("dispatch") == slot_expired
+  })
+}
+
+test "when every attempt of the timer fails, a silent dispatcher still hears of the expiry" {
+  sim.allow_panics(10)
+  scenarios.run(main_with_failing_timer, () => {
+    since = checkpoint()
+    publish("gate", ["slot A ttl=10s"])
+    expect send("dispatch", "SUBSCRIBE free slot ?s") == "MATCH free s=A\nOK"
+    wait(8s)
+    expect receive("dispatch") == ""
+    wait(3s)
+    expect receive("dispatch") == slot_expired
+    expect since.log_lines().count(line => line.contains("couldn't expire facts")) > 1
   })
 }
 
