@@ -42,6 +42,8 @@ pub type Board {
   claim @history.capacity == 200_000  // README.md says that a dispatcher may fall this far behind.
   // And this far, always.
   claim @history.earliest == 0 or @history.end - @history.earliest >= 1_000
+  // Only one method shortens that, and main.stet says when it may be called.
+  claim every method except [forget_old_changes] { @history.earliest == old @history.earliest }
 
 // There's a timer for each deadline, and none that outlasts its fact and keeps it in memory.
 spec fn are_for(timers: Timers, rows: Table<Fact, Row>) -> Bool {
@@ -66,7 +68,11 @@ pub spec fn Snapshot.is_from(self, changes: [Change]) -> Bool {
   }
 }
 
-pub fn Board.new() -> Board { Board {} }
+pub fn Board.new() -> Board {
+  claim result.history.earliest == 0
+
+  Board {}
+}
 
 pub fn Board.visit_tables(edit self, edit visitor: Visitor) {
   @rows.visit(edit visitor)

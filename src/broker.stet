@@ -4,7 +4,7 @@ import shared_state { SharedState }
 import tasks
 import ./board { Board, Snapshot }
 import ./facts { Fact }
-import ./history { Change }
+import ./history { Change, History }
 import ./rejection { Rejection }
 
 pub shared port Shared = SharedState<Board>
@@ -102,11 +102,20 @@ fn make_room_for_a_fact() -> Bool {
 
 // This starts early, so that the history alone never takes memory to where facts are refused.
 fn trim_history() {
+  // **Behind.** Unless memory is short, a dispatcher may fall the whole 200,000 changes behind.
+  claim before History.forget_oldest(_) { last memory_percent returned percent and percent >= 60 }
+
   while memory_percent() >= 60 and change(state => state.forget_old_changes()) {}
 }
 
 // How much of the process's limit is in use, apart from what belongs to connections.
 fn memory_percent() -> Int {
+  claim result == 0 or any runtime.read(what) returned some(limit) {
+    what == :memory_limit and any runtime.read(other) returned some(used) {
+      other == :memory_long_lived and result == 100 * used / limit
+    }
+  }
+
   limit = runtime.read(:memory_limit) else return 0
   used = runtime.read(:memory_long_lived) else return 0
   100 * used / limit

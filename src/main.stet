@@ -6,7 +6,11 @@ import net
 import tasks
 import server/listener
 import ./broker { Shared }
+import ./history { History }
 import ./talk
+
+// No change is forgotten early, except by the function that first finds memory to be short.
+claim never uses History.forget_oldest except [broker.trim_history]
 
 data Options is cli.Cli {
   listen: net.Address,  // where publishers and dispatchers connect

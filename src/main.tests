@@ -301,6 +301,24 @@ test "a dispatcher that stops reading delays nobody, and misses nothing" {
   })
 }
 
+test "a dispatcher that reads nothing during 10,000 changes then hears them all" {
+  with_server(() => {
+    expect send("slow", "SUBSCRIBE seen blink ?n") == "OK"
+    var expected = List<Text>()
+    for start in 0..5_000 by 500 {
+      var burst = ""
+      for n in start..start + 500 {
+        burst.add("PUBLISH blink {n}\nWITHDRAW blink {n}\n")
+        expected.append(["MATCH seen n={n}", "UNMATCH seen n={n} because withdrawn blink {n}"])
+      }
+
+      expect exchange("gate", burst).lines() == List.filled(1_000, "OK")
+    }
+
+    expect send("slow", "PING") == (expected + ["OK"]).join("\n")
+  })
+}
+
 test "a dispatcher hears news partway through a request, and hears of a shutdown" {
   with_server(() => {
     expect exchange("dispatch", "SUBSCRIBE all driver ?d\nPI") == "OK"
