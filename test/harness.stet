@@ -50,6 +50,28 @@ pub fn send_all(edit client: Client, count: Size, line: fn(Int) -> Text) {
   }
 }
 
+// Publishes until the broker has no room or has `most` more facts, and returns their numbers.
+pub fn fill(edit client: Client, most: Size, line: fn(Int) -> Text) -> List<Int> {
+  var taken = List<Int>()
+  for start in 0..most by 1_000 {
+    client.send(List.filled_by(1_000, n => "{line(start + n)}\n").join(""))
+    for n in start..start + 1_000 {
+      reply = client.next_line()
+      if reply == "OK" { taken.push(n) } else { check(is_refusal(reply), reply) }
+    }
+
+    if taken.size < start + 1_000 { break }
+  }
+
+  taken
+}
+
+fn is_refusal(reply: Str) -> Bool { reply.starts_with("ERR too-many-facts ") }
+
+pub fn small_fact(n: Int) -> Text { "paperwork T{n} cleared" }
+
+pub fn large_fact(n: Int) -> Text { "large{" {n.zero_pad(64)}".repeat(15)}" }
+
 pub fn check(holds: Bool, what: Str) {
   if not holds { panic("failed: {what}") }
 }

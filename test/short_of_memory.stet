@@ -4,7 +4,9 @@ import net
 import settings
 import tasks
 import server/listener { EndReason }
-import ./harness { Client, check, connect, request, send_all, with_server }
+import ./harness {
+  Client, check, connect, fill, large_fact, request, send_all, small_fact, with_server,
+}
 
 const max_facts = 100_000
 
@@ -141,10 +143,6 @@ fn fill_with_dispatchers(port: net.Port) -> List<Client> {
   }
 }
 
-fn small_fact(n: Int) -> Text { "paperwork T{n} cleared" }
-
-fn large_fact(n: Int) -> Text { "large{" {n.zero_pad(64)}".repeat(15)}" }
-
 const paperwork_expired = "UNMATCH cleared because expired paperwork R2"
 
 // Subscribes to a fact that expires just after this time.
@@ -155,21 +153,3 @@ fn watch_paperwork(edit dispatch: Client, end: MonotonicTime) {
 }
 
 fn ttl_until(end: MonotonicTime) -> Text { "ttl={max(end - Clock.monotonic(), 1ms)}" }
-
-// Publishes until the broker has no room or has `most` more facts, and returns their numbers.
-fn fill(edit client: Client, most: Size, line: fn(Int) -> Text) -> List<Int> {
-  var taken = List<Int>()
-  for start in 0..most by 1_000 {
-    client.send(List.filled_by(1_000, n => "{line(start + n)}\n").join(""))
-    for n in start..start + 1_000 {
-      reply = client.next_line()
-      if reply == "OK" { taken.push(n) } else { check(is_refusal(reply), reply) }
-    }
-
-    if taken.size < start + 1_000 { break }
-  }
-
-  taken
-}
-
-fn is_refusal(reply: Str) -> Bool { reply.starts_with("ERR too-many-facts ") }
