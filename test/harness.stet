@@ -46,7 +46,10 @@ pub fn send_all(edit client: Client, count: Size, line: fn(Int) -> Text) {
   for start in 0..count by 1_000 {
     size = min(1_000, count - start)
     client.send(List.filled_by(size, n => "{line(start + n)}\n").join(""))
-    for _ in 0..size { check(client.next_line() == "OK", "a request succeeds") }
+    for _ in 0..size {
+      reply = client.next_line()
+      check(reply == "OK", reply)
+    }
   }
 }
 

@@ -1,16 +1,22 @@
 // Checks that the built server has room for a hold when it's nearly empty, whatever it held before.
 // PROGRAM is its path, and PORT is a free port.
 import net
+import random { Rng }
 import settings
+import tasks
 import ./harness {
   Client, check, connect, fill, large_fact, request, send_all, small_fact, with_server,
 }
 
 const max_facts = 100_000
+const always_room_for = 1_000
 
 fn main() {
   port = settings.port("PORT") else panic("PORT isn't set")
   for memory in ["32M", "64M"] { with_server(port, memory, () => one_fact_is_left(port)) }
+  for seed in 0..6 {
+    with_server(port, if seed < 5 { "32M" } else { "64M" }, () => there_is_always_room(port, seed))
+  }
 }
 
 // The facts go in an order that leaves the last of them scattered over all of the memory.
@@ -24,6 +30,48 @@ fn one_fact_is_left(port: net.Port) {
   check(left == ["paperwork T0 cleared"], "only the first fact is left")
   reply = request(edit gate, "PUBLISH hold R2 x-ray")
   check(reply == "OK", reply)
+}
+
+// The broker is filled with facts of several shapes, and thinned out until it's nearly empty. It
+// then has to reach 1,000 facts with one shape after another, while some of each shape stay on.
+fn there_is_always_room(port: net.Port, seed: Int) {
+  var gate = connect(port), rng = random.new(seed), left = List<Text>()
+  for round in 0..60 {
+    shape = Shape.draw(edit rng, round)
+    if round % 30 < 3 {
+      left.append(flood(edit gate, shape, rng.below(4) == 0))
+    } else {
+      while left.size >= always_room_for { left = thin_out(edit gate, left, 2 + rng.below(5)) }
+      count = always_room_for - left.size
+      send_all(edit gate, count, n => "PUBLISH {shape.fact(n)}{shape.ttl}")
+      left.append(List.filled_by(count, n => shape.fact(n)))
+    }
+
+    left = thin_out(edit gate, left, 2 + rng.below(5))
+  }
+}
+
+// Publishes until the broker is full, and returns the facts that haven't expired.
+fn flood(edit client: Client, shape: Shape, most_expire: Bool) -> List<Text> {
+  lasting_step = if most_expire { 50 } else { 1 }
+  taken = fill(edit client, max_facts, n => {
+    "PUBLISH {shape.fact(n)}{if n % lasting_step == 0 { shape.ttl } else { " ttl=500ms" }}"
+  })
+
+  if most_expire { _ = tasks.sleep(500ms) }
+  taken.filter(n => n % lasting_step == 0).map(n => shape.fact(n))
+}
+
+// The facts of one round, which all take the same room.
+type Shape { round: Int, word_count: Size, word_size: Size, ttl: Text }
+
+fn Shape.draw(edit rng: Rng, round: Int) -> Shape {
+  ttl = if rng.below(2) == 0 { " ttl=1h" } else { "" }
+  Shape { round, word_count: 1 + rng.below(16), word_size: 8 + rng.below(57), ttl }
+}
+
+fn Shape.fact(self, n: Int) -> Text {
+  List.filled(@word_count, (@round * max_facts + n).zero_pad(@word_size)).join(" ")
 }
 
 // Keeps the first fact and each one that's `step` further on, and withdraws the others.
