@@ -31,7 +31,7 @@ None.
 - A subscription needs at least one pattern without `not`. Its name belongs to its connection.
 - A change is announced for each subscription in the order they were made, with its UNMATCH lines before its MATCH lines. Each kind is sorted, and so are a line's variables.
 - Commands are upper case, and `not` may be in any case.
-- When the process is short of memory, a new fact gets `ERR too-many-facts`, and a connection that needs more is reset. A renewal or a withdrawal is never refused. If a broker has been kept full while the sizes of its facts changed, it may go on refusing new ones until most of the others have gone.
+- When the process is short of memory, a new fact gets `ERR too-many-facts`, and a connection that needs more is reset. A renewal or a withdrawal is never refused. If a broker has been kept full while the sizes of its facts changed, it may go on refusing new ones until it has under 1,000.
 - A connection whose first line looks like an HTTP request, as `PUBLISH /x HTTP/1.1` does, is closed with no reply.
 - A line that's cut off by the end of its connection does nothing.
 - A request that gets no reply before its connection ends may still have taken effect.

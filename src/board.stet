@@ -82,6 +82,8 @@ pub fn Board.visit_tables(edit self, edit visitor: Visitor) {
 // Returns none if the fact isn't current.
 pub fn Board.deadline(self, fact: Fact) -> MonotonicTime? { @rows.get(fact)?.deadline }
 
+pub fn Board.fact_count(self) -> Size { @rows.size() }
+
 pub fn Board.has_been_fuller(self) -> Bool { @rows.size() < @most_rows }
 
 pub fn Board.snapshot(self) -> Snapshot {

@@ -90,33 +90,49 @@ fn change<R: Owned, E>(apply: pure fn(edit Board) -> R fails E uses nothing) -> 
 // ## Memory
 // The runtime counts a page as used while anything is left on it, so room that's freed here and
 // there can be used again but doesn't show. At 75%, a change that adds a row panics.
+//
+// So a few scattered facts can make a nearly empty broker look full. It takes more all the same,
+// out of a reserve that a fuller one leaves alone.
+
+const nearly_empty = 1_000
+
+// A nearly empty board and its trimmed history have at most 2,250 facts. A page only holds blocks
+// of one size, so the worst is that they need pages of every size in turn, or about 4 KB each.
+const reserve = 10 << 20
 
 // Returns false if there's none to be had.
 fn make_room_for_a_fact() -> Bool {
   trim_history()
 
+  if shared_state.read(Shared, state => state.fact_count()) < nearly_empty {
+    return memory_percent(0) < 74  // Under 32M, the reserve may run out.
+  }
+
   // A fact that takes the place of an earlier one probably fits in its room.
   is_replacement = shared_state.read(Shared, state => state.has_been_fuller())
-  memory_percent() < if is_replacement { 73 } else { 70 }
+  memory_percent(reserve) < if is_replacement { 73 } else { 70 }
 }
 
 // This starts early, so that the history alone never takes memory to where facts are refused.
 fn trim_history() {
   // **Behind.** Unless memory is short, a dispatcher may fall the whole 200,000 changes behind.
-  claim before History.forget_oldest(_) { last memory_percent returned percent and percent >= 60 }
+  claim before History.forget_oldest(_) {
+    last memory_percent(10 << 20) returned percent and percent >= 60
+  }
 
-  while memory_percent() >= 60 and change(state => state.forget_old_changes()) {}
+  while memory_percent(reserve) >= 60 and change(state => state.forget_old_changes()) {}
 }
 
-// How much of the process's limit is in use, apart from what belongs to connections.
-fn memory_percent() -> Int {
+// How much of the process's limit is in use, apart from what belongs to connections. `set_aside`
+// counts as in use too, up to a third of the limit.
+fn memory_percent(set_aside: Size) -> Int {
   claim result == 0 or any runtime.read(what) returned some(limit) {
     what == :memory_limit and any runtime.read(other) returned some(used) {
-      other == :memory_long_lived and result == 100 * used / limit
+      other == :memory_long_lived and result == 100 * (used + min(set_aside, limit / 3)) / limit
     }
   }
 
   limit = runtime.read(:memory_limit) else return 0
   used = runtime.read(:memory_long_lived) else return 0
-  100 * used / limit
+  100 * (used + min(set_aside, limit / 3)) / limit
 }

@@ -17,6 +17,8 @@ fn main() {
   for seed in 0..6 {
     with_server(port, if seed < 5 { "32M" } else { "64M" }, () => there_is_always_room(port, seed))
   }
+
+  with_server(port, "256M", () => the_reserve_leaves_room_for_the_most_facts(port))
 }
 
 // The facts go in an order that leaves the last of them scattered over all of the memory.
@@ -30,6 +32,15 @@ fn one_fact_is_left(port: net.Port) {
   check(left == ["paperwork T0 cleared"], "only the first fact is left")
   reply = request(edit gate, "PUBLISH hold R2 x-ray")
   check(reply == "OK", reply)
+}
+
+fn the_reserve_leaves_room_for_the_most_facts(port: net.Port) {
+  var gate = connect(port)
+  for verb in ["PUBLISH", "WITHDRAW"] {
+    send_all(edit gate, max_facts, n => "{verb} {small_fact(n)}")
+  }
+
+  send_all(edit gate, max_facts, n => "PUBLISH{" {n.zero_pad(64)}".repeat(16)} ttl=1h")
 }
 
 // The broker is filled with facts of several shapes, and thinned out until it's nearly empty. It

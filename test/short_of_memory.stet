@@ -13,8 +13,8 @@ const max_facts = 100_000
 fn main() {
   port = settings.port("PORT") else panic("PORT isn't set")
   with_server(port, "32M", () => a_hold_is_renewed(port))
-  for some_stay in [false, true] {
-    with_server(port, "32M", () => loads_come_and_go(port, some_stay))
+  for (memory, some_stay) in [("32M", false), ("48M", true)] {
+    with_server(port, memory, () => loads_come_and_go(port, some_stay))
   }
 
   _ = tasks.all(
