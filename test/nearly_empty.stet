@@ -18,6 +18,7 @@ fn main() {
     with_server(port, if seed < 5 { "32M" } else { "64M" }, () => there_is_always_room(port, seed))
   }
 
+  with_server(port, "32M", () => dispatchers_stop_reading(port))
   with_server(port, "256M", () => the_reserve_leaves_room_for_the_most_facts(port))
 }
 
@@ -32,6 +33,34 @@ fn one_fact_is_left(port: net.Port) {
   check(left == ["paperwork T0 cleared"], "only the first fact is left")
   reply = request(edit gate, "PUBLISH hold R2 x-ray")
   check(reply == "OK", reply)
+}
+
+// Each dispatcher stops reading while it knows of 900 large facts, which are then withdrawn.
+fn dispatchers_stop_reading(port: net.Port) {
+  var gate = connect(port), stalled = List<Client>()
+  send_all(edit gate, 90, n => "PUBLISH driver {n.zero_pad(64)}")
+  for start in 0..27_000 by 900 {
+    var dispatch = connect(port)
+    for subscription in ["any large *", "{"long".repeat(16)} blink ?n, driver ?d"] {
+      check(request(edit dispatch, "SUBSCRIBE {subscription}") == "OK", "it subscribes")
+    }
+
+    send_all(edit gate, 900, n => "PUBLISH {large_fact(start + n)}")
+    dispatch.send("PING\n")
+    check(dispatch.next_line() == "MATCH any" and dispatch.next_line() == "OK", "it knows of them")
+    stalled.push(dispatch)
+
+    // These make more announcements than the sockets can hold.
+    send_all(
+      edit gate,
+      600,
+      n => "{if n % 2 == 0 { "PUBLISH" } else { "WITHDRAW" }} blink {"x".repeat(64)}",
+    )
+    send_all(edit gate, 900, n => "WITHDRAW {large_fact(start + n)}")
+  }
+
+  check(request(edit gate, "PUBLISH hold R2 x-ray") == "OK", "there's room for a hold")
+  check(stalled.size == 30, "no dispatcher hung up until now")
 }
 
 fn the_reserve_leaves_room_for_the_most_facts(port: net.Port) {
