@@ -1,6 +1,7 @@
 // These tests run the real main on a simulated network and clock, so a wait takes no time and a
 // race can be repeated.
 import random
+import runtime
 import shared_state { Visitor }
 import sim
 import tasks
@@ -316,6 +317,42 @@ test "a dispatcher that reads nothing during 10,000 changes then hears them all"
     }
 
     expect send("slow", "PING") == (expected + ["OK"]).join("\n")
+  })
+}
+
+// What a dispatcher is being sent when it stops reading.
+type Stall = first_matches | announcements | announcements_during_a_request | replies
+
+test "a dispatcher that's stuck is only cut off when its facts are forgotten and memory is short" {
+  (stall, withdrawals, is_short) = (each(Stall.all), each(900, 1_300), each(false, true))
+  with_server(() => {
+    loads = List.filled_by(1_300, n => "load {n.zero_pad(64)}")
+    _ = send("gate", loads.map(fact => "PUBLISH {fact}").join("\n"))
+    subscribe = "SUBSCRIBE all go, load ?n\n"
+    match stall {
+      :first_matches => {
+        publish("gate", ["go"])
+        _ = write_bytes("stuck", subscribe, 0s)
+      }
+      :announcements | :announcements_during_a_request => {
+        expect exchange("stuck", if stall is :announcements { subscribe } else { "{subscribe}PI" })
+          == "OK"
+        publish("gate", ["go"])
+      }
+      :replies => {
+        expect exchange("stuck", subscribe) == "OK"
+        _ = write_bytes("stuck", "WITHDRAW nothing\n".repeat(1_300), 0s)
+      }
+    }
+
+    wait(1s)
+    runtime.simulate_memory_shortage(is_short)
+    _ = send("gate", loads[..withdrawals].map(fact => "WITHDRAW {fact}").join("\n"))
+
+    // Had its connection waited for it to read, it would have been told that it's behind.
+    reply = write_bytes("stuck", "", 1s)
+    expect reply.is_closed() == (is_short and withdrawals > 1_000)
+    expect not reply.contains("BYE behind")
   })
 }
 
