@@ -12,6 +12,7 @@ pub shared port Shared = SharedState<Board>
 // This is woken whenever the history grows, and when the timer fails to expire a fact.
 pub const news_arrived = tasks.Notify.new()
 const timer_moved_up = tasks.Notify.new()
+const history_trimmed = tasks.Notify.new()
 
 pub fn new() -> SharedState<Board> { shared_state.new(Board(), Board.visit_tables) }
 
@@ -120,7 +121,18 @@ fn trim_history() {
     last memory_percent(10 << 20) returned percent and percent >= 60
   }
 
-  while memory_percent(reserve) >= 60 and change(state => state.forget_old_changes()) {}
+  while memory_percent(reserve) >= 60 and change(state => state.forget_old_changes()) {
+    history_trimmed.wake_all()
+  }
+}
+
+// Waits until the facts as they were at this position can no longer be kept in memory: the changes
+// that follow have been forgotten, and only the reserve is left.
+pub fn wait_until_room_is_needed(position: Int) {
+  _ = history_trimmed.wait_until(forever, () => {
+    position < shared_state.read(Shared, state => state.history.earliest)
+      and memory_percent(reserve) >= 73
+  })
 }
 
 // How much of the process's limit is in use, apart from what belongs to connections. `set_aside`

@@ -351,8 +351,11 @@ test "a dispatcher that's stuck is only cut off when its facts are forgotten and
 
     // Had its connection waited for it to read, it would have been told that it's behind.
     reply = write_bytes("stuck", "", 1s)
-    expect reply.is_closed() == (is_short and withdrawals > 1_000)
-    expect not reply.contains("BYE behind")
+    if is_short and withdrawals > 1_000 {
+      expect reply.end is :truncated
+    } else {
+      expect not reply.is_closed()
+    }
   })
 }
 

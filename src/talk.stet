@@ -50,8 +50,13 @@ spec fn Client.has_kept_in_step(self, before: Client) -> Bool {
 }
 
 pub fn handle_connection(edit connection: Connection) {
-  var client = Client {}
-  client.serve(edit connection) catch FellBehind(_) { connection.send("BYE behind\n") }
+  // The subscriptions are gone before the goodbye, which may have to wait.
+  {
+    var client = Client {}
+    client.serve(edit connection)
+  } catch FellBehind(_) {
+    connection.send("BYE behind\n")
+  }
 }
 
 fn Client.serve(edit self, edit connection: Connection) {
@@ -77,9 +82,12 @@ fn Client.serve(edit self, edit connection: Connection) {
 
     // A reply tells the client that it has heard about everything up to its request.
     @catch_up(edit connection, broker.end_of_history())
-    connection.send(
-      if rejection is some(reason) { protocol.rejection_line(reason) } else { "OK\n" }
-    )
+    reply = if rejection is some(reason) { protocol.rejection_line(reason) } else { "OK\n" }
+    if @subscriptions.is_empty() {
+      connection.send(reply)
+    } else {
+      send_to_dispatcher(edit connection, reply, @position)
+    }
 
     // The client may be speaking another protocol, so its later lines mustn't run as commands.
     if rejection == :unknown_command { return }
@@ -149,7 +157,7 @@ fn Client.subscribe(edit self, edit connection: Connection, name: Str, query: Qu
     let_others_run()
   }
 
-  var batch = Batch {}
+  var batch = Batch { position: @position }
   @subscriptions.add(name, matcher, line => batch.add(edit connection, line))
   batch.send(edit connection)
 }
@@ -169,7 +177,7 @@ fn Client.catch_up(edit self, edit connection: Connection, target: Int) {
   claim if succeeds { @has_kept_in_step(old self) }
 
   while @position < target and not @subscriptions.is_empty() {
-    var batch = Batch {}
+    var batch = Batch { position: @position }
     to = min(@position + changes_per_read, target)
     spec before = self
     news = broker.changes_between(@position, to)
@@ -192,7 +200,7 @@ fn Client.catch_up(edit self, edit connection: Connection, target: Int) {
 }
 
 // Gathers announcements, so that a long run of them takes few writes and little memory.
-type Batch { lines: Text = "" }
+type Batch { position: Int, lines: Text = "" }
 
 fn Batch.add(edit self, edit connection: Connection, line: Str) {
   @lines.add(line)
@@ -204,8 +212,22 @@ fn Batch.add(edit self, edit connection: Connection, line: Str) {
 
 fn Batch.send(edit self, edit connection: Connection) {
   if @lines.is_empty() { return }
-  connection.send(@lines)
+  send_to_dispatcher(edit connection, @lines, @position)
   @lines.clear()
+}
+
+// A dispatcher that doesn't read keeps the facts at its position in memory, even once they've gone.
+// So this fails, and ends its connection, if the broker needs that room.
+fn send_to_dispatcher(edit connection: Connection, lines: Str, position: Int) {
+  tasks.cancel_when(
+    () => {
+      connection.send(lines)
+
+      // The next read would otherwise do this, and nothing could interrupt its wait.
+      if not connection.buffered().has('\n') { connection.flush() }
+    },
+    () => broker.wait_until_room_is_needed(position),
+  )
 }
 
 fn let_others_run() {
