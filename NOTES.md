@@ -1,7 +1,7 @@
 # Notes
 
 ## Open questions
-None.
+- **Should subscriptions be able to use up all of the memory?** They can. At 32M, about 20 large ones and then 140 small ones do it. Any connection may then be reset, including that of customs, however few facts there are. So rule 7 covers what the broker holds and has held, and not that. Ruling it out would take a limit on all subscriptions together.
 
 ## Rules that must always hold
 1. The combinations announced to me and not yet withdrawn are exactly those that the current facts satisfy.
@@ -25,13 +25,13 @@ None.
 - Facts expire one at a time, by deadline and then by their words. So a match can form and break at once if a hold expires just before a fact that the match needs.
 - A ttl is elapsed time, so setting the machine's date doesn't affect it.
 - A match is its variables' words. Facts that differ only where a pattern has `_` or `*` make one match, which lasts until the last of them goes.
-- A pattern's last word may be `*`, which stands for any further words, or none. It counts among the pattern's 16 words. Anywhere else in a pattern, as a whole pattern or in a fact, it gets `ERR bad-word`.
+- A `*` gets `ERR bad-word` in a fact, as a whole pattern, or anywhere in a pattern but last.
 - The order of a subscription's patterns can decide whether it has `too-many-matches`.
 - Two variables may have the same word, and one fact may fit several patterns.
 - A subscription needs at least one pattern without `not`. Its name belongs to its connection.
 - A change is announced for each subscription in the order they were made, with its UNMATCH lines before its MATCH lines. Each kind is sorted, and so are a line's variables.
 - Commands are upper case, and `not` may be in any case.
-- When the process is short of memory, a new fact gets `ERR too-many-facts`, and a connection that needs more is reset. A renewal or a withdrawal is never refused. If a broker has been kept full while the sizes of its facts changed, it may go on refusing new ones until it has under 1,000.
+- When the process has run out of memory, a new fact gets `ERR too-many-facts`, and a connection that needs more is reset. A renewal or a withdrawal is never refused. If a broker has been kept full while the sizes of its facts changed, it may go on refusing new ones until it has under 1,000.
 - A connection whose first line looks like an HTTP request, as `PUBLISH /x HTTP/1.1` does, is closed with no reply.
 - A line that's cut off by the end of its connection does nothing.
 - A request that gets no reply before its connection ends may still have taken effect.
