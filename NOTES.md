@@ -1,7 +1,7 @@
 # Notes
 
 ## Open questions
-- **Should subscriptions be able to use up all of the memory?** They can. At 32M, about 20 large ones and then 140 small ones do it. Any connection may then be reset, including that of customs, however few facts there are. So rule 7 covers what the broker holds and has held, and not that. Ruling it out would take a limit on all subscriptions together.
+None.
 
 ## Rules that must always hold
 1. The combinations announced to me and not yet withdrawn are exactly those that the current facts satisfy.
@@ -10,13 +10,18 @@
 4. Every withdrawal names the fact whose arrival or removal caused it.
 5. A fact stays until it's withdrawn or its time is up, and no longer.
 6. I never miss an announcement without knowing it. If the broker can't keep me up to date, it ends my subscription or my connection, and other clients carry on.
-7. A broker that's nearly empty has room for my hold. With 32M or more, one that has under 1,000 facts accepts another at once, whatever it held before.
+7. A broker that's nearly empty has room for my hold. With 32M or more, one that has under 1,000 facts accepts another at once, or all the facts of a job, whatever it held before.
 8. A request never sees an overdue fact.
 9. Unless memory is short, a dispatcher may fall 200,000 changes behind.
+10. No driver, tractor or trailer is ever in two jobs at once.
+11. A load is only taken at a moment when it fits. A hold that I ruled out, and that customs already has its `OK` for, stops it.
+12. I get all of a job or none of it, and no request finds part of one.
+13. A `TAKE` is answered, and never refused for being busy, however fast publishers keep sending.
+14. Only `TAKE`, `RELEASE`, `RENEW` and a job's ttl touch a fact whose first word is `taken`.
 
 ## Other rules
 - Facts don't survive a restart.
-- A fact belongs to nobody. Anyone who can connect may withdraw it, it outlives the connection that published it, and two publishers who send the same words share it.
+- A fact that's published belongs to nobody. Anyone who can connect may withdraw it, it outlives the connection that published it, and two publishers who send the same words share it.
 - If a fact is published twice with different lifetimes, the later deadline counts.
 - A full broker refuses a new hold, as it does any new fact. Any one client can fill it.
 - A hold lapses at its deadline, even if its renewal is waiting to be read.
@@ -31,7 +36,12 @@
 - A subscription needs at least one pattern without `not`. Its name belongs to its connection.
 - A change is announced for each subscription in the order they were made, with its UNMATCH lines before its MATCH lines. Each kind is sorted, and so are a line's variables.
 - Commands are upper case, and `not` may be in any case.
-- When the process has run out of memory, a new fact gets `ERR too-many-facts`, and a connection that needs more is reset. A renewal or a withdrawal is never refused. If a broker has been kept full while the sizes of its facts changed, it may go on refusing new ones until it has under 1,000.
+- When the process has run out of memory, a new fact gets `ERR too-many-facts`, and a connection that needs more is reset. A renewal, a withdrawal or a release is never refused for that. If a broker has been kept full while the sizes of its facts changed, it may go on refusing new ones until it has under 1,000.
+- Subscriptions may use up the memory, since every client is trusted. At 32M, about 20 large ones and then 140 small ones do it. Any connection may then be reset, including that of customs, however few facts there are. So rule 7 covers what the broker holds and has held, and not that.
+- `ERR reserved-fact` comes after the errors of form, and before `too-many-facts` and `no-such-fact`.
+- A job's name and a subscription's are known by their places in the line, so one with `=` in it gets `ERR bad-word`, even if it looks like a ttl.
+- Words are sorted by their bytes, so `T7` comes before `ana`.
+- A job's facts expire by the rule for any others. If another fact has the very same deadline, its expiry may be announced among theirs.
 - A connection whose first line looks like an HTTP request, as `PUBLISH /x HTTP/1.1` does, is closed with no reply.
 - A line that's cut off by the end of its connection does nothing.
 - A request that gets no reply before its connection ends may still have taken effect.
