@@ -1,4 +1,4 @@
-// The facts that hold now, and how they got that way. This is all that connections share.
+// The facts that hold now, and how they got that way.
 import shared_state { Table, Visitor }
 import ./facts { Fact }
 import ./history { Change, History }

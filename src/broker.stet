@@ -5,21 +5,23 @@ import tasks
 import ./board { Board, Snapshot }
 import ./facts { Fact }
 import ./history { Change, History }
+import ./jobs { JobBoard }
 import ./rejection { Rejection }
 
-pub shared port Shared = SharedState<Board>
+pub shared port Shared = SharedState<JobBoard>
 
 // This is woken whenever the history grows, and when the timer fails to expire a fact.
 pub const news_arrived = tasks.Notify.new()
 const timer_moved_up = tasks.Notify.new()
 const history_trimmed = tasks.Notify.new()
 
-pub fn new() -> SharedState<Board> { shared_state.new(Board(), Board.visit_tables) }
+pub fn new() -> SharedState<JobBoard> { shared_state.new(JobBoard(), JobBoard.visit_tables) }
 
 // A fact with no lifetime stays until it's withdrawn.
 pub fn publish(fact: Fact, lifetime: Duration?) {
   // A renewal is never refused, or a hold could run out for want of room.
-  if is_new(fact) and not make_room_for_a_fact() { fail Rejection.too_many_facts }
+  needs_room = is_new(fact) and not jobs.is_reserved(fact)
+  if needs_room and not make_room_for_a_fact() { fail Rejection.too_many_facts }
   deadline = if lifetime is some(time) { Clock.monotonic() + time } else { board.no_deadline }
   change(state => state.publish(fact, deadline))
 }
@@ -29,9 +31,9 @@ pub fn withdraw(fact: Fact) {
   change(state => state.withdraw(fact))
 }
 
-pub fn snapshot() -> Snapshot { shared_state.read(Shared, state => state.snapshot()) }
+pub fn snapshot() -> Snapshot { shared_state.read(Shared, state => state.board.snapshot()) }
 
-pub fn end_of_history() -> Int { shared_state.read(Shared, state => state.history.end) }
+pub fn end_of_history() -> Int { shared_state.read(Shared, state => state.board.history.end) }
 
 // Whether there's a change after this position, or an expiry is due that would make one.
 pub fn has_news_since(position: Int) -> Bool {
@@ -39,7 +41,7 @@ pub fn has_news_since(position: Int) -> Bool {
 }
 
 pub fn changes_between(from: Int, to: Int) -> List<Change> {
-  shared_state.read(Shared, state => state.history.between(from, to))
+  shared_state.read(Shared, state => state.board.history.between(from, to))
 }
 
 pub fn expire_overdue_facts() {
@@ -73,17 +75,17 @@ pub fn keep_expiring_facts() {
 }
 
 fn is_new(fact: Fact) -> Bool {
-  shared_state.read(Shared, state => state.deadline(fact) is none)
+  shared_state.read(Shared, state => state.board.deadline(fact) is none)
 }
 
-fn next_timer() -> MonotonicTime { shared_state.read(Shared, state => state.next_timer()) }
+fn next_timer() -> MonotonicTime { shared_state.read(Shared, state => state.board.next_timer()) }
 
-fn change<R: Owned, E>(apply: pure fn(edit Board) -> R fails E uses nothing) -> R fails E {
+fn change<R: Owned, E>(apply: pure fn(edit JobBoard) -> R fails E uses nothing) -> R fails E {
   shared_state.change(Shared, (state, tx) => {
-    (end, timer) = (state.history.end, state.next_timer())
+    (end, timer) = (state.board.history.end, state.board.next_timer())
     outcome = apply(edit state)
-    if state.history.end > end { tx.wake_all(news_arrived) }
-    if state.next_timer() < timer { tx.wake_all(timer_moved_up) }
+    if state.board.history.end > end { tx.wake_all(news_arrived) }
+    if state.board.next_timer() < timer { tx.wake_all(timer_moved_up) }
     outcome
   })
 }
@@ -105,12 +107,12 @@ const reserve = 10 << 20
 fn make_room_for_a_fact() -> Bool {
   trim_history()
 
-  if shared_state.read(Shared, state => state.fact_count()) < nearly_empty {
+  if shared_state.read(Shared, state => state.board.fact_count()) < nearly_empty {
     return memory_percent(0) < 74  // Under 32M, the reserve may run out.
   }
 
   // A fact that takes the place of an earlier one probably fits in its room.
-  is_replacement = shared_state.read(Shared, state => state.has_been_fuller())
+  is_replacement = shared_state.read(Shared, state => state.board.has_been_fuller())
   memory_percent(reserve) < if is_replacement { 73 } else { 70 }
 }
 
@@ -130,7 +132,7 @@ fn trim_history() {
 // that follow have been forgotten, and only the reserve is left.
 pub fn wait_until_room_is_needed(position: Int) {
   _ = history_trimmed.wait_until(forever, () => {
-    position < shared_state.read(Shared, state => state.history.earliest)
+    position < shared_state.read(Shared, state => state.board.history.earliest)
       and memory_percent(reserve) >= 73
   })
 }

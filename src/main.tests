@@ -6,8 +6,8 @@ import shared_state { Visitor }
 import sim
 import tasks
 import server/scenarios { checkpoint, close, move_clock, send_sigterm, wait, write_bytes }
-import ./board { Board }
 import ./helpers
+import ./jobs { JobBoard }
 import ./model { Model }
 
 with scenarios
@@ -215,6 +215,31 @@ test "a pattern without * only fits facts with as many words" {
   })
 }
 
+// ## Jobs
+
+// Each of these requests gets just this error.
+fn expect_refused(connection: Str, code: Str, requests: [Str]) {
+  for request in requests {
+    expect send(connection, request).lines() is [reply] and reply.starts_with("ERR {code} ")
+  }
+}
+
+test "a fact that begins with taken can't be published or withdrawn, room or no room" {
+  with_server(() => {
+    publish("gate", ["Taken b K", "photo taken", "taken2 b K"])
+    runtime.simulate_memory_shortage(each(false, true))
+    expect_refused("gate", "reserved-fact", [
+      "PUBLISH taken b K",
+      "PUBLISH taken b K ttl=1h",
+      "PUBLISH taken",
+      "WITHDRAW taken b K",
+    ])
+
+    expect_refused("gate", "bad-word", ["PUBLISH taken ?b", "WITHDRAW taken _"])
+    expect_refused("gate", "bad-ttl", ["PUBLISH taken b K ttl=0s"])
+  })
+}
+
 // ## Random sessions and races
 
 // A tick is long beside the time that all of a test's requests take, and a ttl ends in the middle
@@ -383,7 +408,7 @@ fn main_without_timer() -> u8 {
 // The broker with its real timer, which fails at every attempt to expire `slot A ttl=10s`. So that
 // only the timer fails, it has that fact on a board of its own.
 fn main_with_failing_timer() -> u8 {
-  var own = Board()
+  var own = JobBoard()
   deadline = Clock.monotonic() + 10s
   own.publish(helpers.fact("slot A"), deadline) catch _ { panic("it has room") }
   with Shared = broker.new() {
@@ -393,8 +418,8 @@ fn main_with_failing_timer() -> u8 {
   }
 }
 
-fn stop_any_expiry(edit state: Board, edit visitor: Visitor) {
-  if state.history.end > 1 { panic("there's no memory for this change") }
+fn stop_any_expiry(edit state: JobBoard, edit visitor: Visitor) {
+  if state.board.history.end > 1 { panic("there's no memory for this change") }
   state.visit_tables(edit visitor)
 }
 

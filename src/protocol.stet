@@ -160,7 +160,10 @@ spec fn is_term_written_as(term: Term, word: [u8]) -> Bool {
 
 // ## Replies and announcements
 
-pub fn rejection_line(reason: Rejection) -> Text { "ERR {reason.code} {reason.explanation}\n" }
+pub fn rejection_line(reason: Rejection) -> Text {
+  if reason is :already_taken(word, job) { return "ERR {reason.code} {word} {job}\n" }
+  "ERR {reason.code} {reason.explanation}\n"
+}
 
 pub fn match_line(subscription: Str, bindings: Str) -> Text { "MATCH {subscription}{bindings}\n" }
 

@@ -1,0 +1,53 @@
+import ./board { no_deadline }
+import ./helpers { fact }
+
+fn JobBoard.story(self) -> List<Text> {
+  changes = @board.history.between(0, @board.history.end)
+  changes.map(change => "{change.event.name} {change.fact.join(" ")}")
+}
+
+test "a job's facts come and go together, and its name and words are then free" {
+  var state = JobBoard()
+  state.start("J1", ["R2", "ana"], no_deadline)
+  expect state.start("J1", ["R2"], no_deadline) fails :job_in_use
+  expect state.start("J2", ["R1", "R2", "ana"], no_deadline) fails :already_taken("R2", "J1")
+  state.release("J1")
+  expect state.release("J1") fails :no_such_job
+  state.start("J1", ["ana"], no_deadline)
+
+  expect state.story() == [
+    "published taken R2 J1",
+    "published taken ana J1",
+    "withdrawn taken R2 J1",
+    "withdrawn taken ana J1",
+    "published taken ana J1",
+  ]
+}
+
+test "a renewal moves the deadline of every fact, and never forward" {
+  start = Clock.monotonic()
+  var state = JobBoard()
+  state.start("J1", ["R2", "ana"], start + 2s)
+  state.start("J2", ["R3"], no_deadline)
+  for job in ["J1", "J2"] {
+    for lifetime in [4s, 1s] { state.renew(job, start + lifetime) }
+  }
+
+  expect state.expire(start + 3999ms) and state.story().size == 3
+  expect state.expire(start + 4s)
+  expect state.story()[3..] == ["expired taken R2 J1", "expired taken ana J1"]
+  expect state.renew("J1", start + 1h) fails :no_such_job
+  state.start("J1", ["R2", "ana"], no_deadline)
+}
+
+// Each round of expiry stops after 250 facts, which is partway through every one of these jobs.
+test "jobs that expire at the same moment leave nothing behind" {
+  deadline = Clock.monotonic() + 1s
+  var state = JobBoard()
+  for n in 0..200 { state.start("J{n}", ["R{n}", "T{n}", "d{n}"], deadline) }
+  state.publish(fact("photo R1 J1"), deadline)
+
+  expect not state.expire(deadline)
+  while not state.expire(deadline) {}
+  expect state.board.fact_count() == 0 and state.holders.is_empty() and state.jobs.is_empty()
+}
