@@ -19,6 +19,19 @@ pub fn random_patterns(edit rng: Rng) -> List<Text> {
   patterns
 }
 
+// Gives a word to most of these patterns' variables, in any order.
+pub fn random_load(edit rng: Rng, patterns: [Text]) -> List<(Text, Text)> {
+  var load = List<(Text, Text)>()
+  for variable in variables {
+    if patterns.any(p => p.contains(variable)) and rng.below(4) > 0 {
+      load.push((variable[1..], words[rng.below(words.size)]))
+    }
+  }
+
+  rng.shuffle(edit load)
+  load
+}
+
 // A `*` comes after the last word, or takes its place.
 fn random_pattern(edit rng: Rng, terms: [Text]) -> Text {
   text = random_words(edit rng, terms)
@@ -75,6 +88,12 @@ pub fn Model.tick(edit self) -> List<Text> {
 pub fn Model.subscribe(edit self, name: Str, patterns: [Text]) -> List<Text> {
   @subscribed.push(Subscribed { name, patterns })
   @matches(patterns).map(found => "MATCH {name}{found}")
+}
+
+pub fn Model.fits(self, patterns: [Text], load: [(Text, Text)]) -> Bool {
+  @matches(patterns).any(found => {
+    load.all(((variable, word)) => found.words().has("{variable}={word}"))
+  })
 }
 
 fn Model.news_since(self, before: Model, cause: Str) -> List<Text> {

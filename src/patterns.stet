@@ -36,6 +36,13 @@ type Slot = word(Text) | variable(Size) | anything
 // A word for each variable, in the order of their numbers.
 pub type Values = List<Text>
 
+// Like Values, but a variable that has none may be any word.
+pub type Choice = List<Text?>
+
+pub fn fills(values: Values, choice: Choice) -> Bool {
+  values.size == choice.size and every at, word in choice { word is none or word == values[at] }
+}
+
 // A word for each place in a pattern where a known variable stands, and "" for the other places. A
 // fact can only be joined to values that have the same key.
 pub type JoinKey = List<Text>
@@ -144,6 +151,20 @@ pub fn Pattern.key(self, values: [Text]) -> JoinKey {
   } else {
     ""
   })
+}
+
+// Returns false if the pattern can't describe this fact while its variables have the chosen words.
+pub fn Pattern.may_describe(self, choice: Choice, fact: Fact) -> Bool {
+  require choice.size >= @variable_count()
+
+  (if @is_open { fact.size >= @slots.size } else { fact.size == @slots.size })
+    and every place, slot in @slots {
+      match slot {
+        :word(word) => fact[place] == word
+        :variable(number) => choice[number] is none or choice[number] == fact[place]
+        :anything => true
+      }
+    }
 }
 
 // Returns none if the pattern can't describe this fact, whatever its variables are.
