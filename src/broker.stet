@@ -5,7 +5,7 @@ import tasks
 import ./board { Board, Snapshot }
 import ./facts { Fact }
 import ./history { Change, History }
-import ./jobs { JobBoard }
+import ./jobs { JobBoard, Words }
 import ./rejection { Rejection }
 
 pub shared port Shared = SharedState<JobBoard>
@@ -22,13 +22,27 @@ pub fn publish(fact: Fact, lifetime: Duration?) {
   // A renewal is never refused, or a hold could run out for want of room.
   needs_room = is_new(fact) and not jobs.is_reserved(fact)
   if needs_room and not make_room_for_a_fact() { fail Rejection.too_many_facts }
-  deadline = if lifetime is some(time) { Clock.monotonic() + time } else { board.no_deadline }
+  deadline = deadline_after(lifetime)
   change(state => state.publish(fact, deadline))
 }
 
 pub fn withdraw(fact: Fact) {
   trim_history()  // A withdrawal adds to the history too, but it's never refused.
   change(state => state.withdraw(fact))
+}
+
+pub fn check_free(job: Text, words: Words) {
+  shared_state.read(Shared, state => state.check_free(job, words))
+}
+
+// `position` is where in the history the load was found to fit, which has to be its end.
+pub fn start_job(job: Text, words: Words, lifetime: Duration?, position: Int) {
+  if not make_room_for_a_fact() { fail Rejection.too_many_facts }
+  deadline = deadline_after(lifetime)
+  change(state => {
+    if state.board.history.end != position { panic("the load may no longer fit") }
+    state.start(job, words, deadline)
+  })
 }
 
 pub fn snapshot() -> Snapshot { shared_state.read(Shared, state => state.board.snapshot()) }
@@ -74,6 +88,10 @@ pub fn keep_expiring_facts() {
   }
 }
 
+fn deadline_after(lifetime: Duration?) -> MonotonicTime {
+  if lifetime is some(time) { Clock.monotonic() + time } else { board.no_deadline }
+}
+
 fn is_new(fact: Fact) -> Bool {
   shared_state.read(Shared, state => state.board.deadline(fact) is none)
 }
@@ -99,11 +117,11 @@ fn change<R: Owned, E>(apply: pure fn(edit JobBoard) -> R fails E uses nothing) 
 
 const nearly_empty = 1_000
 
-// A nearly empty board and its trimmed history have at most 2,250 facts. A page only holds blocks
-// of one size, so the worst is that they need pages of every size in turn, or about 4 KB each.
+// A nearly empty board and its trimmed history have about 2,250 facts at most. A page only holds
+// blocks of one size, so the worst is that they need pages of every size in turn, or 4 KB each.
 const reserve = 10 << 20
 
-// Returns false if there's none to be had.
+// Returns false if there's none to be had. The margins leave enough for all the facts of a job.
 fn make_room_for_a_fact() -> Bool {
   trim_history()
 

@@ -80,8 +80,10 @@ test "a client is told why its connection ends" {
   })
 }
 
-const ready = "SUBSCRIBE ready driver ?driver ?tractor, tractor ?tractor ok, "
+const fits = "driver ?driver ?tractor, tractor ?tractor ok, "
   + "hitched ?tractor ?trailer, paperwork ?trailer cleared, not hold ?trailer *"
+
+const ready = "SUBSCRIBE ready {fits}"
 
 const load = "ready driver=ana tractor=T7 trailer=R2"
 
@@ -217,6 +219,13 @@ test "a pattern without * only fits facts with as many words" {
 
 // ## Jobs
 
+const free = "{fits}, not taken ?driver _, not taken ?tractor _, not taken ?trailer _"
+const whole_load = "driver=ana tractor=T7 trailer=R2"
+
+fn publish_yard() {
+  publish("gate", ["driver ana T7", "tractor T7 ok", "hitched T7 R2", "paperwork R2 cleared"])
+}
+
 // Each of these requests gets just this error.
 fn expect_refused(connection: Str, code: Str, requests: [Str]) {
   for request in requests {
@@ -237,6 +246,57 @@ test "a fact that begins with taken can't be published or withdrawn, room or no 
 
     expect_refused("gate", "bad-word", ["PUBLISH taken ?b", "WITHDRAW taken _"])
     expect_refused("gate", "bad-ttl", ["PUBLISH taken b K ttl=0s"])
+  })
+}
+
+test "a hold before a take stops it, and one after it is announced and leaves the job alone" {
+  with_server(() => {
+    publish_yard()
+    expect send("a", "SUBSCRIBE ready {free}") == "MATCH {load}\nOK"
+    expect send("a", "SUBSCRIBE going {fits}, taken ?trailer ?job") == "OK"
+    publish("customs", ["hold R2"])
+    expect send("a", "TAKE J1 ready {whole_load}").lines() == [
+      "UNMATCH {load} because published hold R2",
+      "ERR no-match no current match has those words",
+    ]
+
+    going = "going driver=ana job=J1 tractor=T7 trailer=R2"
+    expect send("customs", "WITHDRAW hold R2") == "OK"
+    expect send("a", "TAKE J1 ready {whole_load}").lines()
+      == ["MATCH {load}", "UNMATCH {load} because published taken R2 J1", "MATCH {going}", "OK"]
+    publish("customs", ["hold R2 x-ray"])
+    expect receive("a") == "UNMATCH {going} because published hold R2 x-ray"
+    expect send("a", "TAKE J2 ready trailer=R2") == "ERR already-taken R2 J1"
+  })
+}
+
+test "a TAKE is refused for the first reason that applies, and takes a repeated word once" {
+  with_server(() => {
+    publish("gate", ["pair a a", "pair b c"])
+    expect send("a", "SUBSCRIBE s pair ?x ?y") == "MATCH s x=a y=a\nMATCH s x=b y=c\nOK"
+    expect send("watcher", "SUBSCRIBE t taken ?w ?j *") == "OK"
+    expect_refused("a", "bad-arguments", [
+      "TAKE J s",
+      "TAKE J s ttl=1s",
+      "TAKE J s x",
+      "TAKE J s x=a x=a",
+      "TAKE J s ttl=1s x=a",
+    ])
+
+    expect_refused("a", "bad-word", ["TAKE J s x=_", "TAKE J s ?x=a", "TAKE J* s x=a"])
+    expect_refused("a", "bad-ttl", ["TAKE J s x=a ttl=0s", "TAKE J t x=a ttl=0s"])
+    expect_refused("a", "no-match", ["TAKE J s x=a y=c"])
+    expect send("a", "TAKE J s y=a x=a") == "OK"
+    expect_refused("a", "no-such-subscription", ["TAKE J t x=a", "TAKE J t z=a"])
+    expect_refused("a", "no-such-variable", ["TAKE J s z=a"])
+    expect_refused("a", "job-in-use", ["TAKE J s x=a y=c", "TAKE J s x=b"])
+    expect_refused("a", "already-taken", ["TAKE K s x=a y=c"])
+    expect_refused("a", "reserved-fact", ["PUBLISH taken a J ttl=1h", "WITHDRAW taken a J"])
+
+    runtime.simulate_memory_shortage(true)
+    expect_refused("a", "no-match", ["TAKE K s x=c"])
+    expect_refused("a", "too-many-facts", ["TAKE K s x=b"])
+    expect receive("watcher") == "MATCH t j=J w=a"
   })
 }
 

@@ -2,6 +2,7 @@
 import time
 import ./facts { Fact }
 import ./history { Change }
+import ./loads { Load }
 import ./patterns { Term, Values }
 import ./queries { Clause, Query }
 import ./rejection { Rejection }
@@ -10,12 +11,14 @@ pub const max_line_size = 4_096
 const max_word_size = 64
 const max_words = 16
 const max_patterns = 16
+const max_load_size = 16
 
 pub type Request =
   | publish(fact: Fact, lifetime: Duration?)
   | withdraw(Fact)
   | subscribe(name: Text, query: Query)
   | unsubscribe(name: Text)
+  | take_load(job: Text, subscription: Text, load: Load, lifetime: Duration?)
   | ping
 
 // ## Requests
@@ -32,8 +35,16 @@ pub fn parse(line: [u8]) -> Request {
     ["WITHDRAW", ..] => :withdraw(parse_fact(words[1..]))
     ["SUBSCRIBE", name, _, ..] => :subscribe(parse_word(name), parse_query(words[2..].join(" ")))
     ["UNSUBSCRIBE", name] => :unsubscribe(parse_word(name))
+    ["TAKE", job, name, .., last] if last.strip_prefix("ttl=") is some(lifetime) => {
+      load = parse_load(words[3..words.size - 1])
+      :take_load(parse_word(job), parse_word(name), load, parse_lifetime(lifetime))
+    }
+    ["TAKE", job, name, ..] => {
+      load = parse_load(words[3..])
+      :take_load(parse_word(job), parse_word(name), load, none)
+    }
     ["PING"] => :ping
-    ["SUBSCRIBE" | "UNSUBSCRIBE" | "PING", ..] => fail Rejection.bad_arguments
+    ["SUBSCRIBE" | "UNSUBSCRIBE" | "TAKE" | "PING", ..] => fail Rejection.bad_arguments
     else => fail Rejection.unknown_command
   }
 }
@@ -48,6 +59,25 @@ fn parse_fact(words: [Str]) -> Fact {
 
   check_shape(words)
   Frozen.of(words.map(word => parse_word(word)))
+}
+
+// Reads pairs such as `trailer=R2`. A fault in their form is reported before a bad word is.
+fn parse_load(pairs: [Str]) -> Load {
+  claim if succeeds { has_pairs(result, pairs) }
+
+  if not 1 <= pairs.size <= max_load_size { fail Rejection.bad_arguments }
+  var load = Load()
+  for pair in pairs {
+    (variable, some(word)) = pair.cut('=') else fail Rejection.bad_arguments
+    if variable == "ttl" or load.has(variable) { fail Rejection.bad_arguments }
+    load[variable] = word
+  }
+
+  if not load.all((variable, word) => is_word(variable) and is_word(word)) {
+    fail Rejection.bad_word
+  }
+
+  load
 }
 
 // Reads patterns such as `tractor ?t, not hold ?t *`.
@@ -114,20 +144,41 @@ spec fn Request.is_written_as(self, words: [Str]) -> Bool {
     :publish(fact, some(lifetime)) => words[0] == "PUBLISH"
       and words.size > 1
       and has_words(fact, words[1..words.size - 1])
-      and words[words.size - 1].strip_prefix("ttl=") is some(text)
-      and time.parse_duration(text) == lifetime
+      and is_ttl(words[words.size - 1], lifetime)
     :withdraw(fact) => words[0] == "WITHDRAW" and has_words(fact, words[1..])
     :subscribe(name, query) => words[0] == "SUBSCRIBE"
       and words.size > 2
       and words[1] == name
       and asks_for(query, words[2..].join(" "))
     :unsubscribe(name) => words.size == 2 and words[0] == "UNSUBSCRIBE" and words[1] == name
+    :take_load(job, name, load, lifetime) => words[0] == "TAKE"
+      and words.size > 3
+      and words[1] == job
+      and words[2] == name
+      and match lifetime {
+        none => has_pairs(load, words[3..])
+        some(ttl) =>
+          has_pairs(load, words[3..words.size - 1]) and is_ttl(words[words.size - 1], ttl)
+      }
     :ping => words.size == 1 and words[0] == "PING"
   }
 }
 
 spec fn has_words(fact: Fact, words: [Str]) -> Bool {
   fact.size == words.size and every at, word in words { fact[at] == word }
+}
+
+spec fn is_ttl(word: Str, lifetime: Duration) -> Bool {
+  word.strip_prefix("ttl=") is some(text) and time.parse_duration(text) == lifetime
+}
+
+// Whether the load has each of these pairs, and no other.
+spec fn has_pairs(load: Load, pairs: [Str]) -> Bool {
+  load.size == pairs.size and every at, pair in pairs {
+    pair.cut('=') is (variable, some(word))
+      and load.key_at(at) == variable
+      and load.get(variable) == word
+  }
 }
 
 // Whether the query is made of the patterns that stand between this text's commas.

@@ -43,8 +43,28 @@ test "a * counts among a pattern's 16 words" {
   expect parse("{start}{" a".repeat(16)} *") fails :bad_fact
 }
 
+expect parse("TAKE J s y=b x=a ttl=10m")
+  == :take_load("J", "s", Map.of_pairs([("x", "a"), ("y", "b")]), 10m)
+
+test "a TAKE has 1 to 16 variables, besides its ttl" {
+  (pairs, ttl) = (List.filled_by(17, n => " v{n}=a"), each("", " ttl=1s"))
+  expect parse("TAKE J s{pairs[..each(1, 16)].join("")}{ttl}") is :take_load(_, _, _, _)
+  expect parse("TAKE J s{pairs[..each(0, 17)].join("")}{ttl}") fails :bad_arguments
+}
+
+test "a TAKE's form is checked first, then its words, and then its ttl" {
+  expect parse(each("TAKE", "TAKE J", "TAKE J ttl=1s")) fails :bad_arguments
+  expect parse("TAKE J* s* {each("x=_ y", "?x=a ?x=b", "x=_ ttl=1s")} ttl=0s") fails :bad_arguments
+  expect parse(
+    "TAKE {each("J* s x=a", "J s=t x=a", "J s =a", "J s x=", "J s x=a=b")} ttl=0s"
+  ) fails :bad_word
+}
+
 test "any line is parsed or rejected" (line: List<u8>) {
-  _ = parse(concat([each("", "PUBLISH ", "WITHDRAW ", "SUBSCRIBE ok "), line])) catch _ {}
+  _ = parse(concat([
+    each("", "PUBLISH ", "WITHDRAW ", "SUBSCRIBE ok ", "TAKE J s ", "TAKE J s x="),
+    line,
+  ])) catch _ {}
 }
 
 test "a negated pattern may be written before the patterns that give it its variables" {

@@ -18,6 +18,7 @@ pub table Rejection                    | code: Str                | explanation:
   too_many_subscriptions               | "too-many-subscriptions" | "a connection has at most 64"
   too_many_matches                     | "too-many-matches"       | "the patterns have over 100,000 combinations"
   no_such_variable                     | "no-such-variable"       | "the subscription has none with that name"
+  no_match                             | "no-match"               | "no current match has those words"
   job_in_use                           | "job-in-use"             | "there's already a job with that name"
   no_such_job                          | "no-such-job"            | "there's none with that name, or it has ended"
   already_taken(word: Text, job: Text) | "already-taken"          | ""

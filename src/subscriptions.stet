@@ -34,6 +34,12 @@ pub fn Subscriptions.check_can_add(self, name: Str) {
   if @active.size >= max_subscriptions { fail Rejection.too_many_subscriptions }
 }
 
+pub fn Subscriptions.matcher(self, name: Str) -> read Matcher {
+  found = @active.first_where(subscription => subscription.name == name)
+    else fail Rejection.no_such_subscription
+  found.matcher
+}
+
 // Adds a matcher that has seen the current facts, and announces its matches.
 pub fn Subscriptions.add<E>(edit self, name: Str, take matcher: Matcher, announce: fn(Str) fails E)
     fails E | Rejection {

@@ -6,6 +6,8 @@ import server/listener { Connection, EndReason }
 import ./broker
 import ./facts { Fact }
 import ./history { Change, FellBehind }
+import ./joins { TooManyMatches }
+import ./loads { Load }
 import ./matcher { Matcher }
 import ./protocol { Request }
 import ./queries { Query }
@@ -135,6 +137,7 @@ fn Client.run(edit self, edit connection: Connection, request: Request) {
     :withdraw(fact) => broker.withdraw(fact)
     :subscribe(name, query) => @subscribe(edit connection, name, query)
     :unsubscribe(name) => @unsubscribe(edit connection, name)
+    :take_load(job, name, load, lifetime) => @take_load(edit connection, job, name, load, lifetime)
     :ping => {}
   }
 }
@@ -168,6 +171,47 @@ fn Client.unsubscribe(edit self, edit connection: Connection, name: Str) {
   // The reply comes after the announcements for all earlier changes, this subscription's included.
   @catch_up(edit connection, broker.end_of_history())
   @subscriptions.remove(name)
+}
+
+fn Client.take_load(
+  edit self,
+  edit connection: Connection,
+  job: Text,
+  name: Str,
+  load: Load,
+  lifetime: Duration?,
+) {
+  claim if succeeds or fails Rejection(_) { @has_kept_in_step(old self) }
+
+  // The earlier changes may have ended the subscription. More can arrive while this waits.
+  @catch_up(edit connection, broker.end_of_history())
+
+  // Nothing from here on waits, so no other change comes between the checks and the job's facts.
+  broker.expire_overdue_facts()
+  matcher = @subscriptions.matcher(name)
+  loads.check_variables(load, matcher.query)
+  words = loads.words_of(load)
+  broker.check_free(job, words)
+  position = check_fit(load, matcher, @position)
+  broker.start_job(job, words, lifetime, position)
+}
+
+// Fails unless the load fits the current facts, and returns their position in the history. The
+// matcher has seen the changes up to `seen`.
+fn check_fit(load: Load, matcher: Matcher, seen: Int) -> Int {
+  end = broker.end_of_history()
+  if loads.fits_after(load, matcher, broker.changes_between(seen, end)) is some(fits) {
+    return if fits { end } else { fail Rejection.no_match }
+  }
+
+  snapshot = broker.snapshot()
+  fits = loads.fits_among(
+    load, matcher.query, matcher.limit, snapshot.facts,
+  ) catch TooManyMatches(_) {
+    fail Rejection.no_such_subscription  // Its ENDED comes before this reply.
+  }
+
+  if fits { snapshot.position } else { fail Rejection.no_match }
 }
 
 fn Client.catch_up(edit self, edit connection: Connection, target: Int) {
