@@ -45,6 +45,16 @@ pub fn start_job(job: Text, words: Words, lifetime: Duration?, position: Int) {
   })
 }
 
+pub fn renew(job: Text, lifetime: Duration) {
+  deadline = deadline_after(lifetime)
+  change(state => state.renew(job, deadline))
+}
+
+pub fn release(job: Text) {
+  trim_history()
+  change(state => state.release(job))
+}
+
 pub fn snapshot() -> Snapshot { shared_state.read(Shared, state => state.board.snapshot()) }
 
 pub fn end_of_history() -> Int { shared_state.read(Shared, state => state.board.history.end) }

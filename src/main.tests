@@ -249,6 +249,83 @@ test "a fact that begins with taken can't be published or withdrawn, room or no 
   })
 }
 
+test "one desk gets a load, which stays taken until any desk releases it" {
+  with_server(() => {
+    publish_yard()
+    for desk in ["a", "b"] {
+      expect send(desk, "SUBSCRIBE ready {free}") == "MATCH {load}\nOK"
+    }
+
+    gone = "UNMATCH {load} because published taken R2 J1"
+    expect send("a", "TAKE J1 ready {whole_load}") == "{gone}\nOK"
+    expect receive("b") == gone
+    expect send("b", "TAKE J2 ready {whole_load}") == "ERR already-taken R2 J1"
+    expect_refused("b", "job-in-use", ["TAKE J1 ready {whole_load}"])
+
+    close("a")
+    expect receive("b") == ""
+    expect send("b", "RELEASE J1") == "MATCH {load}\nOK"
+    expect_refused("b", "no-such-job", ["RELEASE J1"])
+    expect send("b", "TAKE J1 ready {whole_load}") == "{gone}\nOK"
+  })
+}
+
+test "a word is taken under any variable, subscription or connection" {
+  with_server(() => {
+    publish_yard()
+    publish("gate", ["hitched T7 R9", "paperwork R9 cleared"])
+    expect send("a", ready).ends_with("\nOK")
+    expect send("a", "TAKE J1 ready {whole_load}") == "OK"
+    expect send("b", "SUBSCRIBE mine hitched ?t ?r").ends_with("\nOK")
+    expect send("b", "TAKE J2 mine r=R9 t=T7") == "ERR already-taken T7 J1"
+    expect send("b", "TAKE J2 mine r=R9") == "OK"
+
+    words = ["R2", "T7", "ana"]
+    found = words.map(word => "MATCH jobs job=J1 word={word}") + ["MATCH jobs job=J2 word=R9"]
+    expect send("b", "SUBSCRIBE jobs taken ?word ?job") == (found + ["OK"]).join("\n")
+    gone = words.map(word => "UNMATCH jobs job=J1 word={word} because withdrawn taken {word} J1")
+    expect send("b", "RELEASE J1") == (gone + ["OK"]).join("\n")
+  })
+}
+
+test "a job expires at its latest deadline, and one without a ttl never does" {
+  with_server(() => {
+    publish_yard()
+    expect send("watcher", "SUBSCRIBE t taken ?w J1") == "OK"
+    expect send("a", "SUBSCRIBE ready {free}") == "MATCH {load}\nOK"
+
+    // Each request takes 100 ms here, so the PINGs are 3.85 and 4.05 seconds after the take.
+    expect send("a", "TAKE J1 ready {whole_load} ttl=2s").ends_with("\nOK")
+    wait(900ms)
+    expect send("b", "RENEW J1 ttl=3s\nRENEW J1 ttl=1s") == "OK\nOK"
+    wait(2750ms)
+    expect send("a", "PING") == "OK"
+    wait(100ms)
+    expect send("a", "PING") == "MATCH {load}\nOK"
+
+    words = ["R2", "T7", "ana"]
+    gone = words.map(word => "UNMATCH t w={word} because expired taken {word} J1")
+    expect receive("watcher") == (words.map(word => "MATCH t w={word}") + gone).join("\n")
+    expect_refused("a", "no-such-job", ["RENEW J1 ttl=1h"])
+
+    expect send("a", "TAKE J1 ready {whole_load}\nRENEW J1 ttl=1s").ends_with("\nOK\nOK")
+    wait(2s)
+    expect send("a", "TAKE J2 ready {whole_load}") == "ERR already-taken R2 J1"
+  })
+}
+
+test "a job outlives its subscription, and is renewed and released while memory is short" {
+  with_server(() => {
+    publish_yard()
+    expect send("a", "{ready}\nTAKE J1 ready {whole_load} ttl=5s\nUNSUBSCRIBE ready")
+      == "MATCH {load}\nOK\nOK\nOK"
+    runtime.simulate_memory_shortage(true)
+    expect send("b", "RENEW J1 ttl=1h") == "OK"
+    wait(10s)
+    expect send("b", "RELEASE J1") == "OK"
+  })
+}
+
 test "a hold before a take stops it, and one after it is announced and leaves the job alone" {
   with_server(() => {
     publish_yard()
@@ -283,8 +360,13 @@ test "a TAKE is refused for the first reason that applies, and takes a repeated 
       "TAKE J s ttl=1s x=a",
     ])
 
+    expect_refused("a", "bad-arguments", ["RELEASE", "RELEASE J K", "RENEW J"])
     expect_refused("a", "bad-word", ["TAKE J s x=_", "TAKE J s ?x=a", "TAKE J* s x=a"])
-    expect_refused("a", "bad-ttl", ["TAKE J s x=a ttl=0s", "TAKE J t x=a ttl=0s"])
+    expect_refused("a", "bad-ttl", [
+      "TAKE J s x=a ttl=0s",
+      "TAKE J t x=a ttl=0s",
+      "RENEW J ttl=soon",
+    ])
     expect_refused("a", "no-match", ["TAKE J s x=a y=c"])
     expect send("a", "TAKE J s y=a x=a") == "OK"
     expect_refused("a", "no-such-subscription", ["TAKE J t x=a", "TAKE J t z=a"])
@@ -562,6 +644,25 @@ test "while the timer is late, a new dispatcher isn't told of any of 600 overdue
     expect send("gate", publishing).lines() == List.filled(600, "OK")
     wait(20s)
     expect send("dispatch", "SUBSCRIBE free slot ?s") == "OK"
+  })
+}
+
+test "while the timer is late, a load with an overdue fact can't be taken" {
+  with_overdue_slot(() => {
+    expect send("dispatch", "TAKE J1 free s=A").starts_with("{slot_expired}\nERR no-match ")
+  })
+}
+
+test "while the timer is late, an overdue job is gone" {
+  scenarios.run(main_without_timer, () => {
+    publish_yard()
+    expect send("a", "{ready}\nTAKE J1 ready {whole_load} ttl=10s") == "MATCH {load}\nOK\nOK"
+    wait(20s)
+    if each(false, true) {
+      expect_refused("a", "no-such-job", [each("RENEW J1 ttl=1h", "RELEASE J1")])
+    }
+
+    expect send("a", "TAKE J1 ready {whole_load}") == "OK"
   })
 }
 

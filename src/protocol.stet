@@ -19,6 +19,8 @@ pub type Request =
   | subscribe(name: Text, query: Query)
   | unsubscribe(name: Text)
   | take_load(job: Text, subscription: Text, load: Load, lifetime: Duration?)
+  | release(job: Text)
+  | renew(job: Text, lifetime: Duration)
   | ping
 
 // ## Requests
@@ -43,8 +45,12 @@ pub fn parse(line: [u8]) -> Request {
       load = parse_load(words[3..])
       :take_load(parse_word(job), parse_word(name), load, none)
     }
+    ["RELEASE", job] => :release(parse_word(job))
+    ["RENEW", job, last] if last.strip_prefix("ttl=") is some(lifetime) =>
+      :renew(parse_word(job), parse_lifetime(lifetime))
     ["PING"] => :ping
-    ["SUBSCRIBE" | "UNSUBSCRIBE" | "TAKE" | "PING", ..] => fail Rejection.bad_arguments
+    ["SUBSCRIBE" | "UNSUBSCRIBE" | "TAKE" | "RELEASE" | "RENEW" | "PING", ..] =>
+      fail Rejection.bad_arguments
     else => fail Rejection.unknown_command
   }
 }
@@ -160,6 +166,9 @@ spec fn Request.is_written_as(self, words: [Str]) -> Bool {
         some(ttl) =>
           has_pairs(load, words[3..words.size - 1]) and is_ttl(words[words.size - 1], ttl)
       }
+    :release(job) => words.size == 2 and words[0] == "RELEASE" and words[1] == job
+    :renew(job, lifetime) =>
+      words.size == 3 and words[0] == "RENEW" and words[1] == job and is_ttl(words[2], lifetime)
     :ping => words.size == 1 and words[0] == "PING"
   }
 }

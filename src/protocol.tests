@@ -60,6 +60,13 @@ test "a TAKE's form is checked first, then its words, and then its ttl" {
   ) fails :bad_word
 }
 
+expect parse("RELEASE J") == :release("J")
+expect parse("RENEW J ttl=10m") == :renew("J", 10m)
+expect parse(each("RELEASE", "RELEASE J K", "RELEASE J ttl=1s")) fails :bad_arguments
+expect parse("RENEW {each("J", "J 10m", "ttl=1s J", "J x=a ttl=1s")}") fails :bad_arguments
+expect parse(each("RELEASE J*", "RENEW J* ttl=soon")) fails :bad_word
+expect parse("RENEW J ttl=soon") fails :bad_ttl
+
 test "any line is parsed or rejected" (line: List<u8>) {
   _ = parse(concat([
     each("", "PUBLISH ", "WITHDRAW ", "SUBSCRIBE ok ", "TAKE J s ", "TAKE J s x="),
