@@ -388,6 +388,10 @@ test "a TAKE is refused for the first reason that applies, and takes a repeated 
 // of one, so the model needn't know exactly when a request arrives.
 const tick = 100s
 
+fn ttl_of(ticks: Int?) -> Text {
+  if ticks is some(count) { " ttl={tick * count - tick / 2}" } else { "" }
+}
+
 test "every announcement is the one that a plain model gives" {
   var rng = random.new(each(0..40)), expected = Model {}
   with_server(() => {
@@ -398,8 +402,7 @@ test "every announcement is the one that a plain model gives" {
       match rng.below(10) {
         0..=4 => {
           ticks = if rng.below(2) == 0 { some(1 + rng.below(2)) } else { none }
-          ttl = if ticks is some(count) { " ttl={tick * count - tick / 2}" } else { "" }
-          publish("gate", ["{fact}{ttl}"])
+          publish("gate", ["{fact}{ttl_of(ticks)}"])
           lines = expected.publish(fact, ticks)
         }
         5..=6 => {
@@ -419,6 +422,54 @@ test "every announcement is the one that a plain model gives" {
       }
 
       expect send("dispatch", request) == (lines + ["OK"]).join("\n")
+    }
+  })
+}
+
+fn without_explanation(line: Str) -> Text {
+  if not line.starts_with("ERR ") or line.starts_with("ERR already-taken ") { return line }
+  line.words().list()[..2].join(" ")
+}
+
+test "with jobs too, every announcement and reply is the one that a plain model gives" {
+  var rng = random.new(each(0..30)), expected = Model {}
+  subscriptions: List<List<Text>> = [
+    ["taken ?x ?y"],
+    ["p ?x ?y", "not taken ?x _", "not taken ?y _"],
+    ["q ?x *", "p ?y ?z", "not p ?x"],
+    model.random_patterns(edit rng),
+  ]
+  with_server(() => {
+    for n, patterns in subscriptions {
+      lines = expected.subscribe("s{n}", patterns)
+      expect lines.is_empty() and send("desk", "SUBSCRIBE s{n} {patterns.join(", ")}") == "OK"
+    }
+
+    for _ in 0..100 {
+      (fact, job) = (model.random_fact(edit rng), model.random_job(edit rng))
+      ticks = if rng.below(3) > 0 { some(1 + rng.below(2)) } else { none }
+      (request, lines) = match rng.below(12) {
+        0..=3 if expected.has(fact) =>
+          ("WITHDRAW {fact}", expected.remove(fact, "withdrawn") + ["OK"])
+        0..=3 => ("PUBLISH {fact}", expected.publish(fact, none) + ["OK"])
+        4..=8 => {
+          n = rng.below(subscriptions.size)
+          chosen = model.random_load(edit rng, subscriptions[n])
+          pairs = chosen.map(((variable, word)) => " {variable}={word}").join("")
+          (
+            "TAKE {job} s{n}{pairs}{ttl_of(ticks)}",
+            expected.take_load(job, subscriptions[n], chosen, ticks),
+          )
+        }
+        9 => ("RELEASE {job}", expected.release(job))
+        10 => ("RENEW {job}{ttl_of(ticks else 3)}", expected.renew(job, ticks else 3))
+        else => {
+          wait(tick)
+          ("PING", expected.tick() + ["OK"])
+        }
+      }
+
+      expect send("desk", request).lines().map(line => without_explanation(line)) == lines
     }
   })
 }
@@ -453,6 +504,22 @@ test "whatever order publishers and dispatchers act in, they end with the same m
       simulate(only: [], () => tasks.map_index(requests.size, i => send("{i}", requests[i])))
     expect standing_matches("{replies[0]}\n{send("0", "PING")}") == [load]
     expect standing_matches("{replies[1]}\n{send("1", "PING")}") == ["held trailer=R3", load]
+  })
+}
+
+test "when desks take loads that share a word at once, one of them gets all of its load" {
+  with_server(() => {
+    for n in 0..3 {
+      publish("gate", ["hitched T7 R{n}"])
+      _ = send("{n}", "SUBSCRIBE mine hitched ?t ?r")
+    }
+
+    replies =
+      simulate(only: [], () => tasks.map_index(3, n => send("{n}", "TAKE J{n} mine t=T7 r=R{n}")))
+    winner = replies.find_where(reply => reply.ends_with("OK")) else panic("nobody got it")
+    expect replies.count(reply => reply.ends_with("ERR already-taken T7 J{winner}")) == 2
+    expect standing_matches(send("watcher", "SUBSCRIBE t taken ?w ?j"))
+      == ["t j=J{winner} w=R{winner}", "t j=J{winner} w=T7"]
   })
 }
 
@@ -664,6 +731,45 @@ test "while the timer is late, an overdue job is gone" {
 
     expect send("a", "TAKE J1 ready {whole_load}") == "OK"
   })
+}
+
+// Starts where "desk" has sent a TAKE, which is stuck behind more expiries than its socket holds.
+// `meanwhile` runs, and the desk then reads on. Returns its reply and the lines about its load.
+fn take_while_stuck(meanwhile: fn()) -> List<Text> {
+  var heard = List<Text>()
+  scenarios.run(main_without_timer, () => {
+    publish("gate", ["paperwork R2 ttl=1m", "at R2 north"])
+    _ = send("gate", List.filled_by(1_000, n => "PUBLISH slot {n.zero_pad(64)} ttl=10s").join("\n"))
+    _ = send(
+      "desk",
+      "SUBSCRIBE slots slot ?n\nSUBSCRIBE ready paperwork ?r, at ?r ?yard, not hold ?r",
+    )
+    wait(20s)
+    _ = write_bytes("desk", "TAKE J1 ready r=R2\n", 0s)
+    wait(1s)
+    meanwhile()
+    lines = receive("desk").lines().filter(line => not line.starts_with("UNMATCH slots "))
+    heard = lines.map(line => without_explanation(line))
+  })
+
+  heard
+}
+
+const left_north = "UNMATCH ready r=R2 yard=north because"
+
+test "a hold that the desk's subscription hasn't seen yet stops a TAKE" {
+  expect take_while_stuck(() => publish("customs", ["hold R2"]))
+    == ["{left_north} published hold R2", "ERR no-match"]
+}
+
+test "paperwork that runs out while a TAKE waits for its turn stops it" {
+  expect take_while_stuck(() => wait(45s)) == ["{left_north} expired paperwork R2", "ERR no-match"]
+}
+
+test "a TAKE succeeds by a match that the desk's subscription hasn't seen yet" {
+  expect take_while_stuck(() => {
+    _ = send("gate", "WITHDRAW at R2 north\nPUBLISH at R2 south")
+  }) == ["{left_north} withdrawn at R2 north", "MATCH ready r=R2 yard=south", "OK"]
 }
 
 // The expiry lands after the connection's last catch-up, and before its SUBSCRIBE's snapshot.

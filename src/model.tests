@@ -19,6 +19,9 @@ pub fn random_patterns(edit rng: Rng) -> List<Text> {
   patterns
 }
 
+// Jobs are named by the same few words, so that a variable can stand for one.
+pub fn random_job(edit rng: Rng) -> Text { words[rng.below(words.size)] }
+
 // Gives a word to most of these patterns' variables, in any order.
 pub fn random_load(edit rng: Rng, patterns: [Text]) -> List<(Text, Text)> {
   var load = List<(Text, Text)>()
@@ -88,6 +91,43 @@ pub fn Model.tick(edit self) -> List<Text> {
 pub fn Model.subscribe(edit self, name: Str, patterns: [Text]) -> List<Text> {
   @subscribed.push(Subscribed { name, patterns })
   @matches(patterns).map(found => "MATCH {name}{found}")
+}
+
+// Returns the lines and then the reply, which leaves out an error's explanation.
+pub fn Model.take_load(
+  edit self,
+  job: Str,
+  patterns: [Text],
+  load: [(Text, Text)],
+  ticks: Int?,
+) -> List<Text> {
+  if load.is_empty() { return ["ERR bad-arguments"] }
+  if not @facts_of(job).is_empty() { return ["ERR job-in-use"] }
+  wanted = words.filter(word => load.any(pair => pair.1 == word))
+  for word in wanted {
+    for other in words {
+      if @has("taken {word} {other}") { return ["ERR already-taken {word} {other}"] }
+    }
+  }
+
+  if not @fits(patterns, load) { return ["ERR no-match"] }
+  wanted.flat_map(word => @publish("taken {word} {job}", ticks)) + ["OK"]
+}
+
+pub fn Model.release(edit self, job: Str) -> List<Text> {
+  facts = @facts_of(job)
+  if facts.is_empty() { return ["ERR no-such-job"] }
+  facts.flat_map(fact => @remove(fact, "withdrawn")) + ["OK"]
+}
+
+pub fn Model.renew(edit self, job: Str, ticks: Int) -> List<Text> {
+  facts = @facts_of(job)
+  if facts.is_empty() { return ["ERR no-such-job"] }
+  facts.flat_map(fact => @publish(fact, ticks)) + ["OK"]
+}
+
+fn Model.facts_of(self, job: Str) -> List<Text> {
+  words.map(word => "taken {word} {job}").filter(fact => @has(fact))
 }
 
 pub fn Model.fits(self, patterns: [Text], load: [(Text, Text)]) -> Bool {
