@@ -41,6 +41,19 @@ pub fn request(edit client: Client, line: Str) -> Text {
   client.next_line()
 }
 
+// Returns the reply, and skips the announcements before it.
+pub fn ask(edit client: Client, line: Str) -> Text {
+  client.send("{line}\n")
+  client.next_reply()
+}
+
+pub fn Client.next_reply(edit self) -> Text {
+  loop {
+    line = @next_line()
+    if not line.starts_with("MATCH ") and not line.starts_with("UNMATCH ") { return line }
+  }
+}
+
 // Sends many requests, a thousand at a time. Each has to succeed.
 pub fn send_all(edit client: Client, count: Size, line: fn(Int) -> Text) {
   for start in 0..count by 1_000 {
