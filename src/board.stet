@@ -3,7 +3,7 @@ import shared_state { Table, Visitor }
 import ./facts { Fact }
 import ./history { Change, History }
 import ./rejection { Rejection }
-import ./timers { Timers }
+import ./sorted_facts { SortedFacts }
 
 pub const max_facts = 100_000
 
@@ -26,7 +26,7 @@ data Row { fact: Fact, deadline: MonotonicTime }
 pub type Board {
   rows: Table<Fact, Row> = Table(),  // There's one for every current fact.
   most_rows: Size = 0,               // The most that there have ever been.
-  timers: Timers = Timers(),
+  timers: SortedFacts<MonotonicTime> = SortedFacts(),
   pub readonly history: History = History(history_capacity),
 }
   claim @rows.size() <= max_facts
@@ -46,7 +46,7 @@ pub type Board {
   claim every method except [forget_old_changes] { @history.earliest == old @history.earliest }
 
 // There's a timer for each deadline, and none that outlasts its fact and keeps it in memory.
-spec fn are_for(timers: Timers, rows: Table<Fact, Row>) -> Bool {
+spec fn are_for(timers: SortedFacts<MonotonicTime>, rows: Table<Fact, Row>) -> Bool {
   every time: MonotonicTime, fact: Fact {
     timers.has((time, fact)) == (time != no_deadline and rows.get(fact)?.deadline == time)
   }

@@ -12,3 +12,8 @@ pub spec fn after(before: SpecSet<Fact>, fact: Fact, is_present: Bool) -> SpecSe
 pub spec fn before_or_after(before: SpecSet<Fact>, fact: Fact, is_present: Bool) -> SpecSet<Fact> {
   if is_present { before.with_key(fact) } else { before }
 }
+
+// Whether these facts are sorted by their words, and all different.
+pub spec fn are_in_order(list: [Fact]) -> Bool {
+  every later in 0..list.size, earlier in 0..later { list[earlier] < list[later] }
+}
