@@ -7,6 +7,7 @@ import ./facts { Fact }
 import ./history { Change, History }
 import ./jobs { JobBoard, Words }
 import ./rejection { Rejection }
+import ./taken
 
 pub shared port Shared = SharedState<JobBoard>
 
@@ -20,7 +21,7 @@ pub fn new() -> SharedState<JobBoard> { shared_state.new(JobBoard(), JobBoard.vi
 // A fact with no lifetime stays until it's withdrawn.
 pub fn publish(fact: Fact, lifetime: Duration?) {
   // A renewal is never refused, or a hold could run out for want of room.
-  needs_room = is_new(fact) and not jobs.is_reserved(fact)
+  needs_room = is_new(fact) and not taken.is_reserved(fact)
   if needs_room and not make_room_for_a_fact() { fail Rejection.too_many_facts }
   deadline = deadline_after(lifetime)
   change(state => state.publish(fact, deadline))

@@ -1,31 +1,19 @@
 // The board, and the jobs that own some of its facts. This is all that connections share. A job is
-// its facts, which are `taken word job` for each of its words, and the tables here only index them.
-import shared_state { Table, Visitor }
+// nothing but its facts, so it exists for as long as they do.
+import shared_state { Visitor }
 import ./board { Board }
 import ./facts { Fact }
 import ./rejection { Rejection }
+import ./taken { Taken, is_reserved }
 
 // A job's words are sorted, and all different.
 pub type Words = List<Text> where it.size > 0 and every a in 0..it.size, b in 0..a { it[b] < it[a] }
 
-pub type JobBoard {
-  pub readonly board: Board = Board(),
-  holders: Table<Text, Text> = Table(),  // The job that has each word.
-  jobs: Table<Text, Words> = Table(),
-}
-
-pub fn taken(word: Text, job: Text) -> Fact { Frozen.of(["taken", word, job]) }
-
-// Whether only a job may have this fact.
-pub fn is_reserved(fact: Fact) -> Bool { fact.size > 0 and fact[0] == "taken" }
+pub type JobBoard { pub readonly board: Board = Board(), index: Taken = Taken() }
 
 pub fn JobBoard.new() -> JobBoard { JobBoard {} }
 
-pub fn JobBoard.visit_tables(edit self, edit visitor: Visitor) {
-  @board.visit_tables(edit visitor)
-  @holders.visit(edit visitor)
-  @jobs.visit(edit visitor)
-}
+pub fn JobBoard.visit_tables(edit self, edit visitor: Visitor) { @board.visit_tables(edit visitor) }
 
 pub fn JobBoard.publish(edit self, fact: Fact, deadline: MonotonicTime) {
   if is_reserved(fact) { fail Rejection.reserved_fact }
@@ -41,9 +29,9 @@ pub fn JobBoard.forget_old_changes(edit self) -> Bool { @board.forget_old_change
 
 // Fails if the job exists, or if another has one of these words.
 pub fn JobBoard.check_free(self, job: Text, words: Words) {
-  if @jobs.has(job) { fail Rejection.job_in_use }
+  if not @index.facts_of(job).is_empty() { fail Rejection.job_in_use }
   for word in words {
-    if @holders.get(word) is some(holder) { fail Rejection.already_taken(word, holder) }
+    if @index.holder(word) is some(holder) { fail Rejection.already_taken(word, holder) }
   }
 }
 
@@ -51,26 +39,21 @@ pub fn JobBoard.start(edit self, job: Text, words: Words, deadline: MonotonicTim
   @check_free(job, words)
   if @board.fact_count() + words.size > board.max_facts { fail Rejection.too_many_facts }
   for word in words {
-    @board.publish(taken(word, job), deadline)
-    @holders.put(word, job)
+    fact = taken.fact(word, job)
+    @board.publish(fact, deadline)
+    @index.add(fact)
   }
-
-  @jobs.put(job, words)
 }
 
 pub fn JobBoard.renew(edit self, job: Text, deadline: MonotonicTime) {
-  words = @jobs.get(job) else fail Rejection.no_such_job
-  for word in words { @board.publish(taken(word, job), deadline) }
+  for fact in @facts_of(job) { @board.publish(fact, deadline) }
 }
 
 pub fn JobBoard.release(edit self, job: Text) {
-  words = @jobs.get(job) else fail Rejection.no_such_job
-  for word in words {
-    @board.withdraw(taken(word, job))
-    @holders.remove(word)
+  for fact in @facts_of(job) {
+    @board.withdraw(fact)
+    @index.remove(fact)
   }
-
-  @jobs.remove(job)
 }
 
 // Removes facts whose time is up, earliest first. Returns false if there may be more, and until
@@ -80,12 +63,14 @@ pub fn JobBoard.expire(edit self, now: MonotonicTime) -> Bool {
   is_done = @board.expire(now)
   expiries = @board.history.between(start, @board.history.end) catch _ { panic("they're recent") }
   for expiry in expiries {
-    if expiry.fact[..] is ["taken", word, job] {
-      @holders.remove(word)
-      left = @jobs.at(job).filter(other => other != word)
-      if left.is_empty() { @jobs.remove(job) } else { @jobs.put(job, left) }
-    }
+    if is_reserved(expiry.fact) { @index.remove(expiry.fact) }
   }
 
   is_done
+}
+
+fn JobBoard.facts_of(self, job: Text) -> List<Fact> {
+  owned = @index.facts_of(job)
+  if owned.is_empty() { fail Rejection.no_such_job }
+  owned
 }

@@ -49,5 +49,6 @@ test "jobs that expire at the same moment leave nothing behind" {
 
   expect not state.expire(deadline)
   while not state.expire(deadline) {}
-  expect state.board.fact_count() == 0 and state.holders.is_empty() and state.jobs.is_empty()
+  expect state.board.fact_count() == 0
+  for n in 0..200 { state.check_free("J{n}", ["R{n}", "T{n}", "d{n}"]) }
 }

@@ -82,6 +82,44 @@ pub fn fill(edit client: Client, most: Size, line: fn(Int) -> Text) -> List<Int>
   taken
 }
 
+// Takes loads of this many long words until the broker has no room, and returns the jobs' names.
+// Each load's own fact is withdrawn again, so only the jobs stay.
+pub fn fill_with_jobs(port: net.Port, word_count: Size, ttl: fn() -> Text) -> List<Text> {
+  var desk = connect(port), jobs = List<Text>()
+  check(ask(edit desk, "SUBSCRIBE s {load_pattern(word_count)}") == "OK", "it subscribes")
+  loop {
+    names = List.filled_by(100, n => "J{jobs.size + n}")
+    for job in names {
+      fact = load_fact(job, word_count)
+      desk.send("PUBLISH {fact}\nTAKE {job} s {load_pairs(fact)} {ttl()}\nWITHDRAW {fact}\n")
+    }
+
+    count = jobs.size
+    for job in names {
+      replies = List.filled_by(3, _ => desk.next_reply())
+      if replies[1] == "OK" {
+        jobs.push(job)
+      } else {
+        check(replies.any(reply => is_refusal(reply)), replies[1])
+      }
+    }
+
+    if jobs.size < count + names.size { return jobs }
+  }
+}
+
+// A load that's one fact, with a variable for each of its words.
+pub fn load_pattern(word_count: Size) -> Text { List.filled_by(word_count, n => "?v{n}").join(" ") }
+
+pub fn load_fact(job: Str, word_count: Size) -> Text {
+  List.filled_by(word_count, n => "{job}-{n}".pad_start(64, 'x')).join(" ")
+}
+
+pub fn load_pairs(fact: Str) -> Text {
+  words = fact.words().list()
+  List.filled_by(words.size, n => "v{n}={words[n]}").join(" ")
+}
+
 fn is_refusal(reply: Str) -> Bool { reply.starts_with("ERR too-many-facts ") }
 
 pub fn small_fact(n: Int) -> Text { "paperwork T{n} cleared" }

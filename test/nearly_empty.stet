@@ -5,7 +5,8 @@ import random { Rng }
 import settings
 import tasks
 import ./harness {
-  Client, check, connect, fill, large_fact, request, send_all, small_fact, with_server,
+  Client, ask, check, connect, fill, fill_with_jobs, large_fact, load_fact, load_pairs,
+  load_pattern, request, send_all, small_fact, with_server,
 }
 
 const max_facts = 100_000
@@ -16,6 +17,10 @@ fn main() {
   for memory in ["32M", "64M"] { with_server(port, memory, () => one_fact_is_left(port)) }
   for seed in 0..6 {
     with_server(port, if seed < 5 { "32M" } else { "64M" }, () => there_is_always_room(port, seed))
+  }
+
+  for word_count in [1, 16] {
+    with_server(port, "32M", () => there_is_room_for_a_job(port, word_count))
   }
 
   with_server(port, "32M", () => dispatchers_stop_reading(port))
@@ -33,6 +38,31 @@ fn one_fact_is_left(port: net.Port) {
   check(left == ["paperwork T0 cleared"], "only the first fact is left")
   reply = request(edit gate, "PUBLISH hold R2 x-ray")
   check(reply == "OK", reply)
+}
+
+// The broker is filled with jobs and then with large facts, and some of each stay on. With 999
+// facts, it has to take the largest job.
+fn there_is_room_for_a_job(port: net.Port, word_count: Size) {
+  var gate = connect(port)
+  jobs = fill_with_jobs(port, word_count, () => "ttl=1h")
+  step = jobs.size * word_count / 400
+  leaving = List.filled_by(jobs.size, at => at).filter(at => at % step != 0)
+  send_all(edit gate, leaving.size, at => "RELEASE {jobs[leaving[at]]}")
+
+  var left = fill(edit gate, max_facts, n => "PUBLISH {large_fact(n)}").map(large_fact)
+  while left.size > 500 { left = thin_out(edit gate, left, 3) }
+  count = (jobs.size - leaving.size) * word_count + left.size
+  send_all(edit gate, always_room_for - 2 - count, n => "PUBLISH {small_fact(n)}")
+
+  fact = load_fact("last", 16)
+  for line in [
+    "PUBLISH {fact}",
+    "SUBSCRIBE s {load_pattern(16)}",
+    "TAKE last s {load_pairs(fact)} ttl=1h",
+  ] {
+    reply = ask(edit gate, line)
+    check(reply == "OK", reply)
+  }
 }
 
 // Each dispatcher stops reading while it knows of 900 large facts, which are then withdrawn.
@@ -68,6 +98,10 @@ fn the_reserve_leaves_room_for_the_most_facts(port: net.Port) {
   for verb in ["PUBLISH", "WITHDRAW"] {
     send_all(edit gate, max_facts, n => "{verb} {small_fact(n)}")
   }
+
+  jobs = fill_with_jobs(port, 1, () => "")
+  check(jobs.size == max_facts - 1, "only the last load's own fact was in the way")
+  send_all(edit gate, jobs.size, at => "RELEASE {jobs[at]}")
 
   send_all(edit gate, max_facts, n => "PUBLISH{" {n.zero_pad(64)}".repeat(16)} ttl=1h")
 }

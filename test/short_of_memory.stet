@@ -5,13 +5,18 @@ import settings
 import tasks
 import server/listener { EndReason }
 import ./harness {
-  Client, check, connect, fill, large_fact, request, send_all, small_fact, with_server,
+  Client, check, connect, fill, fill_with_jobs, large_fact, request, send_all, small_fact,
+  with_server,
 }
 
 const max_facts = 100_000
 
 fn main() {
   port = settings.port("PORT") else panic("PORT isn't set")
+  _ = tasks.map([(port, 1), (net.Port(port + 1), 16)], ((own_port, word_count)) => {
+    with_server(own_port, "32M", () => every_job_can_be_renewed_and_ended(own_port, word_count))
+  })
+
   with_server(port, "32M", () => a_hold_is_renewed(port))
   for (memory, some_stay) in [("32M", false), ("48M", true)] {
     with_server(port, memory, () => loads_come_and_go(port, some_stay))
@@ -63,6 +68,22 @@ fn every_fact_can_be_renewed(port: net.Port, fact: fn(Int) -> Text) {
   for ttl in [" ttl=1h", " ttl=1m", " ttl=2h", " ttl=3h", "", " ttl=1h"] {
     send_all(edit gate, taken.size, at => "PUBLISH {fact(taken[at])}{ttl}")
   }
+}
+
+// The broker is kept full while half of the jobs are released. The others then expire together.
+fn every_job_can_be_renewed_and_ended(port: net.Port, word_count: Size) {
+  var gate = connect(port)
+  end = Clock.monotonic() + 10s
+  jobs = fill_with_jobs(port, word_count, () => ttl_until(end - 1s))
+  _ = fill(edit gate, max_facts, n => "PUBLISH {small_fact(n)}")
+  send_all(edit gate, jobs.size, at => "RENEW {jobs[at]} {ttl_until(end)}")
+  for start in [0, 1] {
+    send_all(edit gate, jobs.size / 4, at => "RELEASE {jobs[4 * at + start]}")
+    _ = fill(edit gate, max_facts, n => "PUBLISH {large_fact(start * max_facts + n)}")
+  }
+
+  _ = tasks.sleep(end - Clock.monotonic() + 1s)
+  check(request(edit gate, "SUBSCRIBE left taken *") == "OK", "no job is left")
 }
 
 // None of the facts stays, or one in three does, which is about half of what the broker can hold.
