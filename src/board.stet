@@ -189,6 +189,12 @@ pub fn Board.expire(edit self, now: MonotonicTime) -> Bool {
       and @deadline(change.fact) is none
   }
 
+  // And it records each of those.
+  claim every fact: Fact {
+    @deadline(fact) == (old self).deadline(fact)
+      or @history.changes[old @history.end..].has(Change { event: :expired, fact })
+  }
+
   var count = 0
   while @timers.first() is some((deadline, fact)) and deadline <= now {
     invariant are_for(@timers, @rows)
