@@ -30,6 +30,25 @@ pub spec fn has_no_idle_change(changes: [Change]) -> Bool {
   has_no_idle_change(earlier) and replay(earlier).has(last.fact) != (last.event == :published)
 }
 
+// Whether two sets of facts only differ in those that these changes are about.
+pub spec fn differ_by(before: SpecSet<Fact>, after: SpecSet<Fact>, news: [Change]) -> Bool {
+  every fact: Fact {
+    before.has(fact) == after.has(fact) or any change in news { change.fact == fact }
+  }
+}
+
+pub proof fn other_facts_stay(from: Int, to: Int) {
+  claim every changes: List<Change> {
+    if 0 <= from <= to <= changes.size {
+      differ_by(replay(changes[..from]), replay(changes[..to]), changes[from..to])
+    }
+  }
+
+  decreases max(to, 0)
+
+  if 0 <= from < to { other_facts_stay(from, to - 1) }
+}
+
 // A position is a count of the changes since the broker started.
 pub type History {
   pub readonly capacity: Size,

@@ -1,5 +1,7 @@
 // Decides whether a load fits a subscription now. The subscription may be behind, and may never
 // catch up while publishers keep sending, so nothing here waits for it.
+part proofs/loads
+
 import ./facts { Fact }
 import ./history { Change }
 import ./jobs { Words }
@@ -11,8 +13,24 @@ import ./rejection { Rejection }
 // A word for some of a subscription's variables, by their names.
 pub type Load = Map<Text, Text>
 
+// The meaning of a load that fits: these facts satisfy the query, in a way that has the load's
+// words.
+pub spec fn fits(load: Load, query: Query, current: SpecSet<Fact>) -> Bool {
+  any values: Values {
+    query.is_satisfied(values, current) and is_load_of(load, query.names, values)
+  }
+}
+
+spec fn is_load_of(load: Load, names: [Text], values: [Text]) -> Bool {
+  values.size == names.size and every at, name in names {
+    if load.get(name) is some(word) { values[at] == word }
+  }
+}
+
 pub fn words_of(load: Load) -> Words {
   require not load.is_empty()
+
+  claim every word: Text { result.has(word) == load.values().has(word) }
 
   var words = load.values()
   words.sort()
@@ -21,42 +39,114 @@ pub fn words_of(load: Load) -> Words {
 }
 
 pub fn check_variables(load: Load, query: Query) {
+  claim succeeds == every variable, _ in load { query.names.has(variable) }
+
   if load.any((variable, _) => not query.names.has(variable)) { fail Rejection.no_such_variable }
 }
 
 // Whether the load fits after changes that the matcher hasn't seen yet. Returns none if one of them
 // could make a difference, which is rare.
 pub fn fits_after(load: Load, matcher: Matcher, news: [Change]) -> Bool? {
+  claim every later: SpecSet<Fact> {
+    if not matcher.has_given_up
+        and history.differ_by(matcher.facts, later, news)
+        and result is some(answer) {
+      answer == fits(load, matcher.query, later)
+    }
+  }
+
   choice = choice_of(load, matcher.query)
   found = find(matcher.matches, choice)
 
   // One match is enough, so it doesn't matter what happens to the others.
   watched = if found is some(values) { values.map(word => some(word)) } else { choice }
   if news.any(change => concerns(matcher.query, watched, change.fact)) { return none }
+  prove every later: SpecSet<Fact>, values: Values {
+    if history.differ_by(matcher.facts, later, news) and patterns.fills(values, watched) {
+      matcher.query.is_satisfied(values, later) == matcher.query.is_satisfied(values, matcher.facts)
+    }
+  } by {
+    other_facts_are_ignored(matcher.query, values, matcher.facts, later)
+  }
+
   found is not none
 }
 
 // Whether the load fits these facts. This joins those that concern it afresh, and only fails if the
 // facts put the query over the limit.
 pub fn fits_among(load: Load, query: Query, limit: Size, current: [Fact]) -> Bool {
+  claim every all: SpecSet<Fact> {
+    if are_all_of(current, all) {
+      if succeeds { result == fits(load, query, all) } else { query.is_over(limit, all) }
+    }
+  }
+
   choice = choice_of(load, query)
   var matcher = Matcher(query, limit)
-  for fact in current {
-    if concerns(query, choice, fact) { _ = matcher.update(fact, true) }
+  for at, fact in current {
+    invariant not matcher.has_given_up
+      and identical(matcher.query, query)
+      and matcher.limit == limit
+    invariant every other: Fact { not matcher.facts.has(other) or current.has(other) }
+    invariant every other: Fact, values: Values {
+      if current[..at].has(other)
+          and patterns.fills(values, choice)
+          and query.depends_on(values, other) {
+        matcher.facts.has(other)
+      }
+    }
+
+    if not concerns(query, choice, fact) { continue }
+    spec joined = facts.after(matcher.facts, fact, true)
+    prove every all: SpecSet<Fact> {
+      if are_all_of(current, all) and query.is_over(limit, joined) { query.is_over(limit, all) }
+    } by {
+      more_facts_are_over_too(query, limit, joined, all)
+    }
+
+    _ = matcher.update(fact, true)
+  }
+
+  prove every all: SpecSet<Fact>, values: Values {
+    if are_all_of(current, all) and patterns.fills(values, choice) {
+      query.is_satisfied(values, all) == query.is_satisfied(values, matcher.facts)
+    }
+  } by {
+    other_facts_are_ignored(query, values, matcher.facts, all)
   }
 
   find(matcher.matches, choice) is not none
 }
 
-fn choice_of(load: Load, query: Query) -> Choice { query.names.map(name => load.get(name)) }
+spec fn are_all_of(list: [Fact], all: SpecSet<Fact>) -> Bool {
+  every fact: Fact { list.has(fact) == all.has(fact) }
+}
+
+fn choice_of(load: Load, query: Query) -> Choice {
+  claim result.size == query.names.size
+  claim every values: Values {
+    patterns.fills(values, result) == is_load_of(load, query.names, values)
+  }
+
+  query.names.map(name => load.get(name))
+}
 
 // If this is false, the fact has no bearing on any combination that has the chosen words.
 fn concerns(query: Query, choice: Choice, fact: Fact) -> Bool {
+  claim every values: Values {
+    if patterns.fills(values, choice) and query.depends_on(values, fact) { result }
+  }
+
   query.conditions.any(condition => condition.pattern.may_describe(choice, fact))
 }
 
 // Returns a match that has the chosen words. It only has to search if some are left out.
 fn find(matches: Set<Values>, choice: Choice) -> Values? {
+  claim if result is some(values) { matches.has(values) and patterns.fills(values, choice) }
+  claim if result is none {
+    every values in matches { not patterns.fills(values, choice) }
+  }
+
   if choice.all(word => word is not none) {
     values = choice.map(word => word else panic("they're all chosen"))
     return if matches.has(values) { values } else { none }

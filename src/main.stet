@@ -7,10 +7,14 @@ import tasks
 import server/listener
 import ./broker { Shared }
 import ./history { History }
+import ./jobs { JobBoard }
 import ./talk
 
 // No change is forgotten early, except by the function that first finds memory to be short.
 claim never uses History.forget_oldest except [broker.trim_history]
+
+// No job starts, except by the function that first finds its load to fit.
+claim never uses JobBoard.start except [talk.Client.take_load]
 
 data Options is cli.Cli {
   listen: net.Address,  // where publishers and dispatchers connect

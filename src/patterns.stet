@@ -157,6 +157,10 @@ pub fn Pattern.key(self, values: [Text]) -> JoinKey {
 pub fn Pattern.may_describe(self, choice: Choice, fact: Fact) -> Bool {
   require choice.size >= @variable_count()
 
+  claim every values: Values {
+    if fills(values, choice) and @describes(values, fact) { result }
+  }
+
   (if @is_open { fact.size >= @slots.size } else { fact.size == @slots.size })
     and every place, slot in @slots {
       match slot {

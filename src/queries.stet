@@ -95,6 +95,11 @@ pub spec fn Query.is_upset_by(self, values: [Text], fact: Fact, is_arrival: Bool
   }
 }
 
+// Whether the combination needs this fact, or is ruled out by it.
+pub spec fn Query.depends_on(self, values: [Text], fact: Fact) -> Bool {
+  any condition in @conditions { condition.pattern.describes(values, fact) }
+}
+
 // Whether there's a condition for each of these clauses, and no other.
 pub spec fn Query.is_made_of(self, clauses: [Clause]) -> Bool {
   (every clause in clauses {

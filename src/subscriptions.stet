@@ -25,6 +25,12 @@ pub spec fn Subscriptions.has(self, name: Str) -> Bool {
   any subscription in @active { subscription.name == name }
 }
 
+pub spec fn Subscriptions.has_matcher(self, name: Str, matcher: Matcher) -> Bool {
+  any subscription in @active {
+    subscription.name == name and identical(subscription.matcher, matcher)
+  }
+}
+
 pub fn Subscriptions.new() -> Subscriptions { Subscriptions {} }
 
 pub fn Subscriptions.is_empty(self) -> Bool { @active.is_empty() }
@@ -35,6 +41,9 @@ pub fn Subscriptions.check_can_add(self, name: Str) {
 }
 
 pub fn Subscriptions.matcher(self, name: Str) -> read Matcher {
+  claim succeeds == @has(name)
+  claim if succeeds { @has_matcher(name, result) }
+
   found = @active.first_where(subscription => subscription.name == name)
     else fail Rejection.no_such_subscription
   found.matcher

@@ -187,6 +187,26 @@ fn Client.take_load(
 ) {
   claim if succeeds or fails Rejection(_) { @has_kept_in_step(old self) }
 
+  // **Fits.** The job has the load's words, and starts at a position in the history where the load
+  // was judged to fit the subscription that was named.
+  claim before broker.start_job(started, words, _, position) {
+    started == job
+      and (every word: Text { words.has(word) == load.values().has(word) })
+      and any judge(judged, matcher, _) returned verdict {
+        verdict == Verdict { fits: true, position }
+          and identical(judged, load)
+          and any Subscriptions.matcher(_, asked) returned named {
+            asked == name and identical(named, matcher)
+          }
+      }
+  }
+
+  claim before judge(_, matcher, seen) {
+    every changes: List<Change> {
+      if broker_tells(changes) and (old self).is_in_step(changes) { is_at(matcher, changes, seen) }
+    }
+  }
+
   // The earlier changes may have ended the subscription. More can arrive while this waits.
   @catch_up(edit connection, broker.end_of_history())
 
@@ -196,26 +216,40 @@ fn Client.take_load(
   loads.check_variables(load, matcher.query)
   words = loads.words_of(load)
   broker.check_free(job, words)
-  position = check_fit(load, matcher, @position)
-  broker.start_job(job, words, lifetime, position)
-}
-
-// Fails unless the load fits the current facts, and returns their position in the history. The
-// matcher has seen the changes up to `seen`.
-fn check_fit(load: Load, matcher: Matcher, seen: Int) -> Int {
-  end = broker.end_of_history()
-  if loads.fits_after(load, matcher, broker.changes_between(seen, end)) is some(fits) {
-    return if fits { end } else { fail Rejection.no_match }
-  }
-
-  snapshot = broker.snapshot()
-  fits = loads.fits_among(
-    load, matcher.query, matcher.limit, snapshot.facts,
-  ) catch TooManyMatches(_) {
+  verdict = judge(load, matcher, @position) catch TooManyMatches(_) {
     fail Rejection.no_such_subscription  // Its ENDED comes before this reply.
   }
 
-  if fits { snapshot.position } else { fail Rejection.no_match }
+  if not verdict.fits { fail Rejection.no_match }
+  broker.start_job(job, words, lifetime, verdict.position)
+}
+
+// Whether a load fits the facts at a position in the history.
+data Verdict { fits: Bool, position: Int }
+
+spec fn is_at(matcher: Matcher, changes: [Change], position: Int) -> Bool {
+  0 <= position <= changes.size and matcher.has_seen(history.replay(changes[..position]))
+}
+
+// Judges by the current facts, though the matcher has only seen the changes up to `seen`.
+fn judge(load: Load, matcher: Matcher, seen: Int) -> Verdict {
+  claim every changes: List<Change> {
+    if succeeds and broker_tells(changes) and is_at(matcher, changes, seen) {
+      0 <= result.position <= changes.size
+        and result.fits
+          == loads.fits(load, matcher.query, history.replay(changes[..result.position]))
+    }
+  }
+
+  end = broker.end_of_history()
+  proof history.other_facts_stay(seen, end)
+  if loads.fits_after(load, matcher, broker.changes_between(seen, end)) is some(fits) {
+    return Verdict { fits, position: end }
+  }
+
+  snapshot = broker.snapshot()
+  fits = loads.fits_among(load, matcher.query, matcher.limit, snapshot.facts)
+  Verdict { fits, position: snapshot.position }
 }
 
 fn Client.catch_up(edit self, edit connection: Connection, target: Int) {
