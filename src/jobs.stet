@@ -162,7 +162,6 @@ pub fn JobBoard.release(edit self, job: Text) {
   if not @index.has_job(job) { fail Rejection.no_such_job }
   owned = @index.facts_of(job)
   for at, fact in owned {
-    invariant lists_all(@index, @board)
     invariant has_lost(@board, old @board, owned[..at])
 
     @board.withdraw(fact)

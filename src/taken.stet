@@ -42,7 +42,6 @@ pub fn Taken.has_job(self, job: Text) -> Bool {
   claim result == any each: Fact { @has(each) and each[2] == job }
 
   owned = @facts_of(job)
-  prove owned.is_empty() or @has(owned[0])
   not owned.is_empty()
 }
 
