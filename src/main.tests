@@ -382,6 +382,24 @@ test "a TAKE is refused for the first reason that applies, and takes a repeated 
   })
 }
 
+test "a desk hears of a hold on its job, and can find the job again after losing its connection" {
+  with_server(() => {
+    publish_yard()
+    expect send("a", "SUBSCRIBE ready {free}") == "MATCH {load}\nOK"
+    _ = write_bytes("a", "TAKE J1 ready {whole_load} ttl=10m\n", 0s)
+    wait(1s)
+    close("a")
+
+    expect send("a", "SUBSCRIBE mine taken ?word J1").lines()
+      == ["MATCH mine word=R2", "MATCH mine word=T7", "MATCH mine word=ana", "OK"]
+    expect send("a", "SUBSCRIBE ready {free}") == "OK"
+    expect_refused("a", "job-in-use", ["TAKE J1 ready {whole_load} ttl=10m"])
+    expect send("a", "SUBSCRIBE held taken ?trailer ?job, hold ?trailer *") == "OK"
+    publish("customs", ["hold R2 x-ray"])
+    expect receive("a") == "MATCH held job=J1 trailer=R2"
+  })
+}
+
 // ## Random sessions and races
 
 // A tick is long beside the time that all of a test's requests take, and a ttl ends in the middle

@@ -3,7 +3,7 @@
 import net
 import settings
 import tasks
-import ./harness { check, connect, request, send_all, with_server }
+import ./harness { ask, check, connect, request, send_all, with_server }
 
 const max_facts = 100_000
 
@@ -68,6 +68,12 @@ fn the_largest_facts(port: net.Port) {
   }
 
   check(dispatch.next_line() == "OK", "that's all of them")
+
+  pairs = List.filled_by(16, n => "v{n}={(max_facts - 1).zero_pad(64)}").join(" ")
+  longest_take = "TAKE {"J".repeat(64)} all {pairs} ttl=1h"
+  check(request(edit dispatch, longest_take).starts_with("ERR too-many-facts "), "it's still full")
+  check(request(edit gate, "WITHDRAW{" {"0".repeat(64)}".repeat(16)}") == "OK", "one goes")
+  check(ask(edit dispatch, longest_take) == "OK", "its one word fits")
 }
 
 // The burst is longer than the broker's history, and than what the sockets can hold.
@@ -131,6 +137,8 @@ fn exactly_the_most_combinations(port: net.Port) {
   )
   check(dispatch.next_line() == "OK", "the fact is still published")
   check(request(edit dispatch, subscribe).starts_with("ERR too-many-matches "), "it's refused")
+  reply = request(edit dispatch, "TAKE J1 pairs d=D1")
+  check(reply.starts_with("ERR no-such-subscription "), reply)
 }
 
 fn blink_request(n: Int) -> Text {
