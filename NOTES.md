@@ -1,7 +1,7 @@
 # Notes
 
 ## Open questions
-None.
+- **Should a `TAKE` be answered even for a desk that can't keep up?** Its reply comes after the earlier announcements, so a desk that falls too far behind gets `BYE behind` in its place, by rules 6 and 9, and the take may have happened. Three publishers that flood the broker can do that to a desk with 16 subscriptions, as they can to its `PING`. Preventing it would mean making publishers wait for a desk.
 
 ## Rules that must always hold
 1. The combinations announced to me and not yet withdrawn are exactly those that the current facts satisfy.
@@ -16,7 +16,7 @@ None.
 10. No driver, tractor or trailer is ever in two jobs at once.
 11. A load is only taken at a moment when it fits. A hold that I ruled out, and that customs already has its `OK` for, stops it.
 12. I get all of a job or none of it, and no request finds part of one.
-13. A `TAKE` is answered, and never refused for being busy, however fast publishers keep sending.
+13. A `TAKE` is answered, and never refused for being busy, however fast publishers keep sending, unless rule 6 ends my connection first.
 14. Only `TAKE`, `RELEASE`, `RENEW` and a job's ttl touch a fact whose first word is `taken`.
 
 ## Other rules
@@ -40,6 +40,7 @@ None.
 - Subscriptions may use up the memory, since every client is trusted. At 32M, about 20 large ones and then 140 small ones do it. Any connection may then be reset, including that of customs, however few facts there are. So rule 7 covers what the broker holds and has held, and not that.
 - `ERR reserved-fact` comes after the errors of form, and before `too-many-facts` and `no-such-fact`.
 - A job's name and a subscription's are known by their places in the line, so one with `=` in it gets `ERR bad-word`, even if it looks like a ttl.
+- A subscription that an earlier change has ended gets `ERR no-such-subscription` from `TAKE`. If it's ended while the `TAKE` is being handled, the take may still succeed after the `ENDED`, if the load fits its patterns.
 - Words are sorted by their bytes, so `T7` comes before `ana`.
 - A job's facts expire by the rule for any others. If another fact has the very same deadline, its expiry may be announced among theirs.
 - A connection whose first line looks like an HTTP request, as `PUBLISH /x HTTP/1.1` does, is closed with no reply.
