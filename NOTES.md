@@ -1,7 +1,7 @@
 # Notes
 
 ## Open questions
-- **Should a `TAKE` be answered even for a desk that can't keep up?** Its reply comes after the earlier announcements, so a desk that falls too far behind gets `BYE behind` in its place, by rules 6 and 9, and the take may have happened. Three publishers that flood the broker can do that to a desk with 16 subscriptions, as they can to its `PING`. Preventing it would mean making publishers wait for a desk.
+- **Should purging a trailer end its job?** `taken R2 J1` has the word `R2`, but withdrawing it would break rules 12 and 14, and `WITHDRAW` won't touch it either. So `PURGE R2` withdraws the other facts and leaves the job whole, and R2 stays taken until the job is released or its ttl is up. If only a job's facts have the word, the reply is `ERR no-such-fact`.
 
 ## Rules that must always hold
 1. The combinations announced to me and not yet withdrawn are exactly those that the current facts satisfy.
@@ -18,6 +18,9 @@
 12. I get all of a job or none of it, and no request finds part of one.
 13. A `TAKE` is answered, and never refused for being busy, however fast publishers keep sending, unless rule 6 ends my connection first.
 14. Only `TAKE`, `RELEASE`, `RENEW` and a job's ttl touch a fact whose first word is `taken`.
+15. Publishers never wait for a desk. One that can't keep up gets `BYE behind` in place of any reply, and its request may have taken effect.
+16. A purge never touches a fact that lacks its word.
+17. No request finds a purge half done, and no other change comes between its withdrawals.
 
 ## Other rules
 - Facts don't survive a restart.
@@ -36,13 +39,15 @@
 - A subscription needs at least one pattern without `not`. Its name belongs to its connection.
 - A change is announced for each subscription in the order they were made, with its UNMATCH lines before its MATCH lines. Each kind is sorted, and so are a line's variables.
 - Commands are upper case, and `not` may be in any case.
-- When the process has run out of memory, a new fact gets `ERR too-many-facts`, and a connection that needs more is reset. A renewal, a withdrawal or a release is never refused for that. If a broker has been kept full while the sizes of its facts changed, it may go on refusing new ones until it has under 1,000.
+- When the process has run out of memory, a new fact gets `ERR too-many-facts`, and a connection that needs more is reset. A renewal, a withdrawal, a release or a purge is never refused for that, however many facts it covers. If a broker has been kept full while the sizes of its facts changed, it may go on refusing new ones until it has under 1,000.
 - Subscriptions may use up the memory, since every client is trusted. At 32M, about 20 large ones and then 140 small ones do it. Any connection may then be reset, including that of customs, however few facts there are. So rule 7 covers what the broker holds and has held, and not that.
 - `ERR reserved-fact` comes after the errors of form, and before `too-many-facts` and `no-such-fact`.
 - A job's name and a subscription's are known by their places in the line, so one with `=` in it gets `ERR bad-word`, even if it looks like a ttl.
 - A subscription that an earlier change has ended gets `ERR no-such-subscription` from `TAKE`. If it's ended while the `TAKE` is being handled, the take may still succeed after the `ENDED`, if the load fits its patterns.
 - Words are sorted by their bytes, so `T7` comes before `ana`.
 - A job's facts expire by the rule for any others. If another fact has the very same deadline, its expiry may be announced among theirs.
+- A purge's word is known by its place in the line, so `PURGE ttl=1s` gets `ERR bad-word`.
+- A fact that's overdue when a purge starts is announced as `expired`, before the purge. One whose time runs out during the purge is `withdrawn` if the purge covers it, and otherwise expires afterwards.
 - A connection whose first line looks like an HTTP request, as `PUBLISH /x HTTP/1.1` does, is closed with no reply.
 - A line that's cut off by the end of its connection does nothing.
 - A request that gets no reply before its connection ends may still have taken effect.
