@@ -92,6 +92,11 @@ pub fn Board.snapshot(self) -> Snapshot {
   Snapshot { facts: facts_of(@rows), position: @history.end }
 }
 
+// Returns the facts that have this word after their first, in no particular order.
+pub fn Board.facts_about(self, word: Text) -> List<Fact> {
+  @rows.keys_where((fact, _) => fact.size > 0 and fact[1..].has(word))
+}
+
 pub fn Board.publish(edit self, fact: Fact, deadline: MonotonicTime) {
   // The later deadline wins, so the order doesn't matter and nobody can cut a fact short.
   claim if succeeds {

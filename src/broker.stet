@@ -32,6 +32,11 @@ pub fn withdraw(fact: Fact) {
   change(state => state.withdraw(fact))
 }
 
+pub fn purge(word: Text) {
+  trim_history()
+  change(state => state.purge(word))
+}
+
 pub fn check_free(job: Text, words: Words) {
   shared_state.read(Shared, state => state.check_free(job, words))
 }

@@ -60,6 +60,15 @@ pub fn JobBoard.withdraw(edit self, fact: Fact) {
   @board.withdraw(fact)
 }
 
+// Withdraws each fact that has this word after its first, in order. A job keeps its facts.
+pub fn JobBoard.purge(edit self, word: Text) {
+  var covered = @board.facts_about(word)
+  covered.retain(fact => not is_reserved(fact))
+  if covered.is_empty() { fail Rejection.no_such_fact }
+  covered.sort()
+  for fact in covered { @board.withdraw(fact) }
+}
+
 pub fn JobBoard.forget_old_changes(edit self) -> Bool { @board.forget_old_changes() }
 
 // Fails if the job exists, or if another has one of these words.

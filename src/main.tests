@@ -400,6 +400,107 @@ test "a desk hears of a hold on its job, and can find the job again after losing
   })
 }
 
+// ## Purges
+
+test "a purged trailer isn't ready again on its last trip's papers" {
+  with_server(() => {
+    publish_yard()
+    publish("gate", ["hitched T7 R9", "paperwork R9 cleared"])
+    expect send("desk", ready) == "MATCH {load}\nMATCH ready driver=ana tractor=T7 trailer=R9\nOK"
+    expect send("office", "PURGE R2") == "OK"
+    expect receive("desk") == "UNMATCH {load} because withdrawn hitched T7 R2"
+    expect_refused("office", "no-such-fact", ["PURGE R2"])
+
+    publish("gate", ["hitched T7 R2"])
+    expect receive("desk") == ""
+    publish("gate", ["paperwork R2 cleared"])
+    expect receive("desk") == "MATCH {load}"
+  })
+}
+
+test "a purge goes in sorted order, and only by a whole word that isn't the first" {
+  with_server(() => {
+    publish("a", ["seal R2 b", "seal R2", "seal R2 B", "pair R2 R2"])
+    publish("a", ["seal R20", "seal r2", "R2 parked"])
+    expect send("a", "SUBSCRIBE two ?a ?b\nSUBSCRIBE three ?a ?b ?c").ends_with("\nOK")
+    expect send("a", "PURGE R2").lines() == [
+      "UNMATCH three a=pair b=R2 c=R2 because withdrawn pair R2 R2",
+      "UNMATCH two a=seal b=R2 because withdrawn seal R2",
+      "UNMATCH three a=seal b=R2 c=B because withdrawn seal R2 B",
+      "UNMATCH three a=seal b=R2 c=b because withdrawn seal R2 b",
+      "OK",
+    ]
+
+    expect_refused("a", "no-such-fact", ["PURGE seal", "PURGE R2"])
+  })
+}
+
+test "holds are purged by their reason, and never by their first word" {
+  with_server(() => {
+    publish_yard()
+    publish("customs", ["hold R2 x-ray", "hold R9 x-ray"])
+    expect send("a", "{ready}\nSUBSCRIBE held hold ?r *")
+      == "OK\nMATCH held r=R2\nMATCH held r=R9\nOK"
+    expect_refused("a", "no-such-fact", ["PURGE hold"])
+    expect send("a", "PURGE x-ray").lines() == [
+      "MATCH {load}",
+      "UNMATCH held r=R2 because withdrawn hold R2 x-ray",
+      "UNMATCH held r=R9 because withdrawn hold R9 x-ray",
+      "OK",
+    ]
+  })
+}
+
+test "a match can form and break within a purge, and can't be taken" {
+  with_server(() => {
+    publish("customs", ["paperwork R2 cleared", "hold R2 x-ray"])
+    expect send("desk", "SUBSCRIBE s paperwork ?r cleared, not hold ?r *") == "OK"
+    expect send("customs", "PURGE R2") == "OK"
+    expect send("desk", "TAKE J1 s r=R2").lines().map(line => without_explanation(line))
+      == ["MATCH s r=R2", "UNMATCH s r=R2 because withdrawn paperwork R2 cleared", "ERR no-match"]
+  })
+}
+
+test "a purged fact's deadline no longer counts" {
+  with_server(() => {
+    fact = "paperwork R2 cleared"
+    expect send("a", "SUBSCRIBE s paperwork ?r cleared") == "OK"
+    expect send("a", "PUBLISH {fact} ttl=1h") == "MATCH s r=R2\nOK"
+    expect send("a", "PURGE R2") == "UNMATCH s r=R2 because withdrawn {fact}\nOK"
+    expect send("a", "PUBLISH {fact} ttl=1s") == "MATCH s r=R2\nOK"
+    wait(1s)
+    expect receive("a") == "UNMATCH s r=R2 because expired {fact}"
+    expect_refused("a", "no-such-fact", ["PURGE R2"])
+  })
+}
+
+test "a PURGE has just one word, which may be not" {
+  with_server(() => {
+    publish("a", ["note R2 not"])
+    expect_refused("a", "bad-arguments", ["PURGE", "PURGE R2 R9", "PURGE R2 ttl=1s", "PURGE _ _"])
+    expect_refused("a", "bad-word", ["PURGE _", "PURGE *", "PURGE ?r"])
+    expect send("a", "PURGE not") == "OK"
+    expect_refused("a", "no-such-fact", ["WITHDRAW note R2 not"])
+  })
+}
+
+test "a purge leaves a job whole, whether it names one of its words or the job" {
+  with_server(() => {
+    publish_yard()
+    publish("gate", ["photo J1 taken"])
+    expect send("a", "{ready}\nTAKE J1 ready {whole_load}") == "MATCH {load}\nOK\nOK"
+    expect send("watcher", "SUBSCRIBE t taken ?w J1").lines().size == 4
+    expect send("a", "PURGE R2") == "UNMATCH {load} because withdrawn hitched T7 R2\nOK"
+    expect send("a", "PURGE J1") == "OK"
+    expect_refused("a", "no-such-fact", ["PURGE R2", "PURGE J1", "PURGE taken"])
+    expect receive("watcher") == ""
+
+    expect send("a", "TAKE J2 ready trailer=R2") == "ERR already-taken R2 J1"
+    expect send("a", "RELEASE J1") == "OK"
+    expect receive("watcher").lines().size == 3
+  })
+}
+
 // ## Random sessions and races
 
 // A tick is long beside the time that all of a test's requests take, and a ttl ends in the middle
@@ -449,8 +550,9 @@ fn without_explanation(line: Str) -> Text {
   line.words().list()[..2].join(" ")
 }
 
-test "with jobs too, every announcement and reply is the one that a plain model gives" {
+test "with jobs and purges too, every announcement and reply is the one that a plain model gives" {
   var rng = random.new(each(0..30)), expected = Model {}
+  has_purges = each(false, true)
   subscriptions: List<List<Text>> = [
     ["taken ?x ?y"],
     ["p ?x ?y", "not taken ?x _", "not taken ?y _"],
@@ -466,7 +568,7 @@ test "with jobs too, every announcement and reply is the one that a plain model 
     for _ in 0..100 {
       (fact, job) = (model.random_fact(edit rng), model.random_job(edit rng))
       ticks = if rng.below(3) > 0 { some(1 + rng.below(2)) } else { none }
-      (request, lines) = match rng.below(12) {
+      (request, lines) = match rng.below(if has_purges { 13 } else { 12 }) {
         0..=3 if expected.has(fact) =>
           ("WITHDRAW {fact}", expected.remove(fact, "withdrawn") + ["OK"])
         0..=3 => ("PUBLISH {fact}", expected.publish(fact, none) + ["OK"])
@@ -481,6 +583,10 @@ test "with jobs too, every announcement and reply is the one that a plain model 
         }
         9 => ("RELEASE {job}", expected.release(job))
         10 => ("RENEW {job}{ttl_of(ticks else 3)}", expected.renew(job, ticks else 3))
+        12 => {
+          word = fact.words().list()[rng.below(2)]
+          ("PURGE {word}", expected.purge(word))
+        }
         else => {
           wait(tick)
           ("PING", expected.tick() + ["OK"])
@@ -705,6 +811,13 @@ test "when every attempt of the timer fails, a silent dispatcher still hears of 
 test "while the timer is late, an overdue fact can't be withdrawn" {
   with_overdue_slot(() => {
     expect send("gate", "WITHDRAW slot A").starts_with("ERR no-such-fact ")
+    expect receive("dispatch") == slot_expired
+  })
+}
+
+test "while the timer is late, an overdue fact can't be purged" {
+  with_overdue_slot(() => {
+    expect_refused("gate", "no-such-fact", ["PURGE A"])
     expect receive("dispatch") == slot_expired
   })
 }

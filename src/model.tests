@@ -82,6 +82,15 @@ pub fn Model.remove(edit self, fact: Str, event: Str) -> List<Text> {
   @news_since(before, "{event} {fact}")
 }
 
+// Returns the lines and then the reply. A space sorts before any byte of a word, so these texts
+// sort as their words do.
+pub fn Model.purge(edit self, word: Str) -> List<Text> {
+  facts = @published.map(each => copy each.fact)
+  going = facts.filter(fact => "{fact} ".contains(" {word} ") and not fact.starts_with("taken "))
+  if going.is_empty() { return ["ERR no-such-fact"] }
+  going.sorted().flat_map(fact => @remove(fact, "withdrawn")) + ["OK"]
+}
+
 pub fn Model.tick(edit self) -> List<Text> {
   @now += 1
   due = @published.filter(each => each.deadline == @now)

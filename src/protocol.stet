@@ -16,6 +16,7 @@ const max_load_size = 16
 pub type Request =
   | publish(fact: Fact, lifetime: Duration?)
   | withdraw(Fact)
+  | purge(word: Text)
   | subscribe(name: Text, query: Query)
   | unsubscribe(name: Text)
   | take_load(job: Text, subscription: Text, load: Load, lifetime: Duration?)
@@ -35,6 +36,7 @@ pub fn parse(line: [u8]) -> Request {
       :publish(parse_fact(words[1..words.size - 1]), parse_lifetime(lifetime))
     ["PUBLISH", ..] => :publish(parse_fact(words[1..]), none)
     ["WITHDRAW", ..] => :withdraw(parse_fact(words[1..]))
+    ["PURGE", word] => :purge(parse_word(word))
     ["SUBSCRIBE", name, _, ..] => :subscribe(parse_word(name), parse_query(words[2..].join(" ")))
     ["UNSUBSCRIBE", name] => :unsubscribe(parse_word(name))
     ["TAKE", job, name, .., last] if last.strip_prefix("ttl=") is some(lifetime) => {
@@ -49,7 +51,7 @@ pub fn parse(line: [u8]) -> Request {
     ["RENEW", job, last] if last.strip_prefix("ttl=") is some(lifetime) =>
       :renew(parse_word(job), parse_lifetime(lifetime))
     ["PING"] => :ping
-    ["SUBSCRIBE" | "UNSUBSCRIBE" | "TAKE" | "RELEASE" | "RENEW" | "PING", ..] =>
+    ["PURGE" | "SUBSCRIBE" | "UNSUBSCRIBE" | "TAKE" | "RELEASE" | "RENEW" | "PING", ..] =>
       fail Rejection.bad_arguments
     else => fail Rejection.unknown_command
   }
@@ -152,6 +154,7 @@ spec fn Request.is_written_as(self, words: [Str]) -> Bool {
       and has_words(fact, words[1..words.size - 1])
       and is_ttl(words[words.size - 1], lifetime)
     :withdraw(fact) => words[0] == "WITHDRAW" and has_words(fact, words[1..])
+    :purge(word) => words.size == 2 and words[0] == "PURGE" and words[1] == word
     :subscribe(name, query) => words[0] == "SUBSCRIBE"
       and words.size > 2
       and words[1] == name

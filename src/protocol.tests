@@ -60,6 +60,9 @@ test "a TAKE's form is checked first, then its words, and then its ttl" {
   ) fails :bad_word
 }
 
+expect parse("PURGE R2") == :purge("R2")
+expect parse("PURGE {each("ttl=1s", "R2,", "a".repeat(65))}") fails :bad_word
+
 expect parse("RELEASE J") == :release("J")
 expect parse("RENEW J ttl=10m") == :renew("J", 10m)
 expect parse(each("RELEASE", "RELEASE J K", "RELEASE J ttl=1s")) fails :bad_arguments

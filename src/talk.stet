@@ -128,6 +128,7 @@ fn Client.run(edit self, edit connection: Connection, request: Request) {
   // The timer may be late, and a request mustn't see or renew a fact whose time is up.
   claim before broker.publish(_, _) { broker.expire_overdue_facts returned _ }
   claim before broker.withdraw(_) { broker.expire_overdue_facts returned _ }
+  claim before broker.purge(_) { broker.expire_overdue_facts returned _ }
   claim before broker.release(_) { broker.expire_overdue_facts returned _ }
   claim before broker.renew(_, _) { broker.expire_overdue_facts returned _ }
   claim before broker.snapshot() { broker.expire_overdue_facts returned _ }
@@ -137,6 +138,7 @@ fn Client.run(edit self, edit connection: Connection, request: Request) {
   match request {
     :publish(fact, lifetime) => broker.publish(fact, lifetime)
     :withdraw(fact) => broker.withdraw(fact)
+    :purge(word) => broker.purge(word)
     :subscribe(name, query) => @subscribe(edit connection, name, query)
     :unsubscribe(name) => @unsubscribe(edit connection, name)
     :take_load(job, name, load, lifetime) => @take_load(edit connection, job, name, load, lifetime)
