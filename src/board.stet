@@ -15,7 +15,7 @@ const least_history = 1_000
 
 // A change takes memory for each row that it edits, and is stopped if that's too much. So this is
 // the most that one change handles of a job that may be large.
-const rows_per_change = 250
+pub const rows_per_change = 250
 
 // The deadline of a fact that doesn't expire.
 pub const no_deadline = MonotonicTime.distant_future()
@@ -92,9 +92,11 @@ pub fn Board.snapshot(self) -> Snapshot {
   Snapshot { facts: facts_of(@rows), position: @history.end }
 }
 
-// Returns the facts that have this word after their first, in no particular order.
-pub fn Board.facts_about(self, word: Text) -> List<Fact> {
-  @rows.keys_where((fact, _) => fact.size > 0 and fact[1..].has(word))
+// These two go in no particular order.
+pub fn Board.each_fact(self, use: fn(Fact)) { @rows.each((fact, _) => use(fact)) }
+
+pub fn Board.facts_where(self, is_wanted: fn(Fact) -> Bool) -> List<Fact> {
+  @rows.keys_where((fact, _) => is_wanted(fact))
 }
 
 pub fn Board.publish(edit self, fact: Fact, deadline: MonotonicTime) {

@@ -34,7 +34,17 @@ pub fn withdraw(fact: Fact) {
 
 pub fn purge(word: Text) {
   trim_history()
-  change(state => state.purge(word))
+  batch_size = purge_batch_size()
+  change(state => state.start_purge(word, batch_size))
+  finish_purge()
+}
+
+// This never waits, so others only find a purge to finish if its own connection was stopped.
+pub fn finish_purge() {
+  while is_purging() {
+    batch_size = purge_batch_size()
+    change(state => state.continue_purge(batch_size))
+  }
 }
 
 pub fn check_free(job: Text, words: Words) {
@@ -65,15 +75,16 @@ pub fn snapshot() -> Snapshot { shared_state.read(Shared, state => state.board.s
 
 pub fn end_of_history() -> Int { shared_state.read(Shared, state => state.board.history.end) }
 
-// Whether there's a change after this position, or an expiry is due that would make one.
+// Whether there's a change after this position, or an expiry or a purge is due to make one.
 pub fn has_news_since(position: Int) -> Bool {
-  end_of_history() > position or next_timer() <= Clock.monotonic()
+  end_of_history() > position or next_timer() <= Clock.monotonic() or is_purging()
 }
 
 pub fn changes_between(from: Int, to: Int) -> List<Change> {
   shared_state.read(Shared, state => state.board.history.between(from, to))
 }
 
+// Each request begins with this. It finishes any purge first, so that no expiry interrupts one.
 pub fn expire_overdue_facts() {
   // **Overdue.** However many facts are due, it only returns once it has seen that none is left.
   claim any Clock.monotonic() returned now {
@@ -81,6 +92,7 @@ pub fn expire_overdue_facts() {
       or (any Board.expire(state, _) returned _ { state.has_none_overdue(now) })
   }
 
+  finish_purge()
   now = Clock.monotonic()
   if next_timer() > now { return }
   while not change(state => state.expire(now)) {}
@@ -111,6 +123,8 @@ fn deadline_after(lifetime: Duration?) -> MonotonicTime {
 fn is_new(fact: Fact) -> Bool {
   shared_state.read(Shared, state => state.board.deadline(fact) is none)
 }
+
+fn is_purging() -> Bool { shared_state.read(Shared, state => state.is_purging()) }
 
 fn next_timer() -> MonotonicTime { shared_state.read(Shared, state => state.board.next_timer()) }
 
@@ -148,6 +162,13 @@ fn make_room_for_a_fact() -> Bool {
   // A fact that takes the place of an earlier one probably fits in its room.
   is_replacement = shared_state.read(Shared, state => state.board.has_been_fuller())
   memory_percent(reserve) < if is_replacement { 73 } else { 70 }
+}
+
+// However full the process is, a connection may use about a seventieth of its limit. It takes up to
+// 100 bytes to hold on to a fact, and larger batches need fewer searches.
+fn purge_batch_size() -> Size {
+  limit = runtime.read(:memory_limit) else return board.max_facts
+  limit / 10_000
 }
 
 // This starts early, so that the history alone never takes memory to where facts are refused.

@@ -45,6 +45,13 @@ test "one call expires every overdue fact, however many changes that takes" {
   expect snapshot() == Snapshot { facts: [], position: 2 * count }
 }
 
+test "one call purges every fact, however many changes that takes and however short memory is" {
+  for n in 0..600 { publish(fact("slot {n} R2"), 1h) }
+  runtime.simulate_memory_shortage(each(false, true))
+  purge("R2")
+  expect snapshot() == Snapshot { facts: [], position: 1_200 }
+}
+
 test "while memory is short, only a new fact is refused" {
   publish(fact("hold R2"), 90s)
   publish(fact("slot A"), 1h)

@@ -4,13 +4,18 @@ import shared_state { Visitor }
 import ./board { Board }
 import ./facts { Fact }
 import ./history { Change }
+import ./purges { Batch }
 import ./rejection { Rejection }
 import ./taken { Taken, is_reserved }
 
 // A job's words are sorted, and all different.
 pub type Words = List<Text> where it.size > 0 and every a in 0..it.size, b in 0..a { it[b] < it[a] }
 
-pub type JobBoard { pub readonly board: Board = Board(), index: Taken = Taken() }
+pub type JobBoard {
+  pub readonly board: Board = Board(),
+  index: Taken = Taken(),
+  purge: Batch? = none,  // Where an unfinished purge has got to.
+}
   claim lists_all(@index, @board)
   // **One job.** No word is ever in two jobs at once.
   claim every a: Fact, b: Fact {
@@ -45,6 +50,8 @@ pub fn JobBoard.new() -> JobBoard { JobBoard {} }
 pub fn JobBoard.visit_tables(edit self, edit visitor: Visitor) { @board.visit_tables(edit visitor) }
 
 pub fn JobBoard.publish(edit self, fact: Fact, deadline: MonotonicTime) {
+  require not @is_purging()
+
   claim (fails Rejection.reserved_fact) == is_reserved(fact)
   claim identical(@index, old @index)
 
@@ -53,20 +60,13 @@ pub fn JobBoard.publish(edit self, fact: Fact, deadline: MonotonicTime) {
 }
 
 pub fn JobBoard.withdraw(edit self, fact: Fact) {
+  require not @is_purging()
+
   claim (fails Rejection.reserved_fact) == is_reserved(fact)
   claim identical(@index, old @index)
 
   if is_reserved(fact) { fail Rejection.reserved_fact }
   @board.withdraw(fact)
-}
-
-// Withdraws each fact that has this word after its first, in order. A job keeps its facts.
-pub fn JobBoard.purge(edit self, word: Text) {
-  var covered = @board.facts_about(word)
-  covered.retain(fact => not is_reserved(fact))
-  if covered.is_empty() { fail Rejection.no_such_fact }
-  covered.sort()
-  for fact in covered { @board.withdraw(fact) }
 }
 
 pub fn JobBoard.forget_old_changes(edit self) -> Bool { @board.forget_old_changes() }
@@ -88,6 +88,8 @@ pub fn JobBoard.check_free(self, job: Text, words: Words) {
 }
 
 pub fn JobBoard.start(edit self, job: Text, words: Words, deadline: MonotonicTime) {
+  require not @is_purging()
+
   claim fails
     == ((old self).has_job(job)
       or (any word in words { (old self).is_taken(word) })
@@ -134,6 +136,8 @@ spec fn has_gained(
 }
 
 pub fn JobBoard.renew(edit self, job: Text, deadline: MonotonicTime) {
+  require not @is_purging()
+
   claim succeeds == (old self).has_job(job)
   claim @board.history.changes == old @board.history.changes
   claim every fact: Fact {
@@ -163,6 +167,8 @@ pub fn JobBoard.renew(edit self, job: Text, deadline: MonotonicTime) {
 }
 
 pub fn JobBoard.release(edit self, job: Text) {
+  require not @is_purging()
+
   claim succeeds == (old self).has_job(job)
 
   // All of its facts are withdrawn, in order, and nothing else changes.
@@ -190,6 +196,8 @@ spec fn has_lost(after: Board, before: Board, lost: [Fact]) -> Bool {
 // Removes facts whose time is up, earliest first. Returns false if there may be more, and until
 // they've gone a job may be left with only some of its words.
 pub fn JobBoard.expire(edit self, now: MonotonicTime) -> Bool {
+  require not @is_purging()
+
   claim has_only_expired(@board, old @board, now)
   claim if result { @board.has_none_overdue(now) }
 
@@ -232,4 +240,32 @@ pub proof fn no_job_is_left_in_part(
   require is_of(b, job) and before.board.deadline(b) is not none
 
   claim after.deadline(a) == after.deadline(b)
+}
+
+// ## Purges
+// One change can't hold a large purge, so it goes in rounds. What's left of it is kept here, where
+// anyone can finish it if its connection is stopped, and nothing else may change until then.
+
+pub fn JobBoard.is_purging(self) -> Bool { @purge is not none }
+
+// Begins to withdraw each fact that has this word after its first, in order.
+pub fn JobBoard.start_purge(edit self, word: Text, batch_size: Size) {
+  require not @is_purging()
+
+  @purge = purges.next_batch(@board, word, batch_size) else fail Rejection.no_such_fact
+  @continue_purge(batch_size)
+}
+
+pub fn JobBoard.continue_purge(edit self, batch_size: Size) {
+  batch = @purge else panic("a purge has been started")
+  end = min(batch.done + board.rows_per_change, batch.facts.size)
+  for at in batch.done..end {
+    @board.withdraw(batch.facts[at]) catch _ { panic("nothing else has changed") }
+  }
+
+  @purge = if end < batch.facts.size {
+    Batch { ..batch, done: end }
+  } else {
+    purges.next_batch(@board, batch.word, batch_size)
+  }
 }

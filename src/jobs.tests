@@ -1,3 +1,4 @@
+import random
 import ./board { no_deadline }
 import ./helpers { fact }
 
@@ -51,4 +52,26 @@ test "jobs that expire at the same moment leave nothing behind" {
   while not state.expire(deadline) {}
   expect state.board.fact_count() == 0
   for n in 0..200 { state.check_free("J{n}", ["R{n}", "T{n}", "d{n}"]) }
+}
+
+test "a purge of any size goes in order, in batches of any size, and spares the other facts" {
+  (count, batch_size) = (each(1, 250, 251, 600), each(7, 250, 251, 1_000))
+  deadline = Clock.monotonic() + 1s
+  var state = JobBoard(), going = List.filled_by(count, n => "tractor T{n} ok")
+  var rng = random.new(count)
+  rng.shuffle(edit going)
+  for text in going {
+    for published in [text, "{text}ay"] { state.publish(fact(published), deadline) }
+  }
+
+  state.start("J1", ["T0", "ok"], no_deadline)
+  start = state.board.history.end
+  state.start_purge("ok", batch_size)
+  expect state.board.history.end - start == min(count, min(batch_size, 250))
+  while state.is_purging() { state.continue_purge(batch_size) }
+  expect state.story()[start..] == going.sorted().map(text => "withdrawn {text}")
+
+  while not state.expire(deadline) {}
+  expect state.story()[start + count..] == going.sorted().map(text => "expired {text}ay")
+  expect state.board.fact_count() == 2
 }

@@ -83,6 +83,7 @@ fn Client.serve(edit self, edit connection: Connection) {
     rejection = @attempt(edit connection, line)
 
     // A reply tells the client that it has heard about everything up to its request.
+    broker.finish_purge()  // One may have been stopped while this request waited.
     @catch_up(edit connection, broker.end_of_history())
     reply = if rejection is some(reason) { protocol.rejection_line(reason) } else { "OK\n" }
     if @subscriptions.is_empty() {
