@@ -2,7 +2,8 @@
 import error
 import exec
 import net
-import server/listener { Connection }
+import tasks
+import server/listener { Connection, EndReason }
 
 // `memory` limits the server's process, as in "64M".
 pub fn with_server<E>(port: net.Port, memory: Str? = none, scenario: fn() fails E)
@@ -105,6 +106,47 @@ pub fn fill_with_jobs(port: net.Port, word_count: Size, ttl: fn() -> Text) -> Li
     }
 
     if jobs.size < count + names.size { return jobs }
+  }
+}
+
+// Another client sends these lines over and over, and always has thousands waiting to be read.
+pub fn during_flood<E>(port: net.Port, lines: Str, scenario: fn() fails E) {
+  tasks.cancel_when(scenario, () => {
+    flood(port, lines) catch _ { check(tasks.is_canceled(), "the flood lasts until the end") }
+  })
+}
+
+fn flood(port: net.Port, lines: Str) {
+  var publisher = connect(port)
+  burst = lines.repeat(1_000)
+  publisher.send(burst)
+  loop {
+    publisher.send(burst)
+    for _ in 0..1_000 * lines.count("\n") { check(publisher.next_line() == "OK", lines) }
+  }
+}
+
+// Whether the server ends the connection. If it stays silent, the test fails.
+pub fn is_cut_off(talk: fn() fails EndReason) -> Bool {
+  talk() catch reason {
+    check(reason is :closed | :aborted, "{reason}")
+    return true
+  }
+
+  false
+}
+
+// Adds dispatchers that follow every driver, until one of them doesn't fit.
+pub fn fill_with_dispatchers(port: net.Port) -> List<Client> {
+  var crowd = List<Client>()
+  loop {
+    var client = connect(port)
+    is_full = is_cut_off(() => {
+      check(request(edit client, "SUBSCRIBE busy driver ?d, driver ?d, never") == "OK", "it fits")
+    })
+
+    if is_full { return crowd }
+    crowd.push(client)
   }
 }
 

@@ -3,10 +3,9 @@
 import net
 import settings
 import tasks
-import server/listener { EndReason }
 import ./harness {
-  Client, check, connect, fill, fill_with_jobs, large_fact, request, send_all, small_fact,
-  with_server,
+  Client, check, connect, fill, fill_with_dispatchers, fill_with_jobs, is_cut_off, large_fact,
+  request, send_all, small_fact, with_server,
 }
 
 const max_facts = 100_000
@@ -139,30 +138,6 @@ fn no_expiry_is_missed(port: net.Port, before: Size, after: Size) {
 }
 
 // ## Helpers
-
-// Whether the server ends the connection. If it stays silent, the test fails.
-fn is_cut_off(talk: fn() fails EndReason) -> Bool {
-  talk() catch reason {
-    check(reason is :closed | :aborted, "{reason}")
-    return true
-  }
-
-  false
-}
-
-// Adds dispatchers that follow every driver, until one of them doesn't fit.
-fn fill_with_dispatchers(port: net.Port) -> List<Client> {
-  var crowd = List<Client>()
-  loop {
-    var client = connect(port)
-    is_full = is_cut_off(() => {
-      check(request(edit client, "SUBSCRIBE busy driver ?d, driver ?d, never") == "OK", "it fits")
-    })
-
-    if is_full { return crowd }
-    crowd.push(client)
-  }
-}
 
 const paperwork_expired = "UNMATCH cleared because expired paperwork R2"
 

@@ -3,7 +3,7 @@
 import net
 import settings
 import tasks
-import ./harness { Client, ask, check, connect, request, send_all, with_server }
+import ./harness { Client, ask, check, connect, during_flood, request, send_all, with_server }
 
 const max_facts = 100_000
 
@@ -154,21 +154,4 @@ fn publish_load(edit gate: Client, driver: Str, tractor: Str, trailer: Str) {
     "paperwork {trailer} cleared",
   ]
   send_all(edit gate, facts.size, at => "PUBLISH {facts[at]}")
-}
-
-// Another client sends these lines over and over, and always has thousands waiting to be read.
-fn during_flood<E>(port: net.Port, lines: Str, scenario: fn() fails E) {
-  tasks.cancel_when(scenario, () => {
-    flood(port, lines) catch _ { check(tasks.is_canceled(), "the flood lasts until the end") }
-  })
-}
-
-fn flood(port: net.Port, lines: Str) {
-  var publisher = connect(port)
-  burst = lines.repeat(1_000)
-  publisher.send(burst)
-  loop {
-    publisher.send(burst)
-    for _ in 0..1_000 * lines.count("\n") { check(publisher.next_line() == "OK", lines) }
-  }
 }

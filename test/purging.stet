@@ -1,0 +1,120 @@
+// Purges the built server at its limits, and while others use it. PROGRAM is its path, and PORT is
+// a free port.
+import net
+import settings
+import tasks
+import ./harness {
+  Client, ask, check, connect, during_flood, fill, fill_with_dispatchers, request, send_all,
+  with_server,
+}
+
+const max_facts = 100_000
+
+fn main() {
+  port = settings.port("PORT") else panic("PORT isn't set")
+  with_server(port, () => nobody_finds_it_half_done(port))
+  for ttl in ["", " ttl=1h"] {
+    with_server(port, () => a_full_broker_is_emptied(port, ttl))
+    for memory in ["32M", "48M", "64M"] {
+      with_server(port, memory, () => a_full_broker_is_emptied(port, ttl))
+    }
+  }
+
+  with_server(port, "32M", () => subscriptions_have_the_spare_memory(port))
+  with_server(port, "256M", () => the_largest_purge(port))
+  with_server(port, () => a_desk_that_falls_behind_gets_no_reply(port))
+}
+
+fn nobody_finds_it_half_done(port: net.Port) {
+  count = 50_000
+  var gate = connect(port), watcher = connect(port)
+  send_all(edit gate, count, n => "PUBLISH tractor T{n} ok")
+  for subscription in ["t tractor ?t ok", "n noise ?x"] {
+    check(ask(edit watcher, "SUBSCRIBE {subscription}") == "OK", "it subscribes")
+  }
+
+  in_order = List.filled_by(count, n => "T{n}").sorted()
+  check(in_order[..4].join(" ") == "T0 T1 T10 T100", "they sort by their bytes")
+  during_flood(port, "PUBLISH noise 1\nWITHDRAW noise 1\n", () => {
+    _ = tasks.all(
+      () => {
+        var line = watcher.next_line()
+        while line.contains("MATCH n ") { line = watcher.next_line() }
+        for name in in_order {
+          check(line == "UNMATCH t t={name} because withdrawn tractor {name} ok", line)
+          line = watcher.next_line()
+        }
+      },
+      () => {
+        var visitor = connect(port)
+        loop {
+          matches = count_first_matches(edit visitor)
+          if matches == 0 { break }
+          check(matches == count, "it began with {matches}")
+        }
+      },
+      () => {
+        var office = connect(port)
+        _ = tasks.sleep(500ms)
+        check(request(edit office, "PURGE ok") == "OK", "it's purged")
+      },
+    )
+  })
+}
+
+fn count_first_matches(edit client: Client) -> Int {
+  var line = request(edit client, "SUBSCRIBE t tractor ?t ok"), count = 0
+  while line != "OK" {
+    if line.starts_with("MATCH ") { count += 1 } else { check(line.starts_with("UNMATCH "), line) }
+    line = client.next_line()
+  }
+
+  check(ask(edit client, "UNSUBSCRIBE t") == "OK", "it unsubscribes")
+  count
+}
+
+fn a_full_broker_is_emptied(port: net.Port, ttl: Str) {
+  var gate = connect(port)
+  taken = fill(edit gate, max_facts + 1, n => "PUBLISH tractor T{n} ok{ttl}")
+  check(taken.size <= max_facts, "it's full")
+  for line in ["PURGE ok", "PUBLISH hold R2", "SUBSCRIBE t tractor ?t ok"] {
+    check(request(edit gate, line) == "OK", line)
+  }
+}
+
+// What's left wouldn't hold a list of all the facts.
+fn subscriptions_have_the_spare_memory(port: net.Port) {
+  var gate = connect(port)
+  send_all(edit gate, 50, n => "PUBLISH driver D{n}")
+  _ = fill(edit gate, max_facts, n => "PUBLISH tractor T{n} ok ttl=1h")
+  crowd = fill_with_dispatchers(port)
+  check(request(edit gate, "PURGE ok") == "OK", "it's purged")
+  check(request(edit gate, "PURGE ok").starts_with("ERR no-such-fact "), "none is left")
+  check(not crowd.is_empty(), "the dispatchers held memory until now")
+}
+
+// The facts are out of order and only differ near their ends, which makes them slow to sort.
+fn the_largest_purge(port: net.Port) {
+  var gate = connect(port)
+  (start, word) = (" {"x".repeat(64)}".repeat(14), "y".repeat(64))
+  send_all(edit gate, max_facts, n => {
+    "PUBLISH{start} {(n * 7_919 % max_facts).zero_pad(64)} {word} ttl=1h"
+  })
+
+  check(request(edit gate, "PURGE {word}") == "OK", "it's purged")
+  check(request(edit gate, "SUBSCRIBE left _ *") == "OK", "none is left")
+}
+
+// Its purge makes more announcements than the sockets can hold, and it reads none of them until
+// another client has made 200,000 more changes.
+fn a_desk_that_falls_behind_gets_no_reply(port: net.Port) {
+  var gate = connect(port), desk = connect(port)
+  padding = " {"x".repeat(64)}".repeat(10)
+  send_all(edit gate, 50_000, n => "PUBLISH tractor T{n} ok{padding}")
+  check(ask(edit desk, "SUBSCRIBE t tractor ?t ok *") == "OK", "it subscribes")
+  check(request(edit desk, "PURGE ok").starts_with("UNMATCH t t=T0 "), "the purge has happened")
+
+  send_all(edit gate, 200_000, n => "{if n % 2 == 0 { "PUBLISH" } else { "WITHDRAW" }} noise")
+  check(desk.next_reply() == "BYE behind", "it's told in place of its reply")
+  check(request(edit gate, "SUBSCRIBE t tractor *") == "OK", "the purge stands")
+}
