@@ -96,6 +96,12 @@ pub fn Board.snapshot(self) -> Snapshot {
 pub fn Board.each_fact(self, use: fn(Fact)) { @rows.each((fact, _) => use(fact)) }
 
 pub fn Board.facts_where(self, is_wanted: fn(Fact) -> Bool) -> List<Fact> {
+  claim every fact: Fact {
+    result.has(fact) == (@deadline(fact) is not none and is_wanted(fact))
+  }
+
+  claim every later in 0..result.size, earlier in 0..later { result[earlier] != result[later] }
+
   @rows.keys_where((fact, _) => is_wanted(fact))
 }
 

@@ -33,6 +33,9 @@ pub fn withdraw(fact: Fact) {
 }
 
 pub fn purge(word: Text) {
+  claim before JobBoard.start_purge(_, started, _) { started == word }
+  claim if succeeds { JobBoard.start_purge returned _ and finish_purge returned _ }
+
   trim_history()
   batch_size = purge_batch_size()
   change(state => state.start_purge(word, batch_size))
@@ -41,6 +44,8 @@ pub fn purge(word: Text) {
 
 // This never waits, so others only find a purge to finish if its own connection was stopped.
 pub fn finish_purge() {
+  claim last JobBoard.is_purging(_) returned false
+
   while is_purging() {
     batch_size = purge_batch_size()
     change(state => state.continue_purge(batch_size))
@@ -91,6 +96,8 @@ pub fn expire_overdue_facts() {
     (any Board.next_timer(state) returned _ { state.has_none_overdue(now) })
       or (any Board.expire(state, _) returned _ { state.has_none_overdue(now) })
   }
+
+  claim finish_purge returned _
 
   finish_purge()
   now = Clock.monotonic()

@@ -15,6 +15,9 @@ pub type JobBoard {
   pub readonly board: Board = Board(),
   index: Taken = Taken(),
   purge: Batch? = none,  // Where an unfinished purge has got to.
+  // The board as the latest purge found it, and the facts that it has withdrawn since.
+  before_purge: ProofOnly<Board?> = proof_only(none),
+  purged: ProofOnly<List<Fact>> = proof_only([]),
 }
   claim lists_all(@index, @board)
   // **One job.** No word is ever in two jobs at once.
@@ -24,6 +27,12 @@ pub type JobBoard {
   // A job's facts all have the same deadline.
   claim every a: Fact, b: Fact {
     if @index.has(a) and @index.has(b) and a[2] == b[2] { @board.deadline(a) == @board.deadline(b) }
+  }
+  // **No change between.** Since an unfinished purge began, there have only been its withdrawals.
+  claim if @purge is some(batch) {
+    batch.is_next(@board)
+      and @before_purge is some(before)
+      and has_begun_purge(@board, before, batch.word, @purged)
   }
 
 // The index has each current fact that begins with `taken`, and no other.
@@ -246,26 +255,112 @@ pub proof fn no_job_is_left_in_part(
 // One change can't hold a large purge, so it goes in rounds. What's left of it is kept here, where
 // anyone can finish it if its connection is stopped, and nothing else may change until then.
 
+// Whether the only changes are that the first of the word's facts were withdrawn, in order.
+spec fn has_begun_purge(after: Board, before: Board, word: Text, lost: [Fact]) -> Bool {
+  has_lost(after, before, lost)
+    and facts.are_in_order(lost)
+    and (every fact in lost { purges.is_left(before, word, fact) })
+    and every fact in lost, other: Fact {
+      if purges.is_left(after, word, other) { fact < other }
+    }
+}
+
+// **Purged.** Whether the only changes are that just the word's facts were withdrawn, in order.
+spec fn is_purged(after: Board, before: Board, word: Text, lost: [Fact]) -> Bool {
+  has_lost(after, before, lost)
+    and facts.are_in_order(lost)
+    and every fact: Fact { lost.has(fact) == purges.is_left(before, word, fact) }
+}
+
+// **Spared.** A fact that lacks the word is untouched, and so is any job's.
+spec fn spares_the_rest(after: Board, before: Board, word: Text) -> Bool {
+  every fact: Fact {
+    if not fact.has(word) or is_reserved(fact) { after.deadline(fact) == before.deadline(fact) }
+  }
+}
+
+spec fn JobBoard.is_purging_or_purged(self, word: Text) -> Bool {
+  if @purge is some(batch) {
+    batch.word == word
+  } else {
+    @before_purge is some(before) and is_purged(@board, before, word, @purged)
+  }
+}
+
 pub fn JobBoard.is_purging(self) -> Bool { @purge is not none }
 
 // Begins to withdraw each fact that has this word after its first, in order.
 pub fn JobBoard.start_purge(edit self, word: Text, batch_size: Size) {
   require not @is_purging()
 
+  claim fails == every fact: Fact { not purges.is_left(old @board, word, fact) }
+  claim if fails { identical(self, old self) }
+  claim if succeeds {
+    identical(@before_purge, some(old @board)) and @is_purging_or_purged(word)
+  }
+
+  claim spares_the_rest(@board, old @board, word)
+
   @purge = purges.next_batch(@board, word, batch_size) else fail Rejection.no_such_fact
+  @before_purge = proof_only(some(@board))
+  @purged = proof_only([])
   @continue_purge(batch_size)
 }
 
 pub fn JobBoard.continue_purge(edit self, batch_size: Size) {
+  claim identical(@before_purge, old @before_purge)
+  claim if old @purge is some(started) {
+    @is_purging_or_purged(started.word) and spares_the_rest(@board, old @board, started.word)
+  }
+
+  // However many facts it covers, a change stays small enough to be made when memory is short.
+  claim old @board.history.end < @board.history.end <= old @board.history.end + 250
+
   batch = @purge else panic("a purge has been started")
   end = min(batch.done + board.rows_per_change, batch.facts.size)
   for at in batch.done..end {
+    invariant has_lost(@board, old @board, batch.facts[batch.done..at])
+
     @board.withdraw(batch.facts[at]) catch _ { panic("nothing else has changed") }
   }
 
+  spec lost = batch.facts[batch.done..end]
+  prove every fact: Fact {
+    lost.has(fact)
+      == (purges.is_left(old @board, batch.word, fact) and fact <= batch.facts[end - 1])
+  }
+
+  prove has_begun_purge(@board, old @board, batch.word, lost)
+  prove if @before_purge is some(before) {
+    has_begun_purge(@board, before, batch.word, @purged + lost)
+  } by {
+    if @before_purge is some(before) {
+      rounds_add_up(before, old @board, @board, batch.word, @purged, lost)
+    }
+  }
+
+  @purged = proof_only(@purged + lost)
   @purge = if end < batch.facts.size {
     Batch { ..batch, done: end }
   } else {
     purges.next_batch(@board, batch.word, batch_size)
   }
+}
+
+proof fn rounds_add_up(
+  start: Board,
+  middle: Board,
+  end: Board,
+  word: Text,
+  earlier: [Fact],
+  later: [Fact],
+) {
+  require has_begun_purge(middle, start, word, earlier)
+    and has_begun_purge(end, middle, word, later)
+
+  claim has_begun_purge(end, start, word, earlier + later)
+
+  prove has_lost(end, start, earlier + later)
+  prove every a in earlier, b in later { a < b }
+  prove facts.are_in_order(earlier + later)
 }

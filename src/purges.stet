@@ -4,18 +4,54 @@ import ./board { Board }
 import ./facts { Fact }
 import ./taken
 
+pub spec fn is_covered(word: Text, fact: Fact) -> Bool {
+  (any at in 1..fact.size { fact[at] == word }) and fact[0] != "taken"
+}
+
+// Whether a purge of this word has yet to withdraw this fact.
+pub spec fn is_left(current: Board, word: Text, fact: Fact) -> Bool {
+  is_covered(word, fact) and current.deadline(fact) is not none
+}
+
 // The facts are frozen so that a change doesn't copy them. The first `done` have been withdrawn.
 pub data Batch { word: Text, facts: Frozen<List<Fact>>, done: Size = 0 }
 
-// Returns the first of the facts that are left, in order, or none if there aren't any.
-pub fn next_batch(current: Board, word: Text, max_size: Size) -> Batch? {
-  last = try last_of_batch(current, word, max_size)
-  var facts = current.facts_where(fact => covers(word, fact) and fact <= last)
-  facts.sort()
-  Batch { word, facts: Frozen.of(facts) }
+// Whether the rest of the batch has just the first of the facts that are left, in order.
+pub spec fn Batch.is_next(self, current: Board) -> Bool {
+  @done < @facts.size and facts.are_in_order(@facts) and every fact: Fact {
+    @facts[@done..].has(fact) == (is_left(current, @word, fact) and fact <= @facts[@facts.size - 1])
+  }
 }
 
-fn last_of_batch(current: Board, word: Text, max_size: Size) -> Fact? {
+// Returns the first of the facts that are left, in order, or none if there aren't any.
+pub fn next_batch(current: Board, word: Text, max_size: Size) -> Batch? {
+  claim (result is none) == every fact: Fact { not is_left(current, word, fact) }
+  claim if result is some(batch) { batch.word == word and batch.is_next(current) }
+
+  cutoff = cutoff_for(current, word, max_size)
+  var found = current.facts_where(fact => covers(word, fact) and fact <= (cutoff else fact))
+  if found.is_empty() {
+    if cutoff is not none { panic("the cutoff is one of the facts") }
+    return none
+  }
+
+  Batch { word, facts: Frozen.of(in_order(found)) }
+}
+
+fn in_order(take list: List<Fact>) -> List<Fact> {
+  proved require every later in 0..list.size, earlier in 0..later { list[earlier] != list[later] }
+
+  claim facts.are_in_order(result)
+  claim every fact: Fact { result.has(fact) == (old list).has(fact) }
+
+  prove every a: Fact, b: Fact { not (a < b and b < a) }
+  prove every a: Fact, b: Fact, c: Fact { not a < c or a < b or b < c }
+  list.sort()
+  list
+}
+
+// Returns the last fact of a full batch, or none if there aren't enough to fill one.
+fn cutoff_for(current: Board, word: Text, max_size: Size) -> Fact? {
   require max_size > 0
 
   var first = Heap<Fact>()
@@ -28,12 +64,14 @@ fn last_of_batch(current: Board, word: Text, max_size: Size) -> Fact? {
     }
   })
 
-  first.pop(is_later)
+  if first.size == max_size { first.pop(is_later) } else { none }
 }
 
 fn is_later(a: Fact, b: Fact) -> Bool { a > b }
 
 // A job keeps its facts, which WITHDRAW can't touch either.
 fn covers(word: Text, fact: Fact) -> Bool {
+  claim result == is_covered(word, fact)
+
   fact.size > 0 and fact[1..].has(word) and not taken.is_reserved(fact)
 }
