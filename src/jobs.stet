@@ -361,6 +361,4 @@ proof fn rounds_add_up(
   claim has_begun_purge(end, start, word, earlier + later)
 
   prove has_lost(end, start, earlier + later)
-  prove every a in earlier, b in later { a < b }
-  prove facts.are_in_order(earlier + later)
 }

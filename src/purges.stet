@@ -29,7 +29,7 @@ pub fn next_batch(current: Board, word: Text, max_size: Size) -> Batch? {
   claim if result is some(batch) { batch.word == word and batch.is_next(current) }
 
   cutoff = cutoff_for(current, word, max_size)
-  var found = current.facts_where(fact => covers(word, fact) and fact <= (cutoff else fact))
+  found = current.facts_where(fact => covers(word, fact) and fact <= (cutoff else fact))
   if found.is_empty() {
     if cutoff is not none { panic("the cutoff is one of the facts") }
     return none
@@ -44,7 +44,6 @@ fn in_order(take list: List<Fact>) -> List<Fact> {
   claim facts.are_in_order(result)
   claim every fact: Fact { result.has(fact) == (old list).has(fact) }
 
-  prove every a: Fact, b: Fact { not (a < b and b < a) }
   prove every a: Fact, b: Fact, c: Fact { not a < c or a < b or b < c }
   list.sort()
   list
