@@ -82,8 +82,9 @@ fn Client.serve(edit self, edit connection: Connection) {
 
     rejection = @attempt(edit connection, line)
 
-    // A reply tells the client that it has heard about everything up to its request.
-    broker.finish_purge()  // One may have been stopped while this request waited.
+    // A reply tells the client that it has heard about everything up to its request. It mustn't
+    // come among the announcements for a purge that was stopped while the request waited.
+    if not @subscriptions.is_empty() { broker.finish_purge() }
     @catch_up(edit connection, broker.end_of_history())
     reply = if rejection is some(reason) { protocol.rejection_line(reason) } else { "OK\n" }
     if @subscriptions.is_empty() {
