@@ -1,8 +1,5 @@
 # Notes
 
-## Open questions
-- **Should purging a trailer end its job?** `taken R2 J1` has the word `R2`, but withdrawing it would break rules 12 and 14, and `WITHDRAW` won't touch it either. So `PURGE R2` withdraws the other facts and leaves the job whole, and R2 stays taken until the job is released or its ttl is up. If only a job's facts have the word, the reply is `ERR no-such-fact`.
-
 ## Rules that must always hold
 1. The combinations announced to me and not yet withdrawn are exactly those that the current facts satisfy.
 2. I'm never told that a load is ready while a fact that I ruled out, such as a hold, applies to it. That goes for a hold that I ruled out with `*`, however many words it has.
@@ -21,6 +18,7 @@
 15. Publishers never wait for a desk. One that can't keep up gets `BYE behind` in place of any reply, and its request may have taken effect.
 16. A purge never touches a fact that lacks its word.
 17. No request finds a purge half done, and no other change comes between its withdrawals.
+18. A purge never ends a job.
 
 ## Other rules
 - Facts don't survive a restart.

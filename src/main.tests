@@ -501,6 +501,28 @@ test "a purge leaves a job whole, whether it names one of its words or the job" 
   })
 }
 
+test "a purged trailer that comes back isn't ready until its old job is released" {
+  with_server(() => {
+    publish_yard()
+    expect send("desk", "SUBSCRIBE ready {free}") == "MATCH {load}\nOK"
+    expect send("desk", "TAKE J1 ready {whole_load}")
+      == "UNMATCH {load} because published taken R2 J1\nOK"
+    expect send("desk", "PURGE R2") == "OK"
+    expect_refused("desk", "no-such-fact", ["PURGE R2", "PURGE J1"])
+    publish("desk", ["hitched T7 R2", "paperwork R2 cleared"])
+    expect send("desk", "RELEASE J1") == "MATCH {load}\nOK"
+  })
+}
+
+test "a purge lifts another trailer's hold if that has its word, and not if it's part of a word" {
+  with_server(() => {
+    publish("customs", ["hold R1 same-seal-as R2", "hold R3 same-seal-as:R2"])
+    expect send("desk", "SUBSCRIBE held hold ?r *") == "MATCH held r=R1\nMATCH held r=R3\nOK"
+    expect send("desk", "PURGE R2")
+      == "UNMATCH held r=R1 because withdrawn hold R1 same-seal-as R2\nOK"
+  })
+}
+
 // ## Random sessions and races
 
 // A tick is long beside the time that all of a test's requests take, and a ttl ends in the middle
