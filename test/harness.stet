@@ -150,6 +150,33 @@ pub fn fill_with_dispatchers(port: net.Port) -> List<Client> {
   }
 }
 
+pub const held = "SUBSCRIBE held hold ?r *"
+
+// Publishes the four facts of each load.
+pub fn publish_loads(edit gate: Client, count: Size) {
+  send_all(edit gate, 4 * count, at => {
+    n = at / 4
+    match at % 4 {
+      0 => "PUBLISH driver D{n} T{n}"
+      1 => "PUBLISH tractor T{n} ok"
+      2 => "PUBLISH hitched T{n} R{n}"
+      else => "PUBLISH paperwork R{n} cleared ttl=1h"
+    }
+  })
+}
+
+// The request has to succeed, with just these announcements before its reply.
+pub fn expect_ok(edit client: Client, line: Str, announcements: [Str] = []) {
+  client.send("{line}\n")
+  for announcement in announcements { expect_line(edit client, announcement) }
+  expect_line(edit client, "OK")
+}
+
+pub fn expect_line(edit client: Client, expected: Str) {
+  line = client.next_line()
+  check(line == expected, "got {line} in place of {expected}")
+}
+
 // A load that's one fact, with a variable for each of its words.
 pub fn load_pattern(word_count: Size) -> Text { List.filled_by(word_count, n => "?v{n}").join(" ") }
 
