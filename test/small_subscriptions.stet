@@ -1,10 +1,12 @@
 // Checks that a subscription which keeps next to nothing costs nobody anything, however many facts
 // the built server has when it's made. PROGRAM is its path, and PORT is a free port.
 import net
+import random { Rng }
 import settings
 import tasks
 import ./harness {
-  Client, connect, expect_line, expect_ok, held, large_fact, publish_loads, send_all, with_server,
+  Client, ask, check, connect, expect_line, expect_ok, held, large_fact, publish_loads, send_all,
+  with_server,
 }
 
 fn main() {
@@ -14,6 +16,10 @@ fn main() {
   with_server(port, "64M", () => desks_subscribe_in_turn(port, 24_000, 10, 100ms))
   with_server(port, "256M", () => desks_subscribe_at_once(port))
   with_server(port, "32M", () => another_desk_is_behind(port))
+  for seed in 0..12 {
+    (memory, room) = if seed % 2 == 0 { ("32M", 7_500) } else { ("64M", 22_000) }
+    with_server(port, memory, () => any_small_subscriptions(port, seed, room))
+  }
 }
 
 fn desks_subscribe_in_turn(port: net.Port, loads: Size, count: Size, pause: Duration) {
@@ -55,6 +61,61 @@ fn another_desk_is_behind(port: net.Port) {
 
   expect_line(edit slow, "OK")
   all_hear_of_a_hold(edit gate, edit desks)
+}
+
+// The broker has up to nine tenths of the facts that README.md says it holds, where `room` is that
+// number for the largest. Desks then subscribe in any way that few of the facts fit.
+fn any_small_subscriptions(port: net.Port, seed: Int, room: Size) {
+  var rng = random.new(seed), gate = connect(port), slow = connect(port)
+  names = List.filled_by(30, n => n.zero_pad(64))
+  for name in names { expect_ok(edit slow, "SUBSCRIBE {name} blink ?n") }
+
+  percent = 30 + rng.below(61)
+  share = room * percent / 100
+  large_count = share * rng.below(3) / 2
+  publish_loads(edit gate, share - large_count)
+  send_all(edit gate, large_count, n => "PUBLISH {large_fact(n)}")
+  expect_ok(edit slow, "PING")
+
+  // On a fuller broker memory may be short, and a desk may then only fall 1,000 changes behind.
+  blinks = if percent <= 50 { 2_000 } else { 400 }
+  send_all(edit gate, 2 * blinks, n => {
+    "{if n % 2 == 0 { "PUBLISH" } else { "WITHDRAW" }} blink {"x".repeat(64)}"
+  })
+
+  queries = List.filled_by(1 + rng.below(20), _ => narrow_query(edit rng))
+  var desks = tasks.map(queries, max_tasks: 1 + rng.below(20), query => {
+    var desk = connect(port)
+    check(ask(edit desk, "SUBSCRIBE s {query}") == "OK", query)
+    desk
+  })
+
+  expect_ok(edit gate, "PUBLISH hold R2")
+  for edit desk in desks {
+    check(ask(edit desk, "PING") == "OK", "it's still connected")
+  }
+
+  slow.send("PING\n")
+  for _ in 0..2 * blinks * names.size { check(slow.next_line().contains("MATCH "), "it hears all") }
+  expect_line(edit slow, "OK")
+}
+
+// Most of these patterns come close to fitting thousands of facts.
+const narrow_patterns: List<Text> = [
+  "hold ?r *",
+  "driver D1 ?t",
+  "driver ?same ?same",
+  "paperwork ?r refused",
+  "hitched ?t",
+  "tractor _ ok _ *",
+  "?kind R2 *",
+  "_ _ _ _",
+  "large _ 0 *",
+]
+
+fn narrow_query(edit rng: Rng) -> Text {
+  patterns = List.filled_by(1 + rng.below(3), _ => narrow_patterns[rng.below(narrow_patterns.size)])
+  "{patterns.join(", ")}{if rng.below(2) == 0 { ", not paperwork _ lost" } else { "" }}"
 }
 
 // ## Helpers
