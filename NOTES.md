@@ -19,6 +19,7 @@
 16. A purge never touches a fact that lacks its word.
 17. No request finds a purge half done, and no other change comes between its withdrawals.
 18. A purge never ends a job.
+19. A subscription that keeps next to nothing costs nobody a hold, an announcement or a connection, whenever it's made.
 
 ## Other rules
 - Facts don't survive a restart.

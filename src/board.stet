@@ -2,6 +2,8 @@
 import shared_state { Table, Visitor }
 import ./facts { Fact }
 import ./history { Change, History }
+import ./patterns { Choice }
+import ./queries { Query }
 import ./rejection { Rejection }
 import ./sorted_facts { SortedFacts }
 
@@ -59,13 +61,12 @@ pub spec fn Board.has_none_overdue(self, now: MonotonicTime) -> Bool {
   }
 }
 
-// The facts as they were at one position in the history.
+// The facts that concerned a query at one position in the history.
 pub data Snapshot { facts: List<Fact>, position: Int }
 
-pub spec fn Snapshot.is_from(self, changes: [Change]) -> Bool {
-  0 <= @position <= changes.size and every fact: Fact {
-    @facts.has(fact) == history.replay(changes[..@position]).has(fact)
-  }
+pub spec fn Snapshot.is_from(self, changes: [Change], query: Query, choice: Choice) -> Bool {
+  0 <= @position <= changes.size
+    and query.has_enough(choice, @facts, history.replay(changes[..@position]))
 }
 
 pub fn Board.new() -> Board {
@@ -86,10 +87,17 @@ pub fn Board.fact_count(self) -> Size { @rows.size() }
 
 pub fn Board.has_been_fuller(self) -> Bool { @rows.size() < @most_rows }
 
-pub fn Board.snapshot(self) -> Snapshot {
-  claim result.position == @history.changes.size and result.is_from(@history.changes)
+// Each fact that a connection holds takes up to 100 bytes of the facts' own room, which the runtime
+// only frees seconds after it's let go. So no request is given a list of them all.
+pub fn Board.snapshot(self, query: Query, choice: Choice) -> Snapshot {
+  claim result.position == @history.changes.size and result.is_from(@history.changes, query, choice)
 
-  Snapshot { facts: facts_of(@rows), position: @history.end }
+  // **Small.** It only has facts that the subscription has to keep anyway.
+  claim every fact in result.facts {
+    any condition in query.conditions { condition.pattern.read(fact) is not none }
+  }
+
+  Snapshot { facts: @facts_where(fact => query.concerns(choice, fact)), position: @history.end }
 }
 
 // These two go in no particular order.
@@ -224,10 +232,4 @@ pub fn Board.expire(edit self, now: MonotonicTime) -> Bool {
   }
 
   true
-}
-
-fn facts_of(rows: Table<Fact, Row>) -> List<Fact> {
-  claim every fact: Fact { result.has(fact) == rows.has(fact) }
-
-  rows.keys()
 }

@@ -1,5 +1,6 @@
 import random
-import ./helpers { fact }
+import ./helpers { everything, fact }
+import ./protocol
 
 fn Board.story(self) -> List<Text> {
   @history.between(0, @history.end).map(change => "{change.event.name} {change.fact.join(" ")}")
@@ -12,7 +13,19 @@ test "the history only has what changed the facts" {
   expect board.withdraw(fact("driver ana")) fails :no_such_fact
 
   expect board.story() == ["published driver ana", "published driver bo", "withdrawn driver ana"]
-  expect board.snapshot() == Snapshot { facts: [fact("driver bo")], position: 3 }
+  expect board.snapshot(everything, []) == Snapshot { facts: [fact("driver bo")], position: 3 }
+}
+
+test "a snapshot only has the facts that fit a pattern, and have the chosen words" {
+  var board = Board {}
+  for text in ["tows T1 T1", "tows T1 T2", "tows T2 T2", "tows T2", "hold T2 x ray", "seal T1"] {
+    board.publish(fact(text), no_deadline)
+  }
+
+  query = protocol.parse_query("tows ?t ?t, not hold ?t *")
+  expect Set.of(board.snapshot(query, []).facts)
+    == Set.of([fact("tows T1 T1"), fact("tows T2 T2"), fact("hold T2 x ray")])
+  expect board.snapshot(query, [some("T1")]).facts == [fact("tows T1 T1")]
 }
 
 test "facts expire at their deadlines, earliest first" {
@@ -107,14 +120,14 @@ test "freeing memory keeps the facts, their timers and the last 1,000 changes" {
   var board = Board {}
   for n in 0..2_100 { board.publish(fact("slot {n}"), start + 1s) }
   for n in 0..1_000 { board.withdraw(fact("slot {n}")) }
-  snapshot = board.snapshot()
+  snapshot = board.snapshot(everything, [])
   latest = board.history.between(2_000, 3_100)
 
   while board.forget_old_changes() {}
-  expect board.snapshot() == snapshot
+  expect board.snapshot(everything, []) == snapshot
   expect board.history.between(2_000, 3_100) == latest
   expect board.history.between(1_999, 3_100) fails history.FellBehind {}
 
   while not board.expire(start + 1s) {}
-  expect board.snapshot().facts.is_empty()
+  expect board.snapshot(everything, []).facts.is_empty()
 }

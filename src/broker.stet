@@ -6,6 +6,8 @@ import ./board { Board, Snapshot }
 import ./facts { Fact }
 import ./history { Change, History }
 import ./jobs { JobBoard, Words }
+import ./patterns { Choice }
+import ./queries { Query }
 import ./rejection { Rejection }
 import ./taken
 
@@ -76,7 +78,9 @@ pub fn release(job: Text) {
   change(state => state.release(job))
 }
 
-pub fn snapshot() -> Snapshot { shared_state.read(Shared, state => state.board.snapshot()) }
+pub fn snapshot(query: Query, choice: Choice) -> Snapshot {
+  shared_state.read(Shared, state => state.board.snapshot(query, choice))
+}
 
 pub fn end_of_history() -> Int { shared_state.read(Shared, state => state.board.history.end) }
 

@@ -1,9 +1,9 @@
 import runtime
-import ./helpers { fact }
+import ./helpers { everything, fact }
 
 with Shared = new()
 
-fn has(text: Str) -> Bool { snapshot().facts.has(fact(text)) }
+fn has(text: Str) -> Bool { snapshot(everything, []).facts.has(fact(text)) }
 
 test "a request finds a fact until the very moment that its time is up" {
   publish(fact("hold R2"), 90s)
@@ -42,14 +42,14 @@ test "one call expires every overdue fact, however many changes that takes" {
   for n in 0..count { publish(fact("slot {n}"), 1s) }
   _ = tasks.sleep(1s)
   expire_overdue_facts()
-  expect snapshot() == Snapshot { facts: [], position: 2 * count }
+  expect snapshot(everything, []) == Snapshot { facts: [], position: 2 * count }
 }
 
 test "one call purges every fact, however many changes that takes and however short memory is" {
   for n in 0..600 { publish(fact("slot {n} R2"), 1h) }
   runtime.simulate_memory_shortage(each(false, true))
   purge("R2")
-  expect snapshot() == Snapshot { facts: [], position: 1_200 }
+  expect snapshot(everything, []) == Snapshot { facts: [], position: 1_200 }
 }
 
 test "while memory is short, only a new fact is refused" {
@@ -62,7 +62,7 @@ test "while memory is short, only a new fact is refused" {
 
   _ = tasks.sleep(99s)
   expire_overdue_facts()
-  expect snapshot().facts == [fact("hold R2")]
+  expect snapshot(everything, []).facts == [fact("hold R2")]
   _ = tasks.sleep(1s)
   expire_overdue_facts()
   expect not has("hold R2")

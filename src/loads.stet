@@ -47,9 +47,9 @@ pub fn check_variables(load: Load, query: Query) {
 // Whether the load fits after changes that the matcher hasn't seen yet. Returns none if one of them
 // could make a difference, which is rare.
 pub fn fits_after(load: Load, matcher: Matcher, news: [Change]) -> Bool? {
-  claim every later: SpecSet<Fact> {
-    if not matcher.has_given_up
-        and history.differ_by(matcher.facts, later, news)
+  claim every earlier: SpecSet<Fact>, later: SpecSet<Fact> {
+    if matcher.has_seen(earlier)
+        and history.differ_by(earlier, later, news)
         and result is some(answer) {
       answer == fits(load, matcher.query, later)
     }
@@ -60,9 +60,11 @@ pub fn fits_after(load: Load, matcher: Matcher, news: [Change]) -> Bool? {
 
   // One match is enough, so it doesn't matter what happens to the others.
   watched = if found is some(values) { values.map(word => some(word)) } else { choice }
-  if news.any(change => concerns(matcher.query, watched, change.fact)) { return none }
-  prove every later: SpecSet<Fact>, values: Values {
-    if history.differ_by(matcher.facts, later, news) and patterns.fills(values, watched) {
+  if news.any(change => matcher.query.concerns(watched, change.fact)) { return none }
+  prove every earlier: SpecSet<Fact>, later: SpecSet<Fact>, values: Values {
+    if matcher.has_seen(earlier)
+        and history.differ_by(earlier, later, news)
+        and patterns.fills(values, watched) {
       matcher.query.is_satisfied(values, later) == matcher.query.is_satisfied(values, matcher.facts)
     }
   } by {
@@ -72,11 +74,11 @@ pub fn fits_after(load: Load, matcher: Matcher, news: [Change]) -> Bool? {
   found is not none
 }
 
-// Whether the load fits these facts. This joins those that concern it afresh, and only fails if the
-// facts put the query over the limit.
+// Whether the load fits, given the facts that concern it. This joins them afresh, and only fails if
+// they put the query over the limit.
 pub fn fits_among(load: Load, query: Query, limit: Size, current: [Fact]) -> Bool {
   claim every all: SpecSet<Fact> {
-    if are_all_of(current, all) {
+    if query.has_enough(choice_of(load, query), current, all) {
       if succeeds { result == fits(load, query, all) } else { query.is_over(limit, all) }
     }
   }
@@ -87,19 +89,13 @@ pub fn fits_among(load: Load, query: Query, limit: Size, current: [Fact]) -> Boo
     invariant not matcher.has_given_up
       and identical(matcher.query, query)
       and matcher.limit == limit
-    invariant every other: Fact { not matcher.facts.has(other) or current.has(other) }
-    invariant every other: Fact, values: Values {
-      if current[..at].has(other)
-          and patterns.fills(values, choice)
-          and query.depends_on(values, other) {
-        matcher.facts.has(other)
-      }
-    }
+    invariant every other: Fact { matcher.facts.has(other) == current[..at].has(other) }
 
-    if not concerns(query, choice, fact) { continue }
     spec joined = facts.after(matcher.facts, fact, true)
     prove every all: SpecSet<Fact> {
-      if are_all_of(current, all) and query.is_over(limit, joined) { query.is_over(limit, all) }
+      if query.has_enough(choice, current, all) and query.is_over(limit, joined) {
+        query.is_over(limit, all)
+      }
     } by {
       more_facts_are_over_too(query, limit, joined, all)
     }
@@ -108,7 +104,7 @@ pub fn fits_among(load: Load, query: Query, limit: Size, current: [Fact]) -> Boo
   }
 
   prove every all: SpecSet<Fact>, values: Values {
-    if are_all_of(current, all) and patterns.fills(values, choice) {
+    if query.has_enough(choice, current, all) and patterns.fills(values, choice) {
       query.is_satisfied(values, all) == query.is_satisfied(values, matcher.facts)
     }
   } by {
@@ -118,26 +114,13 @@ pub fn fits_among(load: Load, query: Query, limit: Size, current: [Fact]) -> Boo
   find(matcher.matches, choice) is not none
 }
 
-spec fn are_all_of(list: [Fact], all: SpecSet<Fact>) -> Bool {
-  every fact: Fact { list.has(fact) == all.has(fact) }
-}
-
-fn choice_of(load: Load, query: Query) -> Choice {
+pub fn choice_of(load: Load, query: Query) -> Choice {
   claim result.size == query.names.size
   claim every values: Values {
     patterns.fills(values, result) == is_load_of(load, query.names, values)
   }
 
   query.names.map(name => load.get(name))
-}
-
-// If this is false, the fact has no bearing on any combination that has the chosen words.
-fn concerns(query: Query, choice: Choice, fact: Fact) -> Bool {
-  claim every values: Values {
-    if patterns.fills(values, choice) and query.depends_on(values, fact) { result }
-  }
-
-  query.conditions.any(condition => condition.pattern.may_describe(choice, fact))
 }
 
 // Returns a match that has the chosen words. It only has to search if some are left out.

@@ -1,4 +1,5 @@
 import random
+import ./board { Board, no_deadline }
 import ./helpers { fact }
 import ./joins { TooManyMatches }
 import ./model { Model }
@@ -32,13 +33,19 @@ test "if it found no match, its answer stands unless there's news of the load" {
   expect fits_after(trailer, matcher, published(["at R2 south"])) is none
 }
 
+fn fits_now(load: Load, asked: Query, limit: Size, current: [Fact]) -> Bool {
+  var state = Board()
+  for published in current { state.publish(published, no_deadline) }
+  fits_among(load, asked, limit, state.snapshot(asked, choice_of(load, asked)).facts)
+}
+
 test "only the facts that concern the load are joined afresh" {
   current = ["paperwork R2 ok", "at R2 north", "paperwork R3 ok", "at R3 north", "at R3 south"].map(
     text => fact(text)
   )
-  expect fits_among(trailer, query, 1, current)
-  expect not fits_among(trailer, query, 1, current + [fact("hold R2")])
-  expect fits_among(trailer, query, 1, current + [fact("at R2 south")]) fails TooManyMatches {}
+  expect fits_now(trailer, query, 1, current)
+  expect not fits_now(trailer, query, 1, current + [fact("hold R2")])
+  expect fits_now(trailer, query, 1, current + [fact("at R2 south")]) fails TooManyMatches {}
 }
 
 test "however far behind the matcher is, the answer is the one that a plain model gives" {
@@ -59,7 +66,7 @@ test "however far behind the matcher is, the answer is the one that a plain mode
 
     pairs = model.random_load(edit rng, texts)
     (load, answer) = (Map.of_pairs(pairs), expected.fits(texts, pairs))
-    expect fits_among(load, matcher.query, 100, current.keys()) == answer
+    expect fits_now(load, matcher.query, 100, current.keys()) == answer
     expect fits_after(load, matcher, news) != not answer
   }
 }

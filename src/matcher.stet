@@ -54,8 +54,9 @@ spec fn reaches(steps: [Join], at: Int, values: Values) -> Bool {
   if 0 < at <= steps.size { steps[at - 1].passes(values) } else { values.is_empty() }
 }
 
+// It needn't have been told of the facts that fit none of its patterns.
 pub spec fn Matcher.has_seen(self, current: SpecSet<Fact>) -> Bool {
-  not @has_given_up and every fact: Fact { @facts.has(fact) == current.has(fact) }
+  not @has_given_up and @query.sees_alike(@facts, current)
 }
 
 // It gives up if the query's first patterns, or all of them, ever have over `limit` combinations.

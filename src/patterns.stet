@@ -36,11 +36,16 @@ type Slot = word(Text) | variable(Size) | anything
 // A word for each variable, in the order of their numbers.
 pub type Values = List<Text>
 
-// Like Values, but a variable that has none may be any word.
+// Like Values, but a variable that has none, or is past the end, may be any word.
 pub type Choice = List<Text?>
 
 pub fn fills(values: Values, choice: Choice) -> Bool {
   values.size == choice.size and every at, word in choice { word is none or word == values[at] }
+}
+
+// Like `fills`, for values that may be those of just the first patterns.
+pub spec fn keeps_to(values: Values, choice: Choice) -> Bool {
+  every at, word in choice { word is none or values.get(at) == word }
 }
 
 // A word for each place in a pattern where a known variable stands, and "" for the other places. A
@@ -155,20 +160,17 @@ pub fn Pattern.key(self, values: [Text]) -> JoinKey {
 
 // Returns false if the pattern can't describe this fact while its variables have the chosen words.
 pub fn Pattern.may_describe(self, choice: Choice, fact: Fact) -> Bool {
-  require choice.size >= @variable_count()
-
   claim every values: Values {
-    if fills(values, choice) and @describes(values, fact) { result }
+    if keeps_to(values, choice) and @describes(values, fact) { result }
   }
 
-  (if @is_open { fact.size >= @slots.size } else { fact.size == @slots.size })
-    and every place, slot in @slots {
-      match slot {
-        :word(word) => fact[place] == word
-        :variable(number) => choice[number] is none or choice[number] == fact[place]
-        :anything => true
-      }
-    }
+  claim if result { @read(fact) is not none }
+
+  @fits(fact) and every place, slot in @slots {
+    not (slot is :variable(number)
+      and choice.get(number) is some(some(word))
+      and word != fact[place])
+  }
 }
 
 // Returns none if the pattern can't describe this fact, whatever its variables are.
@@ -181,21 +183,23 @@ pub fn Pattern.read(self, fact: Fact) -> Reading? {
 
   claim if result is some(reading) { @known_count + reading.new_values.size == @variable_count() }
 
-  if fact.size < @slots.size or (fact.size > @slots.size and not @is_open) { return none }
-  for place, slot in @slots {
-    match slot {
-      :word(word) => if fact[place] != word { return none }
-      :variable(number) => {
-        is_new = number >= @known_count
-        if is_new and fact[place] != fact[@new_places[number - @known_count]] { return none }
-      }
-      :anything => {}
-    }
-  }
-
+  if not @fits(fact) { return none }
   key: JoinKey = List.filled_by(@slots.size, place => {
     if @slots[place] is :variable(number) and number < @known_count { fact[place] } else { "" }
   })
 
   Reading { key, new_values: @new_places.map(place => fact[place]) }
+}
+
+// Whether the fact has this pattern's words, and the same word wherever a new variable is repeated.
+fn Pattern.fits(self, fact: Fact) -> Bool {
+  (if @is_open { fact.size >= @slots.size } else { fact.size == @slots.size })
+    and every place, slot in @slots {
+      match slot {
+        :word(word) => fact[place] == word
+        :variable(number) =>
+          number < @known_count or fact[place] == fact[@new_places[number - @known_count]]
+        :anything => true
+      }
+    }
 }

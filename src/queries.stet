@@ -1,6 +1,6 @@
 // What a subscription asks for: several patterns, linked by the variables that they share.
 import ./facts { Fact }
-import ./patterns { Pattern, Term, Values }
+import ./patterns { Choice, Pattern, Term, Values }
 import ./rejection { Rejection }
 
 // A pattern as it was written, with or without `not`. If it's open, its terms were followed by `*`.
@@ -98,6 +98,50 @@ pub spec fn Query.is_upset_by(self, values: [Text], fact: Fact, is_arrival: Bool
 // Whether the combination needs this fact, or is ruled out by it.
 pub spec fn Query.depends_on(self, values: [Text], fact: Fact) -> Bool {
   any condition in @conditions { condition.pattern.describes(values, fact) }
+}
+
+// Whether two sets of facts only differ in those that fit none of the patterns.
+pub spec fn Query.sees_alike(self, a: SpecSet<Fact>, b: SpecSet<Fact>) -> Bool {
+  every values: Values, fact: Fact {
+    if @depends_on(values, fact) { a.has(fact) == b.has(fact) }
+  }
+}
+
+// **Unseen.** Leaving out such facts changes neither the matches nor whether there are too many.
+pub proof fn unfit_facts_are_ignored(query: Query, a: SpecSet<Fact>, b: SpecSet<Fact>) {
+  require query.sees_alike(a, b)
+
+  claim every values: Values {
+    query.is_satisfied(values, a) == query.is_satisfied(values, b)
+  }
+
+  claim every limit: Int { query.is_over(limit, a) == query.is_over(limit, b) }
+
+  prove every count: Int, values: Values {
+    query.is_combination(count, values, a) == query.is_combination(count, values, b)
+  }
+}
+
+// Whether these are some of the current facts, and include all that bear on the chosen words.
+pub spec fn Query.has_enough(self, choice: Choice, given: [Fact], current: SpecSet<Fact>) -> Bool {
+  (every fact in given { current.has(fact) }) and every values: Values, fact: Fact {
+    if patterns.keeps_to(values, choice) and @depends_on(values, fact) and current.has(fact) {
+      given.has(fact)
+    }
+  }
+}
+
+// If this is false, the fact has no bearing on any combination that has the chosen words.
+pub fn Query.concerns(self, choice: Choice, fact: Fact) -> Bool {
+  claim every values: Values {
+    if patterns.keeps_to(values, choice) and @depends_on(values, fact) { result }
+  }
+
+  claim if result {
+    any condition in @conditions { condition.pattern.read(fact) is not none }
+  }
+
+  @conditions.any(condition => condition.pattern.may_describe(choice, fact))
 }
 
 // Whether there's a condition for each of these clauses, and no other.

@@ -35,7 +35,10 @@ type Client {
 spec fn broker_tells(changes: [Change]) -> Bool {
   (every broker.changes_between(from, to) returned given {
     0 <= from <= to <= changes.size and given == changes[from..to]
-  }) and (every broker.snapshot() returned snapshot { snapshot.is_from(changes) })
+  })
+    and (every broker.snapshot(query, choice) returned snapshot {
+      snapshot.is_from(changes, query, choice)
+    })
 }
 
 // Whether the subscriptions have the matches for the facts as they were at the client's position.
@@ -133,7 +136,7 @@ fn Client.run(edit self, edit connection: Connection, request: Request) {
   claim before broker.purge(_) { broker.expire_overdue_facts returned _ }
   claim before broker.release(_) { broker.expire_overdue_facts returned _ }
   claim before broker.renew(_, _) { broker.expire_overdue_facts returned _ }
-  claim before broker.snapshot() { broker.expire_overdue_facts returned _ }
+  claim before broker.snapshot(_, _) { broker.expire_overdue_facts returned _ }
   claim if succeeds { broker.expire_overdue_facts returned _ }
 
   broker.expire_overdue_facts()
@@ -156,12 +159,12 @@ fn Client.subscribe(edit self, edit connection: Connection, name: Str, query: Qu
   @subscriptions.check_can_add(name)
 
   // The new subscription starts at the snapshot, so the others are brought to exactly that point.
-  snapshot = broker.snapshot()
+  snapshot = broker.snapshot(query, [])
   @catch_up(edit connection, snapshot.position)
 
   var matcher = Matcher(query, subscriptions.max_combinations)
   for at, fact in snapshot.facts {
-    invariant not matcher.has_given_up
+    invariant not matcher.has_given_up and identical(matcher.query, query)
     invariant every other: Fact { matcher.facts.has(other) == snapshot.facts[..at].has(other) }
 
     _ = matcher.update(fact, true) catch _ { fail Rejection.too_many_matches }
@@ -251,7 +254,7 @@ fn judge(load: Load, matcher: Matcher, seen: Int) -> Verdict {
     return Verdict { fits, position: end }
   }
 
-  snapshot = broker.snapshot()
+  snapshot = broker.snapshot(matcher.query, loads.choice_of(load, matcher.query))
   fits = loads.fits_among(load, matcher.query, matcher.limit, snapshot.facts)
   Verdict { fits, position: snapshot.position }
 }
