@@ -1,15 +1,31 @@
 // Checks how many facts the built server holds if it has never been full, whatever came and went
 // before. PROGRAM is its path, and PORT is a free port.
 import net
+import random { Rng }
 import settings
-import ./harness { Client, check, connect, expect_ok, large_fact, request, send_all, with_server }
+import ./harness {
+  Client, check, connect, expect_ok, large_fact, load_fact, load_pairs, load_pattern, request,
+  send_all, with_server,
+}
 
 const max_facts = 100_000
+
+// What README.md says that a broker holds, of small facts and of any at all.
+table Capacity | memory: Str | small: Size | any_size: Size | runs: Size {
+  least        | "32M"       | 45_000      | 7_500          | 6
+  middling     | "64M"       | 100_000     | 22_000         | 2
+  ample        | "256M"      | 100_000     | 100_000        | 2
+}
 
 fn main() {
   port = settings.port("PORT") else panic("PORT isn't set")
   with_server(port, "256M", () => a_tenth_of_the_notes_stay(port))
   with_server(port, "32M", () => a_few_sightings_stay(port))
+  for capacity in Capacity.all {
+    for seed in 0..capacity.runs {
+      with_server(port, capacity.memory, () => anything_comes_and_goes(port, capacity, seed))
+    }
+  }
 }
 
 fn a_tenth_of_the_notes_stay(port: net.Port) {
@@ -25,6 +41,85 @@ fn a_few_sightings_stay(port: net.Port) {
   var gate = connect(port)
   pass_through(edit gate, 100_000, 50, n => "seen R{n} gate")
   send_all(edit gate, 28_000, n => "PUBLISH manifest R{n}{" {n.zero_pad(36)}".repeat(3)}")
+}
+
+// Each round takes the broker to what README.md says it holds, with one kind of fact, and a few of
+// them stay on. In every other run, a desk that has stopped reading keeps the history long.
+fn anything_comes_and_goes(port: net.Port, capacity: Capacity, seed: Int) {
+  var rng = random.new(seed), gate = connect(port), stalled = connect(port)
+  if seed % 2 == 1 { stall(edit stalled, edit gate) }
+
+  var share_left = 1.0
+  for round in 0..4 {
+    kind = Kind.draw(edit rng)
+    room = if kind.is_small() { capacity.small } else { capacity.any_size }
+    count = share_of(room, share_left)
+    step = 10 + rng.below(40)
+    staying = match kind {
+      :facts(shape) => leave_some_facts(edit gate, shape, round, count, step)
+      :jobs(word_count) => leave_some_jobs(port, word_count, round, count - 1, step)
+    }
+
+    share_left -= F64(staying) / F64(room)
+  }
+
+  largest = Shape { word_count: 16, word_size: 64, ttl: " ttl=1h" }
+  count = share_of(capacity.any_size, share_left) - 1
+  send_all(edit gate, count, n => "PUBLISH {largest.fact(4, n)}{largest.ttl}")
+  expect_ok(edit gate, "PUBLISH hold R2 x-ray")
+}
+
+type Kind = facts(Shape) | jobs(word_count: Size)
+type Shape { word_count: Size, word_size: Size, ttl: Text }
+
+fn Kind.draw(edit rng: Rng) -> Kind {
+  ttl = if rng.below(2) == 0 { " ttl=1h" } else { "" }
+  match rng.below(5) {
+    0 => :jobs(1 + rng.below(15))
+    1 => :facts(Shape { word_count: 1 + rng.below(4), word_size: 6 + rng.below(9), ttl })
+    else => :facts(Shape { word_count: 8 + rng.below(9), word_size: 16 + rng.below(49), ttl })
+  }
+}
+
+fn Kind.is_small(self) -> Bool { self is :facts(shape) and shape.fact(0, 0).size <= 62 }
+
+fn Shape.fact(self, round: Int, n: Int) -> Text {
+  List.filled(@word_count, (round * max_facts + n).zero_pad(@word_size)).join(" ")
+}
+
+// These two return how many facts stay.
+fn leave_some_facts(edit gate: Client, shape: Shape, round: Int, count: Size, step: Size) -> Size {
+  send_all(edit gate, count, n => "PUBLISH {shape.fact(round, n)}{shape.ttl}")
+  leaving = List.filled_by(count, n => n).filter(n => n % step != 0)
+  send_all(edit gate, leaving.size, at => "WITHDRAW {shape.fact(round, leaving[at])}")
+  count - leaving.size
+}
+
+fn leave_some_jobs(port: net.Port, word_count: Size, round: Int, room: Size, step: Size) -> Size {
+  var desk = connect(port)
+  expect_ok(edit desk, "SUBSCRIBE s load{round} {load_pattern(word_count)}")
+  jobs = List.filled_by(room / word_count, n => "J{round}-{n}")
+  for batch in jobs.chunks(50) {
+    for job in batch {
+      words = load_fact(job, word_count)
+      fact = "load{round} {words}"
+      desk.send("PUBLISH {fact}\nTAKE {job} s {load_pairs(words)} ttl=1h\nWITHDRAW {fact}\n")
+    }
+
+    for _ in 0..3 * batch.size { check(desk.next_reply() == "OK", "there's room for a job") }
+  }
+
+  leaving = List.filled_by(jobs.size, n => n).filter(n => n % step != 0)
+  send_all(edit desk, leaving.size, at => "RELEASE {jobs[leaving[at]]}")
+  (jobs.size - leaving.size) * word_count
+}
+
+fn share_of(room: Size, share: F64) -> Size { (F64(room) * share).to_int_clamped(0, room) }
+
+// The desk is left with more announcements than the sockets can hold.
+fn stall(edit desk: Client, edit gate: Client) {
+  for n in 0..30 { expect_ok(edit desk, "SUBSCRIBE {n.zero_pad(64)} blink ?n") }
+  send_all(edit gate, 200_000, n => "{if n % 2 == 0 { "PUBLISH" } else { "WITHDRAW" }} blink 1")
 }
 
 // ## Helpers
