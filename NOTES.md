@@ -20,6 +20,7 @@
 17. No request finds a purge half done, and no other change comes between its withdrawals.
 18. A purge never ends a job.
 19. A subscription that keeps next to nothing costs nobody a hold, an announcement or a connection, whenever it's made.
+20. With 256M, a broker that has never been full accepts my hold until it has 100,000 facts, unless subscriptions have used up the memory.
 
 ## Other rules
 - Facts don't survive a restart.
@@ -38,7 +39,7 @@
 - A subscription needs at least one pattern without `not`. Its name belongs to its connection.
 - A change is announced for each subscription in the order they were made, with its UNMATCH lines before its MATCH lines. Each kind is sorted, and so are a line's variables.
 - Commands are upper case, and `not` may be in any case.
-- When the process has run out of memory, a new fact gets `ERR too-many-facts`, and a connection that needs more is reset. A renewal, a withdrawal, a release or a purge is never refused for that, however many facts it covers. If a broker has been kept full while the sizes of its facts changed, it may go on refusing new ones until it has under 1,000.
+- When the process has run out of memory, a new fact gets `ERR too-many-facts`, and a connection that needs more is reset. A renewal, a withdrawal, a release or a purge is never refused for that, however many facts it covers.
 - Subscriptions may use up the memory, since every client is trusted. At 32M, about 20 large ones and then 140 small ones do it. Any connection may then be reset, including that of customs, however few facts there are. So rule 7 covers what the broker holds and has held, and not that.
 - `ERR reserved-fact` comes after the errors of form, and before `too-many-facts` and `no-such-fact`.
 - A job's name and a subscription's are known by their places in the line, so one with `=` in it gets `ERR bad-word`, even if it looks like a ttl.

@@ -6,6 +6,7 @@ import ./patterns { Choice }
 import ./queries { Query }
 import ./rejection { Rejection }
 import ./sorted_facts { SortedFacts }
+import ./taken
 
 pub const max_facts = 100_000
 
@@ -25,9 +26,19 @@ pub const no_deadline = MonotonicTime.distant_future()
 // A row repeats its key, so that a renewal or a withdrawal can use that copy and take no more room.
 data Row { fact: Fact, deadline: MonotonicTime }
 
+// About the most that a fact takes in the table and the history, just after they've grown.
+const bytes_per_row = 120
+
+// The memory that a fact needs. Its timer has a node in a tree, and a job's fact has two more.
+fn Row.size(self) -> Int {
+  timer_nodes = if @deadline == no_deadline { 0 } else { 1 }
+  job_nodes = if taken.is_reserved(@fact) { 2 } else { 0 }
+  bytes_per_row + facts.block_size * (@fact.piece_count() + timer_nodes + job_nodes)
+}
+
 pub type Board {
-  rows: Table<Fact, Row> = Table(),  // There's one for every current fact.
-  most_rows: Size = 0,               // The most that there have ever been.
+  rows: Table<Fact, Row> = Table(),    // There's one for every current fact.
+  pub readonly bytes_needed: Int = 0,  // The sum of their sizes.
   timers: SortedFacts<MonotonicTime> = SortedFacts(),
   pub readonly history: History = History(history_capacity),
 }
@@ -85,8 +96,6 @@ pub fn Board.deadline(self, fact: Fact) -> MonotonicTime? { @rows.get(fact)?.dea
 
 pub fn Board.fact_count(self) -> Size { @rows.size() }
 
-pub fn Board.has_been_fuller(self) -> Bool { @rows.size() < @most_rows }
-
 // Each fact that a connection holds takes up to 100 bytes of the facts' own room, which the runtime
 // only frees seconds after it's let go. So no request is given a list of them all.
 pub fn Board.snapshot(self, query: Query, choice: Choice) -> Snapshot {
@@ -94,7 +103,7 @@ pub fn Board.snapshot(self, query: Query, choice: Choice) -> Snapshot {
 
   // **Small.** It only has facts that the subscription has to keep anyway.
   claim every fact in result.facts {
-    any condition in query.conditions { condition.pattern.read(fact) is not none }
+    any condition in query.conditions { condition.pattern.is_fitted_by(fact) }
   }
 
   Snapshot { facts: @facts_where(fact => query.concerns(choice, fact)), position: @history.end }
@@ -110,7 +119,7 @@ pub fn Board.facts_where(self, is_wanted: fn(Fact) -> Bool) -> List<Fact> {
 
   claim every later in 0..result.size, earlier in 0..later { result[earlier] != result[later] }
 
-  @rows.keys_where((fact, _) => is_wanted(fact))
+  keys_where(@rows, is_wanted)
 }
 
 pub fn Board.publish(edit self, fact: Fact, deadline: MonotonicTime) {
@@ -137,6 +146,7 @@ pub fn Board.publish(edit self, fact: Fact, deadline: MonotonicTime) {
   if @rows.get(fact) is some(current) {
     if deadline <= current.deadline { return }
     row.fact = current.fact
+    @bytes_needed -= current.size()
     @timers.remove((current.deadline, fact))
   } else {
     if @rows.size() >= max_facts { fail Rejection.too_many_facts }
@@ -144,8 +154,8 @@ pub fn Board.publish(edit self, fact: Fact, deadline: MonotonicTime) {
   }
 
   if deadline != no_deadline { @timers.add((deadline, row.fact)) }
+  @bytes_needed += row.size()
   @rows.put(row.fact, row)
-  @most_rows = max(@most_rows, @rows.size())
 }
 
 pub fn Board.withdraw(edit self, fact: Fact) {
@@ -165,6 +175,7 @@ pub fn Board.withdraw(edit self, fact: Fact) {
   row = @rows.get(fact) else fail Rejection.no_such_fact
   @history.add(Change { event: :withdrawn, fact: row.fact })
   @timers.remove((row.deadline, fact))
+  @bytes_needed -= row.size()
   @rows.remove(fact)
 }
 
@@ -227,9 +238,17 @@ pub fn Board.expire(edit self, now: MonotonicTime) -> Bool {
     if count == rows_per_change { return false }
     count += 1
     @timers.remove((deadline, fact))
+    @bytes_needed -= Row { fact, deadline }.size()
     @rows.remove(fact)
     @history.add(Change { event: :expired, fact })
   }
 
   true
+}
+
+fn keys_where(rows: Table<Fact, Row>, is_wanted: fn(Fact) -> Bool) -> List<Fact> {
+  claim every fact: Fact { result.has(fact) == (rows.has(fact) and is_wanted(fact)) }
+  claim every later in 0..result.size, earlier in 0..later { result[earlier] != result[later] }
+
+  rows.keys_where((fact, _) => is_wanted(fact))
 }

@@ -3,7 +3,8 @@ import ./helpers { everything, fact }
 import ./protocol
 
 fn Board.story(self) -> List<Text> {
-  @history.between(0, @history.end).map(change => "{change.event.name} {change.fact.join(" ")}")
+  @history.between(0, @history.end)
+    .map(change => "{change.event.name} {change.fact.text().trim_end()}")
 }
 
 test "the history only has what changed the facts" {
@@ -112,6 +113,35 @@ test "every overdue fact expires, by deadline and then by its words" {
     }
 
     expect deadlines.all((_, deadline) => board.next_timer() <= deadline)
+  }
+}
+
+test "the memory that facts need doesn't depend on what came and went" {
+  var rng = random.new(each(0..20)), board = Board {}, now = Clock.monotonic()
+  texts: List<Text> = [
+    "a",
+    "taken R2 J1",
+    "b {"x".repeat(60)}",
+    "c{" {"x".repeat(64)}".repeat(15)}",
+  ]
+  for _ in 0..100 {
+    chosen = fact(texts[rng.below(texts.size)])
+    match rng.below(5) {
+      0 => board.publish(chosen, no_deadline)
+      1 | 2 => board.publish(chosen, now + 1s * (1 + rng.below(6)))
+      3 => if board.deadline(chosen) is not none { board.withdraw(chosen) }
+      else => {
+        now += 1s * rng.below(4)
+        expect board.expire(now)
+      }
+    }
+
+    var fresh = Board {}
+    for left in board.snapshot(everything, []).facts {
+      fresh.publish(left, try board.deadline(left))
+    }
+
+    expect board.bytes_needed == fresh.bytes_needed
   }
 }
 

@@ -151,28 +151,21 @@ fn change<R: Owned, E>(apply: pure fn(edit JobBoard) -> R fails E uses nothing) 
 
 // ## Memory
 // The runtime counts a page as used while anything is left on it, so room that's freed here and
-// there can be used again but doesn't show. At 75%, a change that adds a row panics.
-//
-// So a few scattered facts can make a nearly empty broker look full. It takes more all the same,
-// out of a reserve that a fuller one leaves alone.
+// there doesn't show. Any fact can use that room, so what decides whether the broker is full is the
+// memory that its facts need, and not the runtime's count.
 
-const nearly_empty = 1_000
-
-// A nearly empty board and its trimmed history have about 2,250 facts at most. A page only holds
-// blocks of one size, so the worst is that they need pages of every size in turn, or 4 KB each.
+// The facts leave this much for the rest: the connections, the last changes, and the tables, which
+// stay as large as they've ever been.
 const reserve = 10 << 20
 
 // Returns false if there's none to be had. The margins leave enough for all the facts of a job.
 fn make_room_for_a_fact() -> Bool {
   trim_history()
+  limit = runtime.read(:memory_limit) else return true
+  needed = shared_state.read(Shared, state => state.board.bytes_needed)
 
-  if shared_state.read(Shared, state => state.board.fact_count()) < nearly_empty {
-    return memory_percent(0) < 74  // Under 32M, the reserve may run out.
-  }
-
-  // A fact that takes the place of an earlier one probably fits in its room.
-  is_replacement = shared_state.read(Shared, state => state.board.has_been_fuller())
-  memory_percent(reserve) < if is_replacement { 73 } else { 70 }
+  // At 75% by the runtime's count, a change that adds a row panics.
+  100 * (needed + min(reserve, limit / 3)) / limit < 70 and memory_percent(0) < 74
 }
 
 // However full the process is, a connection may use about a seventieth of its limit. It takes up to
@@ -182,7 +175,7 @@ fn purge_batch_size() -> Size {
   limit / 10_000
 }
 
-// This starts early, so that the history alone never takes memory to where facts are refused.
+// This starts early, so that the history never takes the room that facts or connections will need.
 fn trim_history() {
   // **Behind.** Unless memory is short, a dispatcher may fall the whole 200,000 changes behind.
   claim before History.forget_oldest(_) {

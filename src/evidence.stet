@@ -12,7 +12,7 @@ pub type Evidence {
   pub readonly facts: ProofOnly<SpecSet<Fact>> = proof_only(SpecSet<Fact>()),
 }
   claim every reading: Reading, fact: Fact {
-    @sources.has(reading, fact) == (@facts.has(fact) and @pattern.read(fact) == reading)
+    @sources.has(reading, fact) == (@facts.has(fact) and @pattern.reads_as(fact, reading))
   }
   claim every reading: Reading {
     @readings.has(reading.key, reading.new_values) == @sources.has_key(reading)
@@ -59,7 +59,7 @@ pub fn Evidence.set(edit self, fact: Fact, is_present: Bool) -> Reading? {
   }
 
   claim if result is some(reading) {
-    @pattern.read(fact) == reading and (old @facts).has(fact) != is_present
+    @pattern.reads_as(fact, reading) and (old @facts).has(fact) != is_present
   }
 
   claim if result is some(reading) {

@@ -6,7 +6,7 @@ import ./facts { Fact }
 import ./history { Change }
 import ./purges { Batch }
 import ./rejection { Rejection }
-import ./taken { Taken, is_reserved }
+import ./taken { Taken, begins_with_taken, is_of, is_reserved, job_of, word_of }
 
 // A job's words are sorted, and all different.
 pub type Words = List<Text> where it.size > 0 and every a in 0..it.size, b in 0..a { it[b] < it[a] }
@@ -22,11 +22,13 @@ pub type JobBoard {
   claim lists_all(@index, @board)
   // **One job.** No word is ever in two jobs at once.
   claim every a: Fact, b: Fact {
-    if @index.has(a) and @index.has(b) and a[1] == b[1] { a[2] == b[2] }
+    if @index.has(a) and @index.has(b) and word_of(a) == word_of(b) { job_of(a) == job_of(b) }
   }
   // A job's facts all have the same deadline.
   claim every a: Fact, b: Fact {
-    if @index.has(a) and @index.has(b) and a[2] == b[2] { @board.deadline(a) == @board.deadline(b) }
+    if @index.has(a) and @index.has(b) and job_of(a) == job_of(b) {
+      @board.deadline(a) == @board.deadline(b)
+    }
   }
   // **No change between.** Since an unfinished purge began, there have only been its withdrawals.
   claim if @purge is some(batch) {
@@ -38,20 +40,16 @@ pub type JobBoard {
 // The index has each current fact that begins with `taken`, and no other.
 spec fn lists_all(index: Taken, current: Board) -> Bool {
   every fact: Fact {
-    index.has(fact) == (is_reserved(fact) and current.deadline(fact) is not none)
+    index.has(fact) == (begins_with_taken(fact) and current.deadline(fact) is not none)
   }
 }
 
 spec fn JobBoard.has_job(self, job: Text) -> Bool {
-  any fact: Fact { @index.has(fact) and fact[2] == job }
+  any fact: Fact { @index.has(fact) and job_of(fact) == job }
 }
 
 spec fn JobBoard.is_taken(self, word: Text) -> Bool {
-  any fact: Fact { @index.has(fact) and fact[1] == word }
-}
-
-spec fn is_of(fact: Fact, job: Text) -> Bool {
-  fact.size == 3 and fact[0] == "taken" and fact[2] == job
+  any fact: Fact { @index.has(fact) and word_of(fact) == word }
 }
 
 pub fn JobBoard.new() -> JobBoard { JobBoard {} }
@@ -61,7 +59,7 @@ pub fn JobBoard.visit_tables(edit self, edit visitor: Visitor) { @board.visit_ta
 pub fn JobBoard.publish(edit self, fact: Fact, deadline: MonotonicTime) {
   require not @is_purging()
 
-  claim (fails Rejection.reserved_fact) == is_reserved(fact)
+  claim (fails Rejection.reserved_fact) == begins_with_taken(fact)
   claim identical(@index, old @index)
 
   if is_reserved(fact) { fail Rejection.reserved_fact }
@@ -71,7 +69,7 @@ pub fn JobBoard.publish(edit self, fact: Fact, deadline: MonotonicTime) {
 pub fn JobBoard.withdraw(edit self, fact: Fact) {
   require not @is_purging()
 
-  claim (fails Rejection.reserved_fact) == is_reserved(fact)
+  claim (fails Rejection.reserved_fact) == begins_with_taken(fact)
   claim identical(@index, old @index)
 
   if is_reserved(fact) { fail Rejection.reserved_fact }
@@ -86,7 +84,9 @@ pub fn JobBoard.check_free(self, job: Text, words: Words) {
   claim (fails Rejection.job_in_use) == @has_job(job)
   claim if fails Rejection.already_taken(word, holder) {
     words.has(word)
-      and (any fact: Fact { @index.has(fact) and fact[1] == word and fact[2] == holder })
+      and (any fact: Fact {
+        @index.has(fact) and word_of(fact) == word and job_of(fact) == holder
+      })
       and every other in words { word <= other or not @is_taken(other) }
   }
 
@@ -116,7 +116,13 @@ pub fn JobBoard.start(edit self, job: Text, words: Words, deadline: MonotonicTim
     invariant @board.fact_count() == (old @board).fact_count() + at
 
     fact = taken.fact(word, job)
-    prove every other: Fact { (other == fact) == (is_of(other, job) and other[1] == word) }
+    prove every other: Fact {
+      (other == fact) == (is_of(other, job) and word_of(other) == word)
+    } by {
+      facts.words_decide(other, fact)
+      prove (other.words() == fact.words()) == (is_of(other, job) and word_of(other) == word)
+    }
+
     prove @board.deadline(fact) is none
     @board.publish(fact, deadline)
     @index.add(fact)
@@ -131,12 +137,14 @@ spec fn has_gained(
   words: [Text],
   deadline: MonotonicTime,
 ) -> Bool {
-  after.history.changes
-      == before.history.changes
-        + words.map(word => Change { event: :published, fact: taken.fact(word, job) })
+  before.history.changes.is_prefix_of(after.history.changes)
+    and after.history.changes.size == before.history.changes.size + words.size
+    and (every at, change in after.history.changes[before.history.changes.size..] {
+      change.event == :published and is_of(change.fact, job) and word_of(change.fact) == words[at]
+    })
     and every fact: Fact {
       after.deadline(fact)
-        == if is_of(fact, job) and words.has(fact[1]) {
+        == if is_of(fact, job) and words.has(word_of(fact)) {
           some(deadline)
         } else {
           before.deadline(fact)
@@ -261,7 +269,7 @@ spec fn has_begun_purge(after: Board, before: Board, word: Text, lost: [Fact]) -
     and facts.are_in_order(lost)
     and (every fact in lost { purges.is_left(before, word, fact) })
     and every fact in lost, other: Fact {
-      if purges.is_left(after, word, other) { fact < other }
+      if purges.is_left(after, word, other) { fact.words() < other.words() }
     }
 }
 
@@ -275,7 +283,9 @@ spec fn is_purged(after: Board, before: Board, word: Text, lost: [Fact]) -> Bool
 // **Spared.** A fact that lacks the word is untouched, and so is any job's.
 spec fn spares_the_rest(after: Board, before: Board, word: Text) -> Bool {
   every fact: Fact {
-    if not fact.has(word) or is_reserved(fact) { after.deadline(fact) == before.deadline(fact) }
+    if not fact.words().has(word) or is_reserved(fact) {
+      after.deadline(fact) == before.deadline(fact)
+    }
   }
 }
 
@@ -327,7 +337,8 @@ pub fn JobBoard.continue_purge(edit self, batch_size: Size) {
   spec lost = batch.facts[batch.done..end]
   prove every fact: Fact {
     lost.has(fact)
-      == (purges.is_left(old @board, batch.word, fact) and fact <= batch.facts[end - 1])
+      == (purges.is_left(old @board, batch.word, fact)
+        and fact.words() <= batch.facts[end - 1].words())
   }
 
   prove has_begun_purge(@board, old @board, batch.word, lost)

@@ -7,7 +7,7 @@ fn step(word: Str, last: patterns.Term, is_negated: Bool) -> Join {
 }
 
 fn updates(values: Str, passes: Bool) -> Updates {
-  Map.of_pairs([(fact(values).into_owned(), passes)])
+  Map.of_pairs([(values.words().map(word => "{word}"), passes)])
 }
 
 test "a partial match is joined to facts that came before it and after it" {

@@ -165,7 +165,9 @@ pub proof fn further_words_never_hide_a_hold(
   start: Fact,
   hold: Fact,
 ) {
-  require not matcher.has_given_up and matcher.facts.has(hold) and start.is_prefix_of(hold)
+  require not matcher.has_given_up
+    and matcher.facts.has(hold)
+    and start.words().is_prefix_of(hold.words())
   require matcher.query.is_made_of(clauses) and clauses.has(clause)
   require clause.is_negated and clause.is_open
   require patterns.spells(clause.terms, false, matcher.query.names, values, start)

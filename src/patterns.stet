@@ -14,12 +14,12 @@ pub spec fn spells(
   values: [Text],
   fact: Fact,
 ) -> Bool {
-  (if is_open { fact.size >= terms.size } else { fact.size == terms.size })
+  (if is_open { fact.words().size >= terms.size } else { fact.words().size == terms.size })
     and every place, term in terms {
       match term {
-        :word(word) => fact[place] == word
+        :word(word) => fact.words()[place] == word
         :variable(name) => any at in 0..names.size {
-          names[at] == name and at < values.size and values[at] == fact[place]
+          names[at] == name and at < values.size and values[at] == fact.words()[place]
         }
         :anything => true
       }
@@ -120,11 +120,11 @@ pub fn Pattern.variable_count(self) -> Int { @known_count + @new_places.size }
 
 // The meaning of a pattern: with these values for its variables, it spells this fact.
 pub spec fn Pattern.describes(self, values: [Text], fact: Fact) -> Bool {
-  (if @is_open { fact.size >= @slots.size } else { fact.size == @slots.size })
+  (if @is_open { fact.words().size >= @slots.size } else { fact.words().size == @slots.size })
     and every place, slot in @slots {
       match slot {
-        :word(word) => fact[place] == word
-        :variable(number) => number < values.size and fact[place] == values[number]
+        :word(word) => fact.words()[place] == word
+        :variable(number) => number < values.size and fact.words()[place] == values[number]
         :anything => true
       }
     }
@@ -164,17 +164,59 @@ pub fn Pattern.may_describe(self, choice: Choice, fact: Fact) -> Bool {
     if keeps_to(values, choice) and @describes(values, fact) { result }
   }
 
-  claim if result { @read(fact) is not none }
+  claim if result { @is_fitted_by(fact) }
 
-  @fits(fact) and every place, slot in @slots {
+  if not @may_fit(fact) { return false }
+  text = fact.text()
+  words = text.words().list()
+  @fits(words) and every place, slot in @slots {
     not (slot is :variable(number)
       and choice.get(number) is some(some(word))
-      and word != fact[place])
+      and word != words[place])
   }
+}
+
+// Whether the fact has this pattern's words, and the same word wherever a new variable is repeated.
+pub spec fn Pattern.is_fitted_by(self, fact: Fact) -> Bool {
+  words = fact.words()
+  (if @is_open { words.size >= @slots.size } else { words.size == @slots.size })
+    and every place, slot in @slots {
+      match slot {
+        :word(word) => words[place] == word
+        :variable(number) =>
+          number < @known_count or words[place] == words[@new_places[number - @known_count]]
+        :anything => true
+      }
+    }
+}
+
+pub spec fn Pattern.reads_as(self, fact: Fact, reading: Reading) -> Bool {
+  opaque
+
+  claim every values: Values {
+    if @agrees(values, reading) { result == @describes(values, fact) }
+  }
+
+  claim if result { @known_count + reading.new_values.size == @variable_count() }
+
+  @is_fitted_by(fact)
+    and reading.key.size == @slots.size
+    and (every place, slot in @slots {
+      reading.key[place]
+        == if slot is :variable(number) and number < @known_count {
+          fact.words()[place]
+        } else {
+          []
+        }
+    })
+    and reading.new_values.size == @new_places.size
+    and every at, place in @new_places { reading.new_values[at] == fact.words()[place] }
 }
 
 // Returns none if the pattern can't describe this fact, whatever its variables are.
 pub fn Pattern.read(self, fact: Fact) -> Reading? {
+  claim (result is not none) == @is_fitted_by(fact)
+  claim every reading: Reading { (result == reading) == @reads_as(fact, reading) }
   claim every values: Values {
     if values.size == @variable_count() {
       @describes(values, fact) == (result is some(reading) and @agrees(values, reading))
@@ -183,23 +225,30 @@ pub fn Pattern.read(self, fact: Fact) -> Reading? {
 
   claim if result is some(reading) { @known_count + reading.new_values.size == @variable_count() }
 
-  if not @fits(fact) { return none }
+  if not @may_fit(fact) { return none }
+  text = fact.text()
+  words = text.words().list()
+  if not @fits(words) { return none }
   key: JoinKey = List.filled_by(@slots.size, place => {
-    if @slots[place] is :variable(number) and number < @known_count { fact[place] } else { "" }
+    if @slots[place] is :variable(number) and number < @known_count { words[place] } else { "" }
   })
 
-  Reading { key, new_values: @new_places.map(place => fact[place]) }
+  Reading { key, new_values: @new_places.map(place => words[place]) }
 }
 
-// Whether the fact has this pattern's words, and the same word wherever a new variable is repeated.
-fn Pattern.fits(self, fact: Fact) -> Bool {
-  (if @is_open { fact.size >= @slots.size } else { fact.size == @slots.size })
+fn Pattern.fits(self, words: [Str]) -> Bool {
+  (if @is_open { words.size >= @slots.size } else { words.size == @slots.size })
     and every place, slot in @slots {
       match slot {
-        :word(word) => fact[place] == word
+        :word(word) => words[place] == word
         :variable(number) =>
-          number < @known_count or fact[place] == fact[@new_places[number - @known_count]]
+          number < @known_count or words[place] == words[@new_places[number - @known_count]]
         :anything => true
       }
     }
+}
+
+// Most facts can be ruled out by their first word, without reading the rest.
+fn Pattern.may_fit(self, fact: Fact) -> Bool {
+  if @slots.first() is some(:word(word)) { fact.may_begin_with(word) } else { true }
 }

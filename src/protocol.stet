@@ -66,7 +66,8 @@ fn parse_fact(words: [Str]) -> Fact {
   claim if succeeds { has_words(result, words) }
 
   check_shape(words)
-  Frozen.of(words.map(word => parse_word(word)))
+  if not words.all(is_word) { fail Rejection.bad_word }
+  Fact(words)
 }
 
 // Reads pairs such as `trailer=R2`. A fault in their form is reported before a bad word is.
@@ -176,9 +177,7 @@ spec fn Request.is_written_as(self, words: [Str]) -> Bool {
   }
 }
 
-spec fn has_words(fact: Fact, words: [Str]) -> Bool {
-  fact.size == words.size and every at, word in words { fact[at] == word }
-}
+spec fn has_words(fact: Fact, words: [Str]) -> Bool { fact.words() == words }
 
 spec fn is_ttl(word: Str, lifetime: Duration) -> Bool {
   word.strip_prefix("ttl=") is some(text) and time.parse_duration(text) == lifetime
@@ -231,7 +230,7 @@ pub fn rejection_line(reason: Rejection) -> Text {
 pub fn match_line(subscription: Str, bindings: Str) -> Text { "MATCH {subscription}{bindings}\n" }
 
 pub fn unmatch_line(subscription: Str, bindings: Str, cause: Change) -> Text {
-  "UNMATCH {subscription}{bindings} because {cause.event.name} {cause.fact.join(" ")}\n"
+  "UNMATCH {subscription}{bindings} because {cause.event.name} {cause.fact.text().trim_end()}\n"
 }
 
 pub fn ended_line(subscription: Str) -> Text { "ENDED {subscription} too-many-matches\n" }

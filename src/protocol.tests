@@ -94,7 +94,7 @@ expect parse_query("a{", a".repeat(16)}") fails :too_many_patterns
 expect rejection_line(:already_taken("R2", "J1")) == "ERR already-taken R2 J1\n"
 
 test "a match's variables are written in alphabetical order, and so are the matches" {
-  matches = Set.of([fact("T1 bo").into_owned(), fact("T2 ana").into_owned()])
+  matches = Set<Values>.of([["T1", "bo"], ["T2", "ana"]])
   var lines = ""
   each_as_bindings(["t", "d"], matches, bindings => lines.add(match_line("ok", bindings)))
   expect lines == "MATCH ok d=ana t=T2\nMATCH ok d=bo t=T1\n"

@@ -138,7 +138,7 @@ pub fn Query.concerns(self, choice: Choice, fact: Fact) -> Bool {
   }
 
   claim if result {
-    any condition in @conditions { condition.pattern.read(fact) is not none }
+    any condition in @conditions { condition.pattern.is_fitted_by(fact) }
   }
 
   @conditions.any(condition => condition.pattern.may_describe(choice, fact))

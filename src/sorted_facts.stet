@@ -17,7 +17,7 @@ pub spec fn SortedFacts.has(self, entry: (K, Fact)) -> Bool { @tree.has(entry) }
 pub fn SortedFacts.first(self) -> (K, Fact)? {
   claim if result is some(first) { @has(first) }
   claim every entry: (K, Fact) {
-    if @has(entry) { result is some(first) and first <= entry }
+    if @has(entry) { result is some(first) and not precedes(entry, first) }
   }
 
   @tree.first()
@@ -43,6 +43,19 @@ pub fn SortedFacts.remove(edit self, entry: (K, Fact)) {
   @tree = @tree.minus(entry)
 }
 
+// Entries are sorted by their keys, and then by their facts' words.
+pub spec fn precedes<K: Ordered + Copy + Owned>(a: (K, Fact), b: (K, Fact)) -> Bool {
+  a.0 < b.0 or (a.0 == b.0 and a.1.words() < b.1.words())
+}
+
+fn is_before<K: Ordered + Copy + Owned>(a: (K, Fact), b: (K, Fact)) -> Bool {
+  claim result == precedes(a, b)
+  claim result or precedes(b, a) or a == b
+
+  proof facts.words_decide(a.1, b.1)
+  if a.0 == b.0 { facts.is_before(a.1, b.1) } else { a.0 < b.0 }
+}
+
 // ## The tree
 
 type Tree<K: Ordered + Copy + Owned> = empty | node(Frozen<Node<K>>)
@@ -52,6 +65,9 @@ data Node<K: Ordered + Copy + Owned> {
   entry: (K, Fact),
   after: Tree<K>,
   height: Int,
+  // With a key of 8 bytes, a node then takes the same room as a piece of a fact, so either can
+  // take the place of the other.
+  padding: [u8; 32] = [0; 32],
 }
 
 spec fn Tree.has(self, entry: (K, Fact)) -> Bool {
@@ -71,17 +87,17 @@ spec fn separates<K: Ordered + Copy + Owned>(
   after: Tree<K>,
 ) -> Bool {
   (every other: (K, Fact) {
-    if before.has(other) { other < entry }
+    if before.has(other) { precedes(other, entry) }
   })
     and (every other: (K, Fact) {
-      if after.has(other) { entry < other }
+      if after.has(other) { precedes(entry, other) }
     })
 }
 
 fn Tree.first(self) -> (K, Fact)? {
   claim if result is some(first) { @has(first) } else { self is :empty }
   claim every entry: (K, Fact) {
-    if @is_sorted() and @has(entry) { result is some(first) and first <= entry }
+    if @is_sorted() and @has(entry) { result is some(first) and not precedes(entry, first) }
   }
 
   :node(node) = self else return none
@@ -105,11 +121,11 @@ fn Tree.plus(self, entry: (K, Fact)) -> Tree<K> {
   claim if @is_sorted() { result.is_sorted() }
 
   :node(node) = self else return join(:empty, entry, :empty)
-  if entry < node.entry {
+  if is_before(entry, node.entry) {
     return balance(node.before.plus(entry), node.entry, node.after)
   }
 
-  if node.entry < entry {
+  if is_before(node.entry, entry) {
     return balance(node.before, node.entry, node.after.plus(entry))
   }
 
@@ -123,11 +139,11 @@ fn Tree.minus(self, entry: (K, Fact)) -> Tree<K> {
   claim result.is_sorted()
 
   :node(node) = self else return :empty
-  if entry < node.entry {
+  if is_before(entry, node.entry) {
     return balance(node.before.minus(entry), node.entry, node.after)
   }
 
-  if node.entry < entry {
+  if is_before(node.entry, entry) {
     return balance(node.before, node.entry, node.after.minus(entry))
   }
 

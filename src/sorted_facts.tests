@@ -24,7 +24,7 @@ test "the first timer is the earliest of those that haven't been removed" {
       timer = (start + 1s * rng.below(50), fact("slot {rng.below(3)}"))
       draft.add(timer)
       pending.push_unique(timer)
-      pending.sort()
+      pending.sort_by(((time, slot)) => (time, slot.text()))
     } else if not pending.is_empty() {
       draft.remove(pending.remove(if rng.below(2) == 0 { 0 } else { rng.below(pending.size) }))
     }

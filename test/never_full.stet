@@ -3,6 +3,7 @@
 import net
 import random { Rng }
 import settings
+import tasks
 import ./harness {
   Client, check, connect, expect_ok, large_fact, load_fact, load_pairs, load_pattern, request,
   send_all, with_server,
@@ -13,7 +14,7 @@ const max_facts = 100_000
 // What README.md says that a broker holds, of small facts and of any at all.
 table Capacity | memory: Str | small: Size | any_size: Size | runs: Size {
   least        | "32M"       | 45_000      | 7_500          | 6
-  middling     | "64M"       | 100_000     | 22_000         | 2
+  middling     | "64M"       | 100_000     | 20_000         | 2
   ample        | "256M"      | 100_000     | 100_000        | 2
 }
 
@@ -21,11 +22,17 @@ fn main() {
   port = settings.port("PORT") else panic("PORT isn't set")
   with_server(port, "256M", () => a_tenth_of_the_notes_stay(port))
   with_server(port, "32M", () => a_few_sightings_stay(port))
-  for capacity in Capacity.all {
+  with_server(port, "64M", () => a_fresh_broker_holds_more(port))
+  _ = tasks.map(Capacity.all, capacity => {
+    own_port = net.Port(Int(port) + Int(capacity))
     for seed in 0..capacity.runs {
-      with_server(port, capacity.memory, () => anything_comes_and_goes(port, capacity, seed))
+      with_server(
+        own_port,
+        capacity.memory,
+        () => anything_comes_and_goes(own_port, capacity, seed),
+      )
     }
-  }
+  })
 }
 
 fn a_tenth_of_the_notes_stay(port: net.Port) {
@@ -41,6 +48,11 @@ fn a_few_sightings_stay(port: net.Port) {
   var gate = connect(port)
   pass_through(edit gate, 100_000, 50, n => "seen R{n} gate")
   send_all(edit gate, 28_000, n => "PUBLISH manifest R{n}{" {n.zero_pad(36)}".repeat(3)}")
+}
+
+fn a_fresh_broker_holds_more(port: net.Port) {
+  var gate = connect(port)
+  send_all(edit gate, 22_000, n => "PUBLISH {largest.fact(0, n)}{largest.ttl}")
 }
 
 // Each round takes the broker to what README.md says it holds, with one kind of fact, and a few of
@@ -63,7 +75,6 @@ fn anything_comes_and_goes(port: net.Port, capacity: Capacity, seed: Int) {
     share_left -= F64(staying) / F64(room)
   }
 
-  largest = Shape { word_count: 16, word_size: 64, ttl: " ttl=1h" }
   count = share_of(capacity.any_size, share_left) - 1
   send_all(edit gate, count, n => "PUBLISH {largest.fact(4, n)}{largest.ttl}")
   expect_ok(edit gate, "PUBLISH hold R2 x-ray")
@@ -71,6 +82,8 @@ fn anything_comes_and_goes(port: net.Port, capacity: Capacity, seed: Int) {
 
 type Kind = facts(Shape) | jobs(word_count: Size)
 type Shape { word_count: Size, word_size: Size, ttl: Text }
+
+const largest = Shape { word_count: 16, word_size: 64, ttl: " ttl=1h" }
 
 fn Kind.draw(edit rng: Rng) -> Kind {
   ttl = if rng.below(2) == 0 { " ttl=1h" } else { "" }

@@ -87,7 +87,11 @@ fn subscriptions_have_the_spare_memory(port: net.Port) {
   var gate = connect(port)
   send_all(edit gate, 50, n => "PUBLISH driver D{n}")
   _ = fill(edit gate, max_facts, n => "PUBLISH tractor T{n} ok ttl=1h")
-  crowd = fill_with_dispatchers(port)
+  var crowd = fill_with_dispatchers(port)
+
+  // They've used up all of it, and any connection may then be reset. So some of them leave.
+  crowd.truncate(crowd.size * 2 / 3)
+  _ = tasks.sleep(200ms)
   check(request(edit gate, "PURGE ok") == "OK", "it's purged")
   check(request(edit gate, "PURGE ok").starts_with("ERR no-such-fact "), "none is left")
   check(not crowd.is_empty(), "the dispatchers held memory until now")
