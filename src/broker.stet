@@ -20,6 +20,12 @@ const history_trimmed = tasks.Notify.new()
 
 pub fn new() -> SharedState<JobBoard> { shared_state.new(JobBoard(), JobBoard.visit_tables) }
 
+// Runs `work` in a task that holds nothing else, and fails with a StopReport if that's stopped.
+pub fn in_own_task<R: Copy + Owned, E: Copy>(work: concurrent fn() -> R fails E) -> R
+    fails E | tasks.StopReport {
+  tasks.isolated(work)
+}
+
 // A fact with no lifetime stays until it's withdrawn.
 pub fn publish(fact: Fact, lifetime: Duration?) {
   // A renewal is never refused, or a hold could run out for want of room.
@@ -113,7 +119,7 @@ pub fn expire_overdue_facts() {
 pub fn keep_expiring_facts() {
   while not tasks.is_canceled() {
     // A failed attempt, as when memory is short, mustn't end the process and lose every fact.
-    tasks.isolated(expire_overdue_facts) catch why {
+    in_own_task(expire_overdue_facts) catch why {
       Log.line("couldn't expire facts: {why}")
 
       // Each dispatcher's connection now tries. It ends if it fails, which also frees its memory.

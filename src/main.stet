@@ -6,6 +6,7 @@ import net
 import tasks
 import server/listener
 import ./broker { Shared }
+import ./facts { Fact }
 import ./history { History }
 import ./jobs { JobBoard }
 import ./talk
@@ -15,6 +16,12 @@ claim never uses History.forget_oldest except [broker.trim_history]
 
 // No job starts, except by the function that first finds its load to fit.
 claim never uses JobBoard.start except [talk.Client.take_load]
+
+// **Own task.** Once half of the memory is in use, a task that makes a fact or changes the board is
+// stopped unless there's room to copy all that it holds. So one that holds subscriptions never
+// does.
+claim before Fact.new(_) inside broker.in_own_task { true }
+claim before broker.change(_) inside broker.in_own_task { true }
 
 data Options is cli.Cli {
   listen: net.Address,  // where publishers and dispatchers connect

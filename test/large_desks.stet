@@ -1,8 +1,12 @@
 // Checks that a desk with a large subscription stays connected to the built server, for as long as
 // it's up to date and fits in the memory. PROGRAM is its path, and PORT is a free port.
 import net
+import random
 import settings
-import ./harness { Client, ask, check, connect, expect_ok, publish_loads, send_all, with_server }
+import tasks
+import ./harness {
+  Client, ask, check, connect, expect_ok, held, large_fact, publish_loads, send_all, with_server,
+}
 
 const ready = "SUBSCRIBE ready driver ?driver ?tractor, tractor ?tractor ok, "
   + "hitched ?tractor ?trailer, paperwork ?trailer cleared, not hold ?trailer *, "
@@ -14,6 +18,10 @@ fn main() {
   with_server(port, "32M", () => a_desk_listens_while_holds_expire(port))
   with_server(port, "256M", () => desks_take_turns(port, 24_000, 1))
   with_server(port, "256M", () => desks_take_turns(port, 10_000, 3))
+  for seed in 0..8 {
+    (memory, most_loads) = if seed < 6 { ("32M", 3_500) } else { ("64M", 7_000) }
+    with_server(port, memory, () => desks_do_anything(port, seed, most_loads))
+  }
 }
 
 fn a_desk_makes_each_request(port: net.Port) {
@@ -46,6 +54,40 @@ fn desks_take_turns(port: net.Port, loads: Size, count: Size) {
   for n in 0..300 {
     since_last_turn = List.filled_by(min(n + 1, count), back => taken_line(n - back)).reversed()
     expect_ok(edit desks[n % count], "TAKE J{n} {load(n)}", since_last_turn.map(line => line[..]))
+  }
+}
+
+// The desks and the facts take between a half and two thirds of the memory. The desks all act at
+// once, each on its own loads, and each request gets the reply that it would with no limit.
+fn desks_do_anything(port: net.Port, seed: Int, most_loads: Size) {
+  var rng = random.new(seed), gate = connect(port)
+  count = 1 + rng.below(2)
+  loads = most_loads * (85 + rng.below(16)) / 100 / count
+  publish_loads(edit gate, loads)
+  var desks = List.filled_by(count, _ => watch_loads(port))
+  tasks.each(edit desks, (number, desk) => {
+    var own_rng = random.new(10 * seed + number)
+    for step in 0..100 {
+      for (line, reply) in errand(own_rng.below(8), step * count + number) {
+        check(ask(edit desk, line).starts_with(reply), line)
+      }
+
+      _ = tasks.sleep(1ms * own_rng.below(3))
+    }
+  })
+}
+
+// Some requests about one load, each with the start of its reply.
+fn errand(kind: Int, n: Int) -> List<(Text, Text)> {
+  match kind {
+    0 => [("TAKE J{n} {load(n)} ttl=1m", "OK"), ("RENEW J{n} ttl=1h", "OK"), ("RELEASE J{n}", "OK")]
+    1 => [("TAKE J{n} ready trailer=R{n} ttl=2ms", "OK")]
+    2 => [("TAKE J{n} {load(n)}", "OK"), ("TAKE K{n} {load(n)}", "ERR already-taken D{n} J{n}")]
+    3 => [("PUBLISH hold R{n}", "OK"), ("TAKE J{n} {load(n)}", "ERR no-match ")]
+    4 => [("PUBLISH {large_fact(n)} ttl=2ms", "OK"), ("PUBLISH hold R{n} ttl=3ms", "OK")]
+    5 => [("WITHDRAW tractor T{n} ok", "OK"), ("WITHDRAW tractor T{n} ok", "ERR no-such-fact ")]
+    6 => [("PURGE R{n}", "OK"), ("PING", "OK")]
+    else => [(held, "OK"), ("UNSUBSCRIBE held", "OK")]
   }
 }
 
