@@ -21,6 +21,7 @@
 18. A purge never ends a job.
 19. A subscription that keeps next to nothing costs nobody a hold, an announcement or a connection, whenever it's made.
 20. With 256M, a broker that has never been full accepts my hold until it has 100,000 facts, unless subscriptions have used up the memory.
+21. While the facts and subscriptions fit in the memory, a desk that's up to date is never reset for its own request, or because facts expire.
 
 ## Other rules
 - Facts don't survive a restart.

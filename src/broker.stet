@@ -21,6 +21,7 @@ const history_trimmed = tasks.Notify.new()
 pub fn new() -> SharedState<JobBoard> { shared_state.new(JobBoard(), JobBoard.visit_tables) }
 
 // Runs `work` in a task that holds nothing else, and fails with a StopReport if that's stopped.
+// Other tasks get a turn before this returns, so what has to happen together goes in one call.
 pub fn in_own_task<R: Copy + Owned, E: Copy>(work: concurrent fn() -> R fails E) -> R
     fails E | tasks.StopReport {
   tasks.isolated(work)
@@ -90,10 +91,8 @@ pub fn snapshot(query: Query, choice: Choice) -> Snapshot {
 
 pub fn end_of_history() -> Int { shared_state.read(Shared, state => state.board.history.end) }
 
-// Whether there's a change after this position, or an expiry or a purge is due to make one.
-pub fn has_news_since(position: Int) -> Bool {
-  end_of_history() > position or next_timer() <= Clock.monotonic() or is_purging()
-}
+// Whether an expiry or a purge is due to make a change.
+pub fn is_change_due() -> Bool { next_timer() <= Clock.monotonic() or is_purging() }
 
 pub fn changes_between(from: Int, to: Int) -> List<Change> {
   shared_state.read(Shared, state => state.board.history.between(from, to))

@@ -59,8 +59,15 @@ pub fn handle_connection(edit connection: Connection) {
   {
     var client = Client {}
     client.serve(edit connection)
-  } catch FellBehind(_) {
-    connection.send("BYE behind\n")
+  } catch e {
+    match e {
+      FellBehind(_) => connection.send("BYE behind\n")
+      tasks.StopReport(why) => {
+        Log.line("couldn't serve a connection: {why}")
+        fail EndReason.aborted
+      }
+      EndReason(reason) => fail reason
+    }
   }
 }
 
@@ -79,7 +86,8 @@ fn Client.serve(edit self, edit connection: Connection) {
 
     @catch_up(edit connection, broker.end_of_history())
     line = @next_line(edit connection) else {
-      broker.expire_overdue_facts()  // The timer may have failed to.
+      // The timer may have failed to make it.
+      if broker.is_change_due() { broker.in_own_task(broker.expire_overdue_facts) }
       continue
     }
 
@@ -87,8 +95,15 @@ fn Client.serve(edit self, edit connection: Connection) {
 
     // A reply tells the client that it has heard about everything up to its request. It mustn't
     // come among the announcements for a purge that was stopped while the request waited.
-    if not @subscriptions.is_empty() { broker.finish_purge() }
-    @catch_up(edit connection, broker.end_of_history())
+    if not @subscriptions.is_empty() {
+      end = broker.in_own_task(() => {
+        broker.finish_purge()
+        broker.end_of_history()
+      })
+
+      @catch_up(edit connection, end)
+    }
+
     reply = if rejection is some(reason) { protocol.rejection_line(reason) } else { "OK\n" }
     if @subscriptions.is_empty() {
       connection.send(reply)
@@ -116,27 +131,37 @@ fn Client.next_line(self, edit connection: Connection) -> List<u8>? {
   connection.read_line_or(
     protocol.max_line_size,
     broker.news_arrived,
-    () => broker.has_news_since(position),
+    () => broker.end_of_history() > position or broker.is_change_due(),
   )
 }
 
 fn Client.attempt(edit self, edit connection: Connection, line: [u8]) -> Rejection? {
   claim if succeeds { @has_kept_in_step(old self) }
 
-  @run(edit connection, protocol.parse(line)) catch Rejection(reason) { return reason }
+  @run(edit connection, line) catch Rejection(reason) { return reason }
   none
 }
 
-fn Client.run(edit self, edit connection: Connection, request: Request) {
+fn Client.run(edit self, edit connection: Connection, line: [u8]) {
   claim if succeeds or fails Rejection(_) { @has_kept_in_step(old self) }
+  claim if succeeds { broker.expire_overdue_facts returned _ }
 
+  match broker.in_own_task(() => run_on_board(protocol.parse(line))) {
+    :subscribe(name, query) => @subscribe(edit connection, name, query)
+    :unsubscribe(name) => @unsubscribe(edit connection, name)
+    :take_load(job, name, load, lifetime) => @take_load(edit connection, job, name, load, lifetime)
+    else => {}
+  }
+}
+
+// Carries out a request that only needs the board, or returns one that needs the subscriptions.
+fn run_on_board(take request: Request) -> Request? {
   // The timer may be late, and a request mustn't see or renew a fact whose time is up.
   claim before broker.publish(_, _) { broker.expire_overdue_facts returned _ }
   claim before broker.withdraw(_) { broker.expire_overdue_facts returned _ }
   claim before broker.purge(_) { broker.expire_overdue_facts returned _ }
   claim before broker.release(_) { broker.expire_overdue_facts returned _ }
   claim before broker.renew(_, _) { broker.expire_overdue_facts returned _ }
-  claim before broker.snapshot(_, _) { broker.expire_overdue_facts returned _ }
   claim if succeeds { broker.expire_overdue_facts returned _ }
 
   broker.expire_overdue_facts()
@@ -144,22 +169,32 @@ fn Client.run(edit self, edit connection: Connection, request: Request) {
     :publish(fact, lifetime) => broker.publish(fact, lifetime)
     :withdraw(fact) => broker.withdraw(fact)
     :purge(word) => broker.purge(word)
-    :subscribe(name, query) => @subscribe(edit connection, name, query)
-    :unsubscribe(name) => @unsubscribe(edit connection, name)
-    :take_load(job, name, load, lifetime) => @take_load(edit connection, job, name, load, lifetime)
     :release(job) => broker.release(job)
     :renew(job, lifetime) => broker.renew(job, lifetime)
     :ping => {}
+    :subscribe(_, _) | :unsubscribe(_) | :take_load(_, _, _, _) => return request
   }
+
+  none
 }
 
 fn Client.subscribe(edit self, edit connection: Connection, name: Str, query: Query) {
   claim if succeeds or fails Rejection(_) { @has_kept_in_step(old self) }
 
+  claim before broker.snapshot(_, _) { broker.expire_overdue_facts returned _ }
+
   @subscriptions.check_can_add(name)
 
   // The new subscription starts at the snapshot, so the others are brought to exactly that point.
-  snapshot = broker.snapshot(query, [])
+  snapshot = broker.in_own_task(() => {
+    broker.expire_overdue_facts()
+    broker.snapshot(query, [])
+  })
+
+  prove every changes: List<Change> {
+    if broker_tells(changes) { snapshot.is_from(changes, query, []) }
+  }
+
   @catch_up(edit connection, snapshot.position)
 
   var matcher = Matcher(query, subscriptions.max_combinations)
@@ -169,6 +204,10 @@ fn Client.subscribe(edit self, edit connection: Connection, name: Str, query: Qu
 
     _ = matcher.update(fact, true) catch _ { fail Rejection.too_many_matches }
     let_others_run()
+  }
+
+  prove every changes: List<Change> {
+    if broker_tells(changes) { is_at(matcher, changes, @position) }
   }
 
   var batch = Batch { position: @position }
@@ -217,18 +256,21 @@ fn Client.take_load(
   // The earlier changes may have ended the subscription. More can arrive while this waits.
   @catch_up(edit connection, broker.end_of_history())
 
-  // Nothing from here on waits, so no other change comes between the checks and the job's facts.
-  broker.expire_overdue_facts()
   matcher = @subscriptions.matcher(name)
   loads.check_variables(load, matcher.query)
-  words = loads.words_of(load)
-  broker.check_free(job, words)
-  verdict = judge(load, matcher, @position) catch TooManyMatches(_) {
-    fail Rejection.no_such_subscription  // Its ENDED comes before this reply.
-  }
 
-  if not verdict.fits { fail Rejection.no_match }
-  broker.start_job(job, words, lifetime, verdict.position)
+  // Nothing in here waits, so no other change comes between the checks and the job's facts.
+  broker.in_own_task(() => {
+    broker.expire_overdue_facts()
+    words = loads.words_of(load)
+    broker.check_free(job, words)
+    verdict = judge(load, matcher, @position) catch TooManyMatches(_) {
+      fail Rejection.no_such_subscription  // Its ENDED comes before this reply.
+    }
+
+    if not verdict.fits { fail Rejection.no_match }
+    broker.start_job(job, words, lifetime, verdict.position)
+  })
 }
 
 // Whether a load fits the facts at a position in the history.
