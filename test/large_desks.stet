@@ -18,6 +18,7 @@ fn main() {
   with_server(port, "32M", () => a_desk_listens_while_holds_expire(port))
   with_server(port, "256M", () => desks_take_turns(port, 24_000, 1))
   with_server(port, "256M", () => desks_take_turns(port, 10_000, 3))
+  with_server(port, "64M", () => large_facts_come_and_go(port))
   for seed in 0..8 {
     (memory, most_loads) = if seed < 6 { ("32M", 3_500) } else { ("64M", 7_000) }
     with_server(port, memory, () => desks_do_anything(port, seed, most_loads))
@@ -55,6 +56,16 @@ fn desks_take_turns(port: net.Port, loads: Size, count: Size) {
     since_last_turn = List.filled_by(min(n + 1, count), back => taken_line(n - back)).reversed()
     expect_ok(edit desks[n % count], "TAKE J{n} {load(n)}", since_last_turn.map(line => line[..]))
   }
+}
+
+// The facts that stay and the subscription take under half of the memory.
+fn large_facts_come_and_go(port: net.Port) {
+  var gate = connect(port)
+  publish_loads(edit gate, 6_000)
+  pass_through(edit gate, 20_000, large_fact)
+  var desk = watch_loads(port)
+  pass_through(edit gate, 20_000, large_fact)
+  for n in 0..300 { expect_ok(edit desk, "TAKE J{n} {load(n)}", [taken_line(n)]) }
 }
 
 // The desks and the facts take between a half and two thirds of the memory. The desks all act at
@@ -97,6 +108,15 @@ fn watch_loads(port: net.Port) -> Client {
   var desk = connect(port)
   check(ask(edit desk, ready) == "OK", "it subscribes")
   desk
+}
+
+// Publishes facts, and withdraws each straight away.
+fn pass_through(edit gate: Client, count: Size, fact: fn(Int) -> Text) {
+  send_all(
+    edit gate,
+    2 * count,
+    at => "{if at % 2 == 0 { "PUBLISH" } else { "WITHDRAW" }} {fact(at / 2)}",
+  )
 }
 
 fn load(n: Int) -> Text { "ready driver=D{n} tractor=T{n} trailer=R{n}" }
