@@ -1,7 +1,7 @@
 // Checks that a desk with a large subscription stays connected to the built server, for as long as
 // it's up to date and fits in the memory. PROGRAM is its path, and PORT is a free port.
 import net
-import random
+import random { Rng }
 import settings
 import tasks
 import ./harness {
@@ -68,14 +68,17 @@ fn large_facts_come_and_go(port: net.Port) {
   for n in 0..300 { expect_ok(edit desk, "TAKE J{n} {load(n)}", [taken_line(n)]) }
 }
 
-// The desks and the facts take between a half and two thirds of the memory. The desks all act at
-// once, each on its own loads, and each request gets the reply that it would with no limit.
+// The desks and the facts take between a half and two thirds of the memory, whatever else has come
+// and gone. The desks all act at once, each on its own loads, and each request gets the reply that
+// it would with no limit.
 fn desks_do_anything(port: net.Port, seed: Int, most_loads: Size) {
   var rng = random.new(seed), gate = connect(port)
   count = 1 + rng.below(2)
   loads = most_loads * (85 + rng.below(16)) / 100 / count
   publish_loads(edit gate, loads)
+  any_traffic(edit gate, edit rng)
   var desks = List.filled_by(count, _ => watch_loads(port))
+  any_traffic(edit gate, edit rng)
   tasks.each(edit desks, (number, desk) => {
     var own_rng = random.new(10 * seed + number)
     for step in 0..100 {
@@ -86,6 +89,16 @@ fn desks_do_anything(port: net.Port, seed: Int, most_loads: Size) {
       _ = tasks.sleep(1ms * own_rng.below(3))
     }
   })
+}
+
+// Facts of some size come and go, or none do.
+fn any_traffic(edit gate: Client, edit rng: Rng) {
+  word_count = 1 + rng.below(15)
+  pass_through(
+    edit gate,
+    10_000 * rng.below(3),
+    n => "note{" {n.zero_pad(64)}".repeat(word_count)}",
+  )
 }
 
 // Some requests about one load, each with the start of its reply.
