@@ -1,5 +1,8 @@
 # Notes
 
+## Open questions
+- **Should a desk that's far behind be cut off to make room for a large one that's up to date?** Rule 9 keeps its changes until memory is short, and README.md's meaning of that leaves out subscriptions. So if one desk stops reading while many large facts come and go, its changes can take the room that another's large subscription needs, and that one is reset in spite of rule 21. Rule 9 wins today. Counting subscriptions toward a shortage would turn that round.
+
 ## Rules that must always hold
 1. The combinations announced to me and not yet withdrawn are exactly those that the current facts satisfy.
 2. I'm never told that a load is ready while a fact that I ruled out, such as a hold, applies to it. That goes for a hold that I ruled out with `*`, however many words it has.

@@ -179,11 +179,17 @@ pub fn Board.withdraw(edit self, fact: Fact) {
   @rows.remove(fact)
 }
 
-// Frees the memory of some old changes. Returns false if there are none to spare.
-pub fn Board.forget_old_changes(edit self) -> Bool {
-  claim identical(@rows, old @rows) and @history.changes == old @history.changes
+pub fn Board.has_changes_to_spare(self, before: Int) -> Bool {
+  @history.size() >= least_history + rows_per_change
+    and @history.end - @history.size() + rows_per_change <= before
+}
 
-  if @history.size() < least_history + rows_per_change { return false }
+// Frees the memory of some changes before a position. Returns false if there are none to spare.
+pub fn Board.forget_old_changes(edit self, before: Int) -> Bool {
+  claim identical(@rows, old @rows) and @history.changes == old @history.changes
+  claim @history.earliest == old @history.earliest or @history.earliest <= before
+
+  if not @has_changes_to_spare(before) { return false }
   for _ in 0..rows_per_change { @history.forget_oldest() }
   true
 }

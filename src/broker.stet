@@ -3,6 +3,7 @@ import runtime
 import shared_state { SharedState }
 import tasks
 import ./board { Board, Snapshot }
+import ./bookmarks
 import ./facts { Fact }
 import ./history { Change, History }
 import ./jobs { JobBoard, Words }
@@ -180,6 +181,21 @@ fn purge_batch_size() -> Size {
   limit / 10_000
 }
 
+// Each request begins with this too, so the history is only long while a dispatcher is behind.
+pub fn forget_heard_changes() {
+  claim before Board.forget_old_changes(_, position) {
+    last bookmarks.earliest() returned heard and position == heard
+  }
+
+  if not has_changes_to_spare(Int.max_value()) { return }
+  heard = bookmarks.earliest()
+  while has_changes_to_spare(heard) { _ = change(state => state.forget_old_changes(heard)) }
+}
+
+fn has_changes_to_spare(before: Int) -> Bool {
+  shared_state.read(Shared, state => state.board.has_changes_to_spare(before))
+}
+
 // This starts early, so that the history never takes the room that facts or connections will need.
 fn trim_history() {
   // **Behind.** Unless memory is short, a dispatcher may fall the whole 200,000 changes behind.
@@ -187,7 +203,8 @@ fn trim_history() {
     last memory_percent(10 << 20) returned percent and percent >= 60
   }
 
-  while memory_percent(reserve) >= 60 and change(state => state.forget_old_changes()) {
+  while memory_percent(reserve) >= 60
+      and change(state => state.forget_old_changes(state.board.history.end)) {
     history_trimmed.wake_all()
   }
 }

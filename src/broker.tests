@@ -1,4 +1,5 @@
 import runtime
+import ./bookmarks { Bookmark }
 import ./helpers { everything, fact }
 
 with Shared = new()
@@ -50,6 +51,20 @@ test "one call purges every fact, however many changes that takes and however sh
   runtime.simulate_memory_shortage(each(false, true))
   purge("R2")
   expect snapshot(everything, []) == Snapshot { facts: [], position: 1_200 }
+}
+
+test "changes are kept from the earliest bookmark on, and the last 1,000 always are" {
+  for n in 0..3_000 { publish(fact("slot {n}"), none) }
+  bookmark = Bookmark()
+  bookmark.place_at(each(500, 749))
+  forget_heard_changes()
+  expect changes_between(500, 3_000).size == 2_500
+  expect changes_between(499, 3_000) fails history.FellBehind {}
+
+  bookmark.take_out()
+  forget_heard_changes()
+  expect changes_between(2_000, 3_000).size == 1_000
+  expect changes_between(1_999, 3_000) fails history.FellBehind {}
 }
 
 test "while memory is short, only a new fact is refused" {

@@ -76,7 +76,9 @@ pub fn JobBoard.withdraw(edit self, fact: Fact) {
   @board.withdraw(fact)
 }
 
-pub fn JobBoard.forget_old_changes(edit self) -> Bool { @board.forget_old_changes() }
+pub fn JobBoard.forget_old_changes(edit self, before: Int) -> Bool {
+  @board.forget_old_changes(before)
+}
 
 // Fails if the job exists, or if another has one of these words.
 pub fn JobBoard.check_free(self, job: Text, words: Words) {

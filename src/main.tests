@@ -700,6 +700,20 @@ test "a dispatcher that reads nothing during 10,000 changes then hears them all"
   })
 }
 
+test "a dispatcher that's stuck in its first matches during 4,000 changes then hears them all" {
+  with_server(() => {
+    _ = send("gate", List.filled_by(1_300, n => "PUBLISH load {n.zero_pad(64)}").join("\n"))
+    _ = write_bytes("slow", "SUBSCRIBE all load ?n\n", 0s)
+    wait(1s)
+    for _ in 0..4 {
+      _ = exchange("gate", "PUBLISH load x\nWITHDRAW load x\n".repeat(500))
+    }
+
+    lines = receive("slow").lines()
+    expect lines.size == 5_301 and lines.last() == "OK"
+  })
+}
+
 // What a dispatcher is being sent when it stops reading.
 type Stall = first_matches | announcements | announcements_during_a_request | replies
 

@@ -3,6 +3,7 @@
 import net
 import tasks
 import server/listener { Connection, EndReason }
+import ./bookmarks { Bookmark }
 import ./broker
 import ./facts { Fact }
 import ./history { Change, FellBehind }
@@ -28,7 +29,8 @@ pub const options: listener.Options = listener.Options {
 
 type Client {
   subscriptions: Subscriptions = Subscriptions(),
-  position: Int = 0,  // The subscriptions have seen the history up to here.
+  position: Int = 0,   // The subscriptions have seen the history up to here.
+  bookmark: Bookmark,  // While there are any, this is at that position or an earlier one.
 }
 
 // Whether each snapshot and each run of changes that the broker has given is from this one history.
@@ -57,7 +59,7 @@ spec fn Client.has_kept_in_step(self, before: Client) -> Bool {
 pub fn handle_connection(edit connection: Connection) {
   // The subscriptions are gone before the goodbye, which may have to wait.
   {
-    var client = Client {}
+    var client = Client { bookmark: Bookmark() }
     client.serve(edit connection)
   } catch e {
     match e {
@@ -85,6 +87,7 @@ fn Client.serve(edit self, edit connection: Connection) {
     invariant @has_kept_in_step(old self)  // Each request and each catch-up keeps this.
 
     @catch_up(edit connection, broker.end_of_history())
+    if @subscriptions.is_empty() { @bookmark.take_out() } else { @bookmark.place_at(@position) }
     line = @next_line(edit connection) else {
       // The timer may have failed to make it.
       if broker.is_change_due() { broker.in_own_task(broker.expire_overdue_facts) }
@@ -165,6 +168,7 @@ fn run_on_board(take request: Request) -> Request? {
   claim if succeeds { broker.expire_overdue_facts returned _ }
 
   broker.expire_overdue_facts()
+  broker.forget_heard_changes()
   match request {
     :publish(fact, lifetime) => broker.publish(fact, lifetime)
     :withdraw(fact) => broker.withdraw(fact)
@@ -184,6 +188,7 @@ fn Client.subscribe(edit self, edit connection: Connection, name: Str, query: Qu
   claim before broker.snapshot(_, _) { broker.expire_overdue_facts returned _ }
 
   @subscriptions.check_can_add(name)
+  if @subscriptions.is_empty() { @bookmark.place_at(broker.end_of_history()) }
 
   // The new subscription starts at the snapshot, so the others are brought to exactly that point.
   snapshot = broker.in_own_task(() => {

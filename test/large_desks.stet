@@ -58,9 +58,12 @@ fn desks_take_turns(port: net.Port, loads: Size, count: Size) {
   }
 }
 
-// The facts that stay and the subscription take under half of the memory.
+// The facts that stay and the subscription take under half of the memory. Desks that have
+// unsubscribed or left don't need the history either.
 fn large_facts_come_and_go(port: net.Port) {
   var gate = connect(port)
+  for line in [held, "UNSUBSCRIBE held"] { expect_ok(edit gate, line) }
+  _ = watch_loads(port)
   publish_loads(edit gate, 6_000)
   pass_through(edit gate, 20_000, large_fact)
   var desk = watch_loads(port)
