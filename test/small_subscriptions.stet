@@ -16,6 +16,7 @@ fn main() {
   with_server(port, "64M", () => desks_subscribe_in_turn(port, 24_000, 10, 100ms))
   with_server(port, "256M", () => desks_subscribe_at_once(port))
   with_server(port, "32M", () => another_desk_is_behind(port))
+  with_server(port, "32M", () => a_crowd_follows_a_purge(port))
   for seed in 0..12 {
     (memory, room) = if seed % 2 == 0 { ("32M", 7_500) } else { ("64M", 22_000) }
     with_server(port, memory, () => any_small_subscriptions(port, seed, room))
@@ -60,6 +61,15 @@ fn another_desk_is_behind(port: net.Port) {
   }
 
   expect_line(edit slow, "OK")
+  all_hear_of_a_hold(edit gate, edit desks)
+}
+
+// The broker is under half full, and the purge puts each desk 5,000 changes behind.
+fn a_crowd_follows_a_purge(port: net.Port) {
+  var gate = connect(port)
+  publish_loads(edit gate, 5_000)
+  var desks = List.filled_by(400, _ => watch_holds(port))
+  expect_ok(edit gate, "PURGE ok")
   all_hear_of_a_hold(edit gate, edit desks)
 }
 
