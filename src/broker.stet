@@ -167,11 +167,10 @@ const reserve = 10 << 20
 // Returns false if there's none to be had. The margins leave enough for all the facts of a job.
 fn make_room_for_a_fact() -> Bool {
   trim_history()
-  limit = runtime.read(:memory_limit) else return true
   needed = shared_state.read(Shared, state => state.board.bytes_needed)
 
   // At 75% by the runtime's count, a change that adds a row panics.
-  100 * (needed + min(reserve, limit / 3)) / limit < 70 and memory_percent(0) < 74
+  needed_percent(needed) < 70 and memory_percent(0) < 74
 }
 
 // However full the process is, a connection may use about a seventieth of its limit. It takes up to
@@ -199,8 +198,10 @@ fn has_changes_to_spare(before: Int) -> Bool {
 // This starts early, so that the history never takes the room that facts or connections will need.
 fn trim_history() {
   // **Behind.** Unless memory is short, a dispatcher may fall the whole 200,000 changes behind.
+  // Connections don't make it short, unless the process is about to run out.
   claim before History.forget_oldest(_) {
-    last memory_percent(10 << 20) returned percent and percent >= 60
+    (last needed_percent(_) returned needed and needed >= 60)
+      or (last memory_percent(0) returned used and used >= 70)
   }
 
   while memory_percent(reserve) >= 60
@@ -216,6 +217,16 @@ pub fn wait_until_room_is_needed(position: Int) {
     position < shared_state.read(Shared, state => state.board.history.earliest)
       and memory_percent(reserve) >= 73
   })
+}
+
+// How much of the process's limit these bytes and the reserve come to.
+fn needed_percent(bytes: Int) -> Int {
+  claim result == 0 or any runtime.read(what) returned some(limit) {
+    what == :memory_limit and result == 100 * (bytes + min(10 << 20, limit / 3)) / limit
+  }
+
+  limit = runtime.read(:memory_limit) else return 0
+  100 * (bytes + min(reserve, limit / 3)) / limit
 }
 
 // How much of the process's limit is in use, apart from what belongs to connections. `set_aside`
