@@ -157,8 +157,8 @@ fn change<R: Owned, E>(apply: pure fn(edit JobBoard) -> R fails E uses nothing) 
 
 // ## Memory
 // The runtime counts a page as used while anything is left on it, so room that's freed here and
-// there doesn't show. Any fact can use that room, so what decides whether the broker is full is the
-// memory that its facts need, and not the runtime's count.
+// there doesn't show, though any fact can use it. It counts part of each connection too. So the
+// broker goes by what its facts and history need, until the process is about to run out.
 
 // The facts leave this much for the rest: the connections, the last changes, and the tables, which
 // stay as large as they've ever been.
@@ -200,14 +200,21 @@ fn trim_history() {
   // **Behind.** Unless memory is short, a dispatcher may fall the whole 200,000 changes behind.
   // Connections don't make it short, unless the process is about to run out.
   claim before History.forget_oldest(_) {
-    (last needed_percent(_) returned needed and needed >= 60)
+    (last needed_percent(bytes) returned needed
+        and needed >= 60
+        and last bytes_with_history() returned counted
+        and counted == bytes)
       or (last memory_percent(0) returned used and used >= 70)
   }
 
-  while memory_percent(reserve) >= 60
+  while (needed_percent(bytes_with_history()) >= 60 or memory_percent(0) >= 70)
       and change(state => state.forget_old_changes(state.board.history.end)) {
     history_trimmed.wake_all()
   }
+}
+
+fn bytes_with_history() -> Int {
+  shared_state.read(Shared, state => state.board.bytes_needed + state.board.history.bytes_needed)
 }
 
 // Waits until the facts as they were at this position can no longer be kept in memory: the changes

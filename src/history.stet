@@ -10,7 +10,15 @@ pub table Event | is_arrival: Bool {
   expired       | false
 }
 
+// About what a change takes in the queue.
+const bytes_per_change = 50
+
 pub data Change { event: Event, fact: Fact }
+
+// The memory that a change needs. One that removes a fact is all that keeps that fact.
+fn Change.size(self) -> Int {
+  bytes_per_change + if @event.is_arrival { 0 } else { facts.block_size * @fact.piece_count() }
+}
 
 // The facts after one change.
 pub spec fn applied(before: SpecSet<Fact>, change: Change) -> SpecSet<Fact> {
@@ -53,8 +61,9 @@ pub proof fn other_facts_stay(from: Int, to: Int) {
 pub type History {
   pub readonly capacity: Size,
   latest: Queue<Change> = Queue(),
-  pub readonly end: Int = 0,       // The position after the last change.
+  pub readonly end: Int = 0,  // The position after the last change.
   pub readonly earliest: Int = 0,  // Changes before this position were forgotten to free memory.
+  pub readonly bytes_needed: Int = 0,  // The sum of the latest changes' sizes.
   // Every change since the start, including those that have been forgotten.
   pub readonly changes: ProofOnly<List<Change>> = proof_only([]),
 }
@@ -95,6 +104,7 @@ pub fn History.add(edit self, take change: Change) {
 
   @changes = proof_only(@changes + [change])
   prove item_at(@latest, @latest.size()) is none
+  @bytes_needed += change.size()
   @latest.push_back(change)
   spec longer = @latest
   prove every at: Int {
@@ -103,7 +113,7 @@ pub fn History.add(edit self, take change: Change) {
   }
 
   prove holds(longer, @changes[@end - (old @latest).size()..])
-  if @latest.size() > @capacity { drop_first(edit @latest) }
+  if @latest.size() > @capacity { @bytes_needed -= drop_first(edit @latest).size() }
   @end += 1
 }
 
@@ -116,16 +126,16 @@ pub fn History.forget_oldest(edit self) {
   claim @size() == (old self).size() - 1 and @earliest == @end - @size()
   claim @changes == old @changes and @capacity == old @capacity
 
-  drop_first(edit @latest)
+  @bytes_needed -= drop_first(edit @latest).size()
   @earliest = @end - @latest.size()
 }
 
-fn drop_first(edit queue: Queue<Change>) {
+fn drop_first(edit queue: Queue<Change>) -> Change {
   claim every changes: List<Change> {
     if holds(old queue, changes) and not changes.is_empty() { holds(queue, changes[1..]) }
   }
 
-  queue.pop_front()
+  first = queue.pop_front() else panic("it has a change to forget")
 
   // Each item moves up a place. The sum wraps so that this covers the largest Int too.
   prove if item_at(old queue, 0) is not none {
@@ -133,6 +143,8 @@ fn drop_first(edit queue: Queue<Change>) {
       item_at(queue, at) == if at == -1 { none } else { item_at(old queue, at +% 1) }
     }
   }
+
+  first
 }
 
 // Returns every change from one position up to another, or fails. It never leaves one out.

@@ -13,3 +13,18 @@ test "the latest changes are given in order, and older ones are refused" {
     expect history.between(from, to) == changes[from..to]
   }
 }
+
+test "the memory that it needs is that of the changes that it still has" {
+  changes = List.filled_by(9, n => {
+    Change {
+      event: Event.all[n % 3],
+      fact: fact("driver {"x".repeat(64)} {"y".repeat(1 + 7 * n)}"),
+    }
+  })
+
+  var history = History(5), fresh = History(5)
+  for change in changes { history.add(change) }
+  history.forget_oldest()
+  for change in changes[5..] { fresh.add(change) }
+  expect history.bytes_needed == fresh.bytes_needed
+}
