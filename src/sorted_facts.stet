@@ -17,7 +17,9 @@ pub spec fn SortedFacts.has(self, entry: (K, Fact)) -> Bool { @tree.has(entry) }
 pub fn SortedFacts.first(self) -> (K, Fact)? {
   claim if result is some(first) { @has(first) }
   claim every entry: (K, Fact) {
-    if @has(entry) { result is some(first) and not precedes(entry, first) }
+    if @has(entry) {
+      result is some(first) and (first == entry or precedes(first, entry))
+    }
   }
 
   @tree.first()
@@ -97,7 +99,9 @@ spec fn separates<K: Ordered + Copy + Owned>(
 fn Tree.first(self) -> (K, Fact)? {
   claim if result is some(first) { @has(first) } else { self is :empty }
   claim every entry: (K, Fact) {
-    if @is_sorted() and @has(entry) { result is some(first) and not precedes(entry, first) }
+    if @is_sorted() and @has(entry) {
+      result is some(first) and (first == entry or precedes(first, entry))
+    }
   }
 
   :node(node) = self else return none
