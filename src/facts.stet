@@ -112,7 +112,6 @@ fn Fact.joined_pieces(self) -> List<u8> {
 
     text.extend(piece.bytes[..piece.size])
     next = piece.next else return text
-    proof holds_its_text(next, text_of(piece)[piece_size..])
     piece = next
   }
 }
@@ -122,7 +121,6 @@ pub fn Fact.text(self) -> Text {
   claim never panics
   claim terminates
 
-  proof reads_back(self)
   @read_text(text => text.utf8_lossy())
 }
 
@@ -152,15 +150,12 @@ pub fn Fact.begins_with(self, word: Str) -> Bool {
 pub fn Fact.may_begin_with(self, word: Str) -> Bool {
   claim if @words().first() == word { result }
 
-  proof reads_back(self)
   word.size > piece_size or @first.bytes.starts_with(word)
 }
 
 pub fn Fact.has_after_first(self, word: Str) -> Bool {
   claim result == any at in 1..@words().size { @words()[at] == word }
 
-  proof reads_back(self)
-  proof has_each_word(@words(), word)
   @read_text(
     text => text.contains(word)
       and text.words().list().find_last_where(each => each == word) is some(at)
@@ -172,8 +167,6 @@ pub fn Fact.has_after_first(self, word: Str) -> Bool {
 pub fn is_before(a: Fact, b: Fact) -> Bool {
   claim result == (a.words() < b.words())
 
-  proof reads_back(a)
-  proof reads_back(b)
   proof keeps_order(a.words(), b.words())
   is_less(a.first, b.first, proof_only(spelled(a.words())), proof_only(spelled(b.words())))
 }
@@ -184,7 +177,6 @@ fn is_less(a: Piece, b: Piece, x: ProofOnly<List<u8>>, y: ProofOnly<List<u8>>) -
   claim result == x.less(y)
 
   (left, right) = (a.bytes[..a.size], b.bytes[..b.size])
-  prove left == x[..a.size] and right == y[..b.size]
   spec shorter = min(a.size, b.size)
   proof {
     if x[..shorter] == y[..shorter] {
@@ -206,8 +198,6 @@ fn is_less(a: Piece, b: Piece, x: ProofOnly<List<u8>>, y: ProofOnly<List<u8>>) -
 pub proof fn words_decide(a: Fact, b: Fact) {
   claim (a.words() == b.words()) == (a == b)
 
-  reads_back(a)
-  reads_back(b)
   if a.words() == b.words() { holds_once(a.first, b.first, spelled(a.words())) }
 }
 

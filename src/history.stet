@@ -107,10 +107,6 @@ pub fn History.add(edit self, take change: Change) {
   @bytes_needed += change.size()
   @latest.push_back(change)
   spec longer = @latest
-  prove every at: Int {
-    item_at(longer, at)
-      == if at == (old @latest).size() { some(old change) } else { item_at(old @latest, at) }
-  }
 
   prove holds(longer, @changes[@end - (old @latest).size()..])
   if @latest.size() > @capacity { @bytes_needed -= drop_first(edit @latest).size() }

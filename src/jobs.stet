@@ -122,7 +122,6 @@ pub fn JobBoard.start(edit self, job: Text, words: Words, deadline: MonotonicTim
       (other == fact) == (is_of(other, job) and word_of(other) == word)
     } by {
       facts.words_decide(other, fact)
-      prove (other.words() == fact.words()) == (is_of(other, job) and word_of(other) == word)
     }
 
     prove @board.deadline(fact) is none

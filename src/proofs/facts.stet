@@ -23,21 +23,7 @@ proof fn splits_back(words: [[u8]]) {
   claim ([' '] + spelled(words)).word_list() == words
   decreases words.size
 
-  if words.first() is some(first) {
-    splits_back(words[1..])
-    text = spelled(words)
-    prove text.word_start(0) == 0
-    prove text[first.size] == ' '
-    prove text.word_end(1) == first.size
-    prove text[first.size..] == [' '] + spelled(words[1..])
-    prove text[..first.size] == first
-    more = [' '] + text
-    prove more.word_start(0) == 1
-    prove more[first.size + 1] == ' '
-    prove more.word_end(2) == first.size + 1
-    prove more[first.size + 1..] == [' '] + spelled(words[1..])
-    prove more[1..first.size + 1] == first
-  }
+  if words.first() is some(first) { splits_back(words[1..]) }
 }
 
 proof fn word_order(a: [u8], x: [u8], b: [u8], y: [u8]) {
@@ -45,11 +31,7 @@ proof fn word_order(a: [u8], x: [u8], b: [u8], y: [u8]) {
   claim (a + [' '] + x).less(b + [' '] + y) == if a == b { x.less(y) } else { a.less(b) }
   decreases a.size
 
-  if a.size > 0 and b.size > 0 {
-    word_order(a[1..], x, b[1..], y)
-    prove (a + [' '] + x)[1..] == a[1..] + [' '] + x
-    prove (b + [' '] + y)[1..] == b[1..] + [' '] + y
-  }
+  if a.size > 0 and b.size > 0 { word_order(a[1..], x, b[1..], y) }
 }
 
 proof fn keeps_order(a: [[u8]], b: [[u8]]) {
@@ -60,7 +42,6 @@ proof fn keeps_order(a: [[u8]], b: [[u8]]) {
   if a.size > 0 and b.size > 0 {
     keeps_order(a[1..], b[1..])
     word_order(a[0], spelled(a[1..]), b[0], spelled(b[1..]))
-    prove (a < b) == if a[0] == b[0] { a[1..] < b[1..] } else { a[0] < b[0] }
   }
 }
 
@@ -72,9 +53,7 @@ proof fn reads_back(fact: Fact) {
   claim is_utf8(text_of(fact.first))
 
   holds_its_text(fact.first, spelled(fact.words()))
-  splits_back(fact.words())
   spelled_in_ascii(fact.words())
-  utf8_ascii(text_of(fact.first))
 }
 
 proof fn spelled_in_ascii(words: [[u8]]) {
@@ -85,22 +64,4 @@ proof fn spelled_in_ascii(words: [[u8]]) {
   decreases words.size
 
   if words.size > 0 { spelled_in_ascii(words[1..]) }
-}
-
-proof fn has_each_word(words: [[u8]], word: [u8]) {
-  claim if words.has(word) {
-    any at in 0..spelled(words).size { appears_at(spelled(words), word, at) }
-  }
-
-  decreases words.size
-
-  if words.first() is some(first) {
-    has_each_word(words[1..], word)
-    prove appears_at(spelled(words), first, 0)
-    prove every at in 0..spelled(words[1..]).size {
-      if appears_at(spelled(words[1..]), word, at) {
-        appears_at(spelled(words), word, at + first.size + 1)
-      }
-    }
-  }
 }
