@@ -35,7 +35,7 @@ spec fn are_plain(words: [[u8]]) -> Bool {
   }
 }
 
-// A space follows each word, even the last.
+// A space sorts before any byte of a word, so these texts sort as their words do.
 spec fn spelled(words: [[u8]]) -> [u8] {
   first = words.first() else return []
   first + [' '] + spelled(words[1..])
@@ -90,7 +90,7 @@ fn pack(text: [u8]) -> Frozen<Piece> {
   Frozen.of(Piece { next, size: u8(size), bytes })
 }
 
-// Calls `use` with the fact's text, in which a space follows each word.
+// Calls `use` with the fact's text, which only has to be copied if it's in several pieces.
 inline fn Fact.read_text<R: Owned>(self, use: fn([u8]) -> R) -> R {
   proof reads_back(self)
   if @first.next is none { return use(@first.bytes[..@first.size]) }
@@ -116,6 +116,7 @@ fn Fact.joined_pieces(self) -> List<u8> {
   }
 }
 
+// A space follows each word, even the last.
 pub fn Fact.text(self) -> Text {
   claim result.word_list() == @words()
   claim never panics
@@ -171,6 +172,7 @@ pub fn is_before(a: Fact, b: Fact) -> Bool {
   is_less(a.first, b.first, proof_only(spelled(a.words())), proof_only(spelled(b.words())))
 }
 
+// `x` and `y` are the texts that the pieces hold.
 fn is_less(a: Piece, b: Piece, x: ProofOnly<List<u8>>, y: ProofOnly<List<u8>>) -> Bool {
   proved require holds(a, x) and holds(b, y)
 

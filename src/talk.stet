@@ -89,7 +89,7 @@ fn Client.serve(edit self, edit connection: Connection) {
     @catch_up(edit connection, broker.end_of_history())
     if @subscriptions.is_empty() { @bookmark.take_out() } else { @bookmark.place_at(@position) }
     line = @next_line(edit connection) else {
-      // The timer may have failed to make it.
+      // The timer may have failed, or a purge may have been stopped.
       if broker.is_change_due() { broker.in_own_task(broker.expire_overdue_facts) }
       continue
     }
