@@ -1,8 +1,5 @@
 # Notes
 
-## Open questions
-- **Should a desk that's far behind be cut off to make room for a large one that's up to date?** Rule 9 keeps its changes until memory is short, and README.md's meaning of that leaves out subscriptions. So if one desk stops reading while many large facts come and go, its changes can take the room that another's large subscription needs, and that one is reset in spite of rule 21. Rule 9 wins today. Counting subscriptions toward a shortage would turn that round.
-
 ## Rules that must always hold
 1. The combinations announced to me and not yet withdrawn are exactly those that the current facts satisfy.
 2. I'm never told that a load is ready while a fact that I ruled out, such as a hold, applies to it. That goes for a hold that I ruled out with `*`, however many words it has.
@@ -24,7 +21,7 @@
 18. A purge never ends a job.
 19. A subscription that keeps next to nothing costs nobody a hold, an announcement or a connection, whenever it's made.
 20. With 256M, a broker that has never been full accepts my hold until it has 100,000 facts, unless subscriptions have used up the memory.
-21. While the facts and subscriptions fit in the memory, a desk that's up to date is never reset for its own request, or because facts expire.
+21. While the facts and subscriptions fit in the memory, a desk that's up to date is never reset for its own request, or because facts expire. But a desk that's behind keeps its changes until memory is short, even if a large desk then has no room.
 
 ## Other rules
 - Facts don't survive a restart.
