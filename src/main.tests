@@ -80,6 +80,38 @@ test "a client is told why its connection ends" {
   })
 }
 
+test "a connection is closed if its first line looks like HTTP, and only then" {
+  with_server(() => {
+    reply = write_bytes("browser", "PUBLISH /x HTTP/1.1\n", 1s)
+    expect reply.bytes().is_empty() and reply.is_closed()
+
+    expect_refused("gate", "no-such-fact", ["WITHDRAW /x HTTP/1.1 now", "WITHDRAW /x HTTP/1.1"])
+    expect send("gate", "PUBLISH /x HTTP/1.1") == "OK"
+  })
+}
+
+test "a line may end with a carriage return, and has up to 4,096 bytes" {
+  with_server(() => {
+    expect exchange("customs", "PUBLISH hold R2\r\n") == "OK"
+    expect send("customs", "WITHDRAW hold R2".pad_end(4_096)) == "OK"
+    reply = write_bytes("customs", "{"PING".pad_end(4_097)}\n", 1s)
+    expect reply.bytes() == "BYE line-too-long\n" and reply.is_closed()
+  })
+}
+
+test "even a desk is idle after a minute's silence partway through a line, which does nothing" {
+  with_server(() => {
+    expect send("desk", "SUBSCRIBE held hold ?r *") == "OK"
+    expect exchange("desk", "PUBLISH hold R2") == ""
+    wait(57s)
+    expect receive("desk") == ""
+    wait(2s)
+    reply = write_bytes("desk", "", 1s)
+    expect reply.bytes() == "BYE idle\n" and reply.is_closed()
+    expect_refused("customs", "no-such-fact", ["WITHDRAW hold R2"])
+  })
+}
+
 const fits = "driver ?driver ?tractor, tractor ?tractor ok, "
   + "hitched ?tractor ?trailer, paperwork ?trailer cleared, not hold ?trailer *"
 
@@ -163,6 +195,34 @@ test "a renewal announces nothing, and setting the date doesn't expire a fact" {
     expect receive("dispatch") == ""
     wait(10s)
     expect receive("dispatch") == "UNMATCH up who=gate because expired alive gate"
+  })
+}
+
+test "when customs goes silent, its loads are withdrawn and can't be taken" {
+  with_server(() => {
+    publish("both", ["paperwork R2 cleared"])
+    expect send("both", "SUBSCRIBE ready paperwork ?r cleared, synced customs, not hold ?r *")
+      == "OK"
+    expect send("both", "PUBLISH synced customs ttl=1s") == "MATCH ready r=R2\nOK"
+    wait(1s)
+    expect receive("both") == "UNMATCH ready r=R2 because expired synced customs"
+    expect_refused("both", "no-match", ["TAKE J1 ready r=R2"])
+  })
+}
+
+test "a desk that comes back after its changes were forgotten starts from the current facts" {
+  with_server(() => {
+    subscribe = "SUBSCRIBE held hold ?r *"
+    for request in [subscribe, "UNSUBSCRIBE held"] { expect send("desk", request) == "OK" }
+    for _ in 0..5 {
+      burst = "PUBLISH hold R1\nWITHDRAW hold R1\n".repeat(500)
+      expect exchange("gate", burst).lines() == List.filled(1_000, "OK")
+    }
+
+    publish("gate", ["hold R2"])
+    expect send("desk", subscribe) == "MATCH held r=R2\nOK"
+    expect send("gate", "WITHDRAW hold R2") == "OK"
+    expect receive("desk") == "UNMATCH held r=R2 because withdrawn hold R2"
   })
 }
 
@@ -285,6 +345,16 @@ test "a word is taken under any variable, subscription or connection" {
     expect send("b", "SUBSCRIBE jobs taken ?word ?job") == (found + ["OK"]).join("\n")
     gone = words.map(word => "UNMATCH jobs job=J1 word={word} because withdrawn taken {word} J1")
     expect send("b", "RELEASE J1") == (gone + ["OK"]).join("\n")
+  })
+}
+
+test "taking tractor 7 takes trailer 7 too, but a word that a TAKE leaves out needn't be free" {
+  with_server(() => {
+    publish("a", ["hitched 7 R2", "hitched T8 7"])
+    expect send("a", "SUBSCRIBE s hitched ?t ?r") == "MATCH s r=7 t=T8\nMATCH s r=R2 t=7\nOK"
+    expect send("a", "TAKE J1 s t=7 r=R2") == "OK"
+    expect send("a", "TAKE J2 s t=T8 r=7") == "ERR already-taken 7 J1"
+    expect send("a", "TAKE J2 s t=T8") == "OK"
   })
 }
 
@@ -432,6 +502,25 @@ test "a purge goes in sorted order, and only by a whole word that isn't the firs
     ]
 
     expect_refused("a", "no-such-fact", ["PURGE seal", "PURGE R2"])
+  })
+}
+
+test "facts are matched and purged in order when their first word fills a piece, or overflows it" {
+  (x, y) = ("x".repeat(64), "x".repeat(63))
+  with_server(() => {
+    publish("a", ["{x} R2 b", "{x} R2 a", "{y} R2 c", "{x} R20 d"])
+    expect send("a", "SUBSCRIBE s {x} R2 ?w") == "MATCH s w=a\nMATCH s w=b\nOK"
+    expect send("a", "SUBSCRIBE t _ R2 ?w") == "MATCH t w=a\nMATCH t w=b\nMATCH t w=c\nOK"
+    expect send("a", "PURGE R2").lines() == [
+      "UNMATCH t w=c because withdrawn {y} R2 c",
+      "UNMATCH s w=a because withdrawn {x} R2 a",
+      "UNMATCH t w=a because withdrawn {x} R2 a",
+      "UNMATCH s w=b because withdrawn {x} R2 b",
+      "UNMATCH t w=b because withdrawn {x} R2 b",
+      "OK",
+    ]
+
+    expect send("a", "WITHDRAW {x} R20 d") == "OK"
   })
 }
 
