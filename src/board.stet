@@ -56,7 +56,7 @@ pub type Board {
   // And this far, always.
   claim @history.earliest == 0 or @history.end - @history.earliest >= 1_000
   // Only one method shortens that, and main.stet says when it may be called.
-  claim every method except [forget_old_changes] { @history.earliest == old @history.earliest }
+  claim every method except [shorten_history] { @history.earliest == old @history.earliest }
 
 // There's a timer for each deadline, and none that outlasts its fact and keeps it in memory.
 spec fn are_for(timers: SortedFacts<MonotonicTime>, rows: Table<Fact, Row>) -> Bool {
@@ -179,17 +179,20 @@ pub fn Board.withdraw(edit self, fact: Fact) {
   @rows.remove(fact)
 }
 
-pub fn Board.has_changes_to_spare(self, before: Int) -> Bool {
-  @history.size() >= least_history + rows_per_change
-    and @history.end - @history.size() + rows_per_change <= before
+// Whether the history could lose a round of changes, and still have the least that it keeps.
+pub fn Board.has_long_history(self) -> Bool { @history.size() >= least_history + rows_per_change }
+
+pub fn Board.can_shorten_history(self, before: Int) -> Bool {
+  @has_long_history() and @history.end - @history.size() + rows_per_change <= before
 }
 
-// Frees the memory of some changes before a position. Returns false if there are none to spare.
-pub fn Board.forget_old_changes(edit self, before: Int) -> Bool {
+// Forgets one round of the oldest changes, if they all come before this position and the history is
+// long. Returns whether it did.
+pub fn Board.shorten_history(edit self, before: Int) -> Bool {
   claim identical(@rows, old @rows) and @history.changes == old @history.changes
   claim @history.earliest == old @history.earliest or @history.earliest <= before
 
-  if not @has_changes_to_spare(before) { return false }
+  if not @can_shorten_history(before) { return false }
   for _ in 0..rows_per_change { @history.forget_oldest() }
   true
 }

@@ -153,9 +153,9 @@ test "freeing memory keeps the facts, their timers and the last 1,000 changes" {
   snapshot = board.snapshot(everything, [])
   latest = board.history.between(2_000, 3_100)
 
-  while board.forget_old_changes(600) {}
+  while board.shorten_history(600) {}
   expect board.history.earliest == 500
-  while board.forget_old_changes(3_100) {}
+  while board.shorten_history(3_100) {}
   expect board.snapshot(everything, []) == snapshot
   expect board.history.between(2_000, 3_100) == latest
   expect board.history.between(1_999, 3_100) fails history.FellBehind {}

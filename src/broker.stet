@@ -1,5 +1,6 @@
 // Shares the board among the connections, and keeps it in step with the clock.
-import runtime
+part forgetting
+
 import shared_state { SharedState }
 import tasks
 import ./board { Board, Snapshot }
@@ -7,6 +8,7 @@ import ./bookmarks
 import ./facts { Fact }
 import ./history { Change, History }
 import ./jobs { JobBoard, Words }
+import ./memory
 import ./patterns { Choice }
 import ./queries { Query }
 import ./rejection { Rejection }
@@ -17,7 +19,6 @@ pub shared port Shared = SharedState<JobBoard>
 // This is woken whenever the history grows, and when the timer fails to expire a fact.
 pub const news_arrived = tasks.Notify.new()
 const timer_moved_up = tasks.Notify.new()
-const history_trimmed = tasks.Notify.new()
 
 pub fn new() -> SharedState<JobBoard> { shared_state.new(JobBoard(), JobBoard.visit_tables) }
 
@@ -38,7 +39,7 @@ pub fn publish(fact: Fact, lifetime: Duration?) {
 }
 
 pub fn withdraw(fact: Fact) {
-  trim_history()  // A withdrawal adds to the history too, but it's never refused.
+  relieve_shortage()  // A withdrawal adds to the history too, but it's never refused.
   change(state => state.withdraw(fact))
 }
 
@@ -46,8 +47,8 @@ pub fn purge(word: Text) {
   claim before JobBoard.start_purge(_, started, _) { started == word }
   claim if succeeds { JobBoard.start_purge returned _ and finish_purge returned _ }
 
-  trim_history()
-  batch_size = purge_batch_size()
+  relieve_shortage()
+  batch_size = memory.purge_batch_size()
   change(state => state.start_purge(word, batch_size))
   finish_purge()
 }
@@ -57,7 +58,7 @@ pub fn finish_purge() {
   claim last JobBoard.is_purging(_) returned false
 
   while is_purging() {
-    batch_size = purge_batch_size()
+    batch_size = memory.purge_batch_size()
     change(state => state.continue_purge(batch_size))
   }
 }
@@ -82,7 +83,7 @@ pub fn renew(job: Text, lifetime: Duration) {
 }
 
 pub fn release(job: Text) {
-  trim_history()
+  relieve_shortage()
   change(state => state.release(job))
 }
 
@@ -133,6 +134,12 @@ pub fn keep_expiring_facts() {
   }
 }
 
+// Returns false if there's none to be had.
+fn make_room_for_a_fact() -> Bool {
+  relieve_shortage()
+  memory.has_room_for_a_fact(shared_state.read(Shared, state => state.board.bytes_needed))
+}
+
 fn deadline_after(lifetime: Duration?) -> MonotonicTime {
   if lifetime is some(time) { Clock.monotonic() + time } else { board.no_deadline }
 }
@@ -153,99 +160,4 @@ fn change<R: Owned, E>(apply: pure fn(edit JobBoard) -> R fails E uses nothing) 
     if state.board.next_timer() < timer { tx.wake_all(timer_moved_up) }
     outcome
   })
-}
-
-// ## Memory
-// The runtime counts a page as used while anything is left on it, so room that's freed here and
-// there doesn't show, though any fact can use it. It counts part of each connection too. So the
-// broker goes by what its facts and history need, until the process is about to run out.
-
-// The facts leave this much for the rest: the connections, the last changes, and the tables, which
-// stay as large as they've ever been.
-const reserve = 10 << 20
-
-// Returns false if there's none to be had. The margins leave enough for all the facts of a job.
-fn make_room_for_a_fact() -> Bool {
-  trim_history()
-  needed = shared_state.read(Shared, state => state.board.bytes_needed)
-
-  // At 75% by the runtime's count, a change that adds a row panics.
-  needed_percent(needed) < 70 and memory_percent(0) < 74
-}
-
-// However full the process is, a connection may use about a seventieth of its limit. It takes up to
-// 100 bytes to hold on to a fact, and larger batches need fewer searches.
-fn purge_batch_size() -> Size {
-  limit = runtime.read(:memory_limit) else return board.max_facts
-  limit / 10_000
-}
-
-// Each request begins with this too, so the history is only long while a dispatcher is behind.
-pub fn forget_heard_changes() {
-  claim before Board.forget_old_changes(_, position) {
-    last bookmarks.earliest() returned heard and position == heard
-  }
-
-  if not has_changes_to_spare(Int.max_value()) { return }
-  heard = bookmarks.earliest()
-  while has_changes_to_spare(heard) { _ = change(state => state.forget_old_changes(heard)) }
-}
-
-fn has_changes_to_spare(before: Int) -> Bool {
-  shared_state.read(Shared, state => state.board.has_changes_to_spare(before))
-}
-
-// This starts early, so that the history never takes the room that facts or connections will need.
-fn trim_history() {
-  // **Behind.** Unless memory is short, a dispatcher may fall the whole 200,000 changes behind.
-  // Connections don't make it short, unless the process is about to run out.
-  claim before History.forget_oldest(_) {
-    (last needed_percent(bytes) returned needed
-        and needed >= 60
-        and last bytes_with_history() returned counted
-        and counted == bytes)
-      or (last memory_percent(0) returned used and used >= 70)
-  }
-
-  while (needed_percent(bytes_with_history()) >= 60 or memory_percent(0) >= 70)
-      and change(state => state.forget_old_changes(state.board.history.end)) {
-    history_trimmed.wake_all()
-  }
-}
-
-fn bytes_with_history() -> Int {
-  shared_state.read(Shared, state => state.board.bytes_needed + state.board.history.bytes_needed)
-}
-
-// Waits until the facts as they were at this position can no longer be kept in memory: the changes
-// that follow have been forgotten, and only the reserve is left.
-pub fn wait_until_room_is_needed(position: Int) {
-  _ = history_trimmed.wait_until(forever, () => {
-    position < shared_state.read(Shared, state => state.board.history.earliest)
-      and memory_percent(reserve) >= 73
-  })
-}
-
-// How much of the process's limit these bytes and the reserve come to.
-fn needed_percent(bytes: Int) -> Int {
-  claim result == 0 or any runtime.read(what) returned some(limit) {
-    what == :memory_limit and result == 100 * (bytes + min(10 << 20, limit / 3)) / limit
-  }
-
-  limit = runtime.read(:memory_limit) else return 0
-  100 * (bytes + min(reserve, limit / 3)) / limit
-}
-
-// How much of the process's limit is in use, apart from what belongs to connections. `set_aside`
-// counts as in use too, up to a third of the limit.
-fn memory_percent(set_aside: Size) -> Int {
-  claim result == 0 or any runtime.read(what) returned some(limit) {
-    what == :memory_limit and any runtime.read(other) returned some(used) {
-      other == :memory_long_lived and result == 100 * (used + min(set_aside, limit / 3)) / limit
-    }
-  }
-
-  limit = runtime.read(:memory_limit) else return 0
-  used = runtime.read(:memory_long_lived) else return 0
-  100 * (used + min(set_aside, limit / 3)) / limit
 }

@@ -76,9 +76,7 @@ pub fn JobBoard.withdraw(edit self, fact: Fact) {
   @board.withdraw(fact)
 }
 
-pub fn JobBoard.forget_old_changes(edit self, before: Int) -> Bool {
-  @board.forget_old_changes(before)
-}
+pub fn JobBoard.shorten_history(edit self, before: Int) -> Bool { @board.shorten_history(before) }
 
 // Fails if the job exists, or if another has one of these words.
 pub fn JobBoard.check_free(self, job: Text, words: Words) {

@@ -13,7 +13,7 @@ import ./talk
 
 // No change is forgotten early, except by the function that first finds memory to be short, and the
 // one that stops at the dispatchers' bookmarks.
-claim never uses History.forget_oldest except [broker.trim_history, broker.forget_heard_changes]
+claim never uses History.forget_oldest except [broker.relieve_shortage, broker.forget_heard_changes]
 
 // No job starts, except by the function that first finds its load to fit.
 claim never uses JobBoard.start except [talk.Client.take_load]
