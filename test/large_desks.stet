@@ -5,12 +5,9 @@ import random { Rng }
 import settings
 import tasks
 import ./harness {
-  Client, ask, check, connect, expect_ok, held, large_fact, publish_loads, send_all, with_server,
+  Client, check, connect, expect_ok, expect_ok_after_news, pass_through, send_all, with_server,
 }
-
-const ready = "SUBSCRIBE ready driver ?driver ?tractor, tractor ?tractor ok, "
-  + "hitched ?tractor ?trailer, paperwork ?trailer cleared, not hold ?trailer *, "
-  + "not taken ?driver _, not taken ?tractor _, not taken ?trailer _"
+import ./yard { free_load_patterns, large_fact, publish_loads, subscribe_to_holds }
 
 fn main() {
   port = settings.port("PORT") else panic("PORT isn't set")
@@ -62,7 +59,7 @@ fn desks_take_turns(port: net.Port, loads: Size, count: Size) {
 // unsubscribed or left don't need the history either.
 fn large_facts_come_and_go(port: net.Port) {
   var gate = connect(port)
-  for line in [held, "UNSUBSCRIBE held"] { expect_ok(edit gate, line) }
+  for line in [subscribe_to_holds, "UNSUBSCRIBE held"] { expect_ok(edit gate, line) }
   _ = watch_loads(port)
   publish_loads(edit gate, 6_000)
   pass_through(edit gate, 20_000, large_fact)
@@ -86,7 +83,7 @@ fn desks_do_anything(port: net.Port, seed: Int, most_loads: Size) {
     var own_rng = random.new(10 * seed + number)
     for step in 0..100 {
       for (line, reply) in errand(own_rng.below(8), step * count + number) {
-        check(ask(edit desk, line).starts_with(reply), line)
+        check(desk.reply_to(line).starts_with(reply), line)
       }
 
       _ = tasks.sleep(1ms * own_rng.below(3))
@@ -114,7 +111,7 @@ fn errand(kind: Int, n: Int) -> List<(Text, Text)> {
     4 => [("PUBLISH {large_fact(n)} ttl=2ms", "OK"), ("PUBLISH hold R{n} ttl=3ms", "OK")]
     5 => [("WITHDRAW tractor T{n} ok", "OK"), ("WITHDRAW tractor T{n} ok", "ERR no-such-fact ")]
     6 => [("PURGE R{n}", "OK"), ("PING", "OK")]
-    else => [(held, "OK"), ("UNSUBSCRIBE held", "OK")]
+    else => [(subscribe_to_holds, "OK"), ("UNSUBSCRIBE held", "OK")]
   }
 }
 
@@ -122,17 +119,8 @@ fn errand(kind: Int, n: Int) -> List<(Text, Text)> {
 
 fn watch_loads(port: net.Port) -> Client {
   var desk = connect(port)
-  check(ask(edit desk, ready) == "OK", "it subscribes")
+  expect_ok_after_news(edit desk, "SUBSCRIBE ready {free_load_patterns}")
   desk
-}
-
-// Publishes facts, and withdraws each straight away.
-fn pass_through(edit gate: Client, count: Size, fact: fn(Int) -> Text) {
-  send_all(
-    edit gate,
-    2 * count,
-    at => "{if at % 2 == 0 { "PUBLISH" } else { "WITHDRAW" }} {fact(at / 2)}",
-  )
 }
 
 fn load(n: Int) -> Text { "ready driver=D{n} tractor=T{n} trailer=R{n}" }

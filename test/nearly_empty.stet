@@ -5,11 +5,13 @@ import random { Rng }
 import settings
 import tasks
 import ./harness {
-  Client, ask, check, connect, fill, fill_with_jobs, large_fact, load_fact, load_pairs,
-  load_pattern, request, send_all, small_fact, with_server,
+  Client, check, connect, expect_ok, expect_ok_after_news, fill, pass_through, send_all,
+  with_server,
+}
+import ./yard {
+  Shape, as_pairs, fill_with_jobs, job_words, large_fact, largest, max_facts, small_fact, variables,
 }
 
-const max_facts = 100_000
 const always_room_for = 1_000
 
 fn main() {
@@ -36,8 +38,7 @@ fn one_fact_is_left(port: net.Port) {
   while left.size > 1 { left = thin_out(edit gate, left, 5) }
 
   check(left == ["paperwork T0 cleared"], "only the first fact is left")
-  reply = request(edit gate, "PUBLISH hold R2 x-ray")
-  check(reply == "OK", reply)
+  expect_ok(edit gate, "PUBLISH hold R2 x-ray")
 }
 
 // The broker is filled with jobs and then with large facts, and some of each stay on. With 999
@@ -54,14 +55,13 @@ fn there_is_room_for_a_job(port: net.Port, word_count: Size) {
   count = (jobs.size - leaving.size) * word_count + left.size
   send_all(edit gate, always_room_for - 2 - count, n => "PUBLISH {small_fact(n)}")
 
-  fact = load_fact("last", 16)
+  fact = job_words("last", 16)
   for line in [
     "PUBLISH {fact}",
-    "SUBSCRIBE s {load_pattern(16)}",
-    "TAKE last s {load_pairs(fact)} ttl=1h",
+    "SUBSCRIBE s {variables(16)}",
+    "TAKE last s {as_pairs(fact)} ttl=1h",
   ] {
-    reply = ask(edit gate, line)
-    check(reply == "OK", reply)
+    expect_ok_after_news(edit gate, line)
   }
 }
 
@@ -72,24 +72,19 @@ fn dispatchers_stop_reading(port: net.Port) {
   for start in 0..27_000 by 900 {
     var dispatch = connect(port)
     for subscription in ["any large *", "{"long".repeat(16)} blink ?n, driver ?d"] {
-      check(request(edit dispatch, "SUBSCRIBE {subscription}") == "OK", "it subscribes")
+      expect_ok(edit dispatch, "SUBSCRIBE {subscription}")
     }
 
     send_all(edit gate, 900, n => "PUBLISH {large_fact(start + n)}")
-    dispatch.send("PING\n")
-    check(dispatch.next_line() == "MATCH any" and dispatch.next_line() == "OK", "it knows of them")
+    expect_ok(edit dispatch, "PING", ["MATCH any"])
     stalled.push(dispatch)
 
     // These make more announcements than the sockets can hold.
-    send_all(
-      edit gate,
-      600,
-      n => "{if n % 2 == 0 { "PUBLISH" } else { "WITHDRAW" }} blink {"x".repeat(64)}",
-    )
+    pass_through(edit gate, 300, _ => "blink {"x".repeat(64)}")
     send_all(edit gate, 900, n => "WITHDRAW {large_fact(start + n)}")
   }
 
-  check(request(edit gate, "PUBLISH hold R2 x-ray") == "OK", "there's room for a hold")
+  expect_ok(edit gate, "PUBLISH hold R2 x-ray")
   check(stalled.size == 30, "no dispatcher hung up until now")
 }
 
@@ -103,7 +98,7 @@ fn the_reserve_leaves_room_for_the_most_facts(port: net.Port) {
   check(jobs.size == max_facts - 1, "only the last load's own fact was in the way")
   send_all(edit gate, jobs.size, at => "RELEASE {jobs[at]}")
 
-  send_all(edit gate, max_facts, n => "PUBLISH{" {n.zero_pad(64)}".repeat(16)} ttl=1h")
+  send_all(edit gate, max_facts, n => largest.publish_line(0, n))
 }
 
 // The broker is filled with facts of several shapes, and thinned out until it's nearly empty. It
@@ -111,14 +106,14 @@ fn the_reserve_leaves_room_for_the_most_facts(port: net.Port) {
 fn there_is_always_room(port: net.Port, seed: Int) {
   var gate = connect(port), rng = random.new(seed), left = List<Text>()
   for round in 0..60 {
-    shape = Shape.draw(edit rng, round)
+    shape = draw_shape(edit rng)
     if round % 30 < 3 {
-      left.append(flood(edit gate, shape, rng.below(4) == 0))
+      left.append(fill_with(edit gate, shape, round, rng.below(4) == 0))
     } else {
       while left.size >= always_room_for { left = thin_out(edit gate, left, 2 + rng.below(5)) }
       count = always_room_for - left.size
-      send_all(edit gate, count, n => "PUBLISH {shape.fact(n)}{shape.ttl}")
-      left.append(List.filled_by(count, n => shape.fact(n)))
+      send_all(edit gate, count, n => shape.publish_line(round, n))
+      left.append(List.filled_by(count, n => shape.fact(round, n)))
     }
 
     left = thin_out(edit gate, left, 2 + rng.below(5))
@@ -126,26 +121,19 @@ fn there_is_always_room(port: net.Port, seed: Int) {
 }
 
 // Publishes until the broker is full, and returns the facts that haven't expired.
-fn flood(edit client: Client, shape: Shape, most_expire: Bool) -> List<Text> {
+fn fill_with(edit client: Client, shape: Shape, round: Int, most_expire: Bool) -> List<Text> {
   lasting_step = if most_expire { 50 } else { 1 }
-  taken = fill(edit client, max_facts, n => {
-    "PUBLISH {shape.fact(n)}{if n % lasting_step == 0 { shape.ttl } else { " ttl=500ms" }}"
+  accepted = fill(edit client, max_facts, n => {
+    "PUBLISH {shape.fact(round, n)}{if n % lasting_step == 0 { shape.ttl } else { " ttl=500ms" }}"
   })
 
   if most_expire { _ = tasks.sleep(500ms) }
-  taken.filter(n => n % lasting_step == 0).map(n => shape.fact(n))
+  accepted.filter(n => n % lasting_step == 0).map(n => shape.fact(round, n))
 }
 
-// The facts of one round, which all take the same room.
-type Shape { round: Int, word_count: Size, word_size: Size, ttl: Text }
-
-fn Shape.draw(edit rng: Rng, round: Int) -> Shape {
+fn draw_shape(edit rng: Rng) -> Shape {
   ttl = if rng.below(2) == 0 { " ttl=1h" } else { "" }
-  Shape { round, word_count: 1 + rng.below(16), word_size: 8 + rng.below(57), ttl }
-}
-
-fn Shape.fact(self, n: Int) -> Text {
-  List.filled(@word_count, (@round * max_facts + n).zero_pad(@word_size)).join(" ")
+  Shape { word_count: 1 + rng.below(16), word_size: 8 + rng.below(57), ttl }
 }
 
 // Keeps the first fact and each one that's `step` further on, and withdraws the others.

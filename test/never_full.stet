@@ -5,11 +5,9 @@ import random { Rng }
 import settings
 import tasks
 import ./harness {
-  Client, check, connect, expect_ok, large_fact, load_fact, load_pairs, load_pattern, request,
-  send_all, with_server,
+  Client, check, connect, expect_ok, expect_refused, pass_through, send_all, with_server,
 }
-
-const max_facts = 100_000
+import ./yard { Shape, large_fact, largest, max_facts, start_jobs, subscribe_to_blinks, variables }
 
 // What README.md says that a broker holds, of small facts and of any at all.
 table Capacity | memory: Str | small: Size | any_size: Size | runs: Size {
@@ -37,22 +35,22 @@ fn main() {
 
 fn a_tenth_of_the_notes_stay(port: net.Port) {
   var gate = connect(port)
-  pass_through(edit gate, 200_000, 10, n => "note{" {n.zero_pad(40)}".repeat(15)}")
+  pass_through(edit gate, 200_000, keep_every: 10, n => "note{" {n.zero_pad(40)}".repeat(15)}")
   send_all(edit gate, max_facts - 20_001, n => "PUBLISH {large_fact(n)}")
   expect_ok(edit gate, "PUBLISH hold R2 x-ray")
-  check(request(edit gate, "PUBLISH hold R3").starts_with("ERR too-many-facts "), "it's full")
+  expect_refused(edit gate, "PUBLISH hold R3", "too-many-facts")
 }
 
 // A fresh broker holds over 30,000 of the same facts.
 fn a_few_sightings_stay(port: net.Port) {
   var gate = connect(port)
-  pass_through(edit gate, 100_000, 50, n => "seen R{n} gate")
+  pass_through(edit gate, 100_000, keep_every: 50, n => "seen R{n} gate")
   send_all(edit gate, 28_000, n => "PUBLISH manifest R{n}{" {n.zero_pad(36)}".repeat(3)}")
 }
 
 fn a_fresh_broker_holds_more(port: net.Port) {
   var gate = connect(port)
-  send_all(edit gate, 22_000, n => "PUBLISH {largest.fact(0, n)}{largest.ttl}")
+  send_all(edit gate, 22_000, n => largest.publish_line(0, n))
 }
 
 // Each round takes the broker to what README.md says it holds, with one kind of fact, and a few of
@@ -76,14 +74,11 @@ fn anything_comes_and_goes(port: net.Port, capacity: Capacity, seed: Int) {
   }
 
   count = share_of(capacity.any_size, share_left) - 1
-  send_all(edit gate, count, n => "PUBLISH {largest.fact(4, n)}{largest.ttl}")
+  send_all(edit gate, count, n => largest.publish_line(4, n))
   expect_ok(edit gate, "PUBLISH hold R2 x-ray")
 }
 
 type Kind = facts(Shape) | jobs(word_count: Size)
-type Shape { word_count: Size, word_size: Size, ttl: Text }
-
-const largest = Shape { word_count: 16, word_size: 64, ttl: " ttl=1h" }
 
 fn Kind.draw(edit rng: Rng) -> Kind {
   ttl = if rng.below(2) == 0 { " ttl=1h" } else { "" }
@@ -96,13 +91,9 @@ fn Kind.draw(edit rng: Rng) -> Kind {
 
 fn Kind.is_small(self) -> Bool { self is :facts(shape) and shape.fact(0, 0).size <= 62 }
 
-fn Shape.fact(self, round: Int, n: Int) -> Text {
-  List.filled(@word_count, (round * max_facts + n).zero_pad(@word_size)).join(" ")
-}
-
 // These two return how many facts stay.
 fn leave_some_facts(edit gate: Client, shape: Shape, round: Int, count: Size, step: Size) -> Size {
-  send_all(edit gate, count, n => "PUBLISH {shape.fact(round, n)}{shape.ttl}")
+  send_all(edit gate, count, n => shape.publish_line(round, n))
   leaving = List.filled_by(count, n => n).filter(n => n % step != 0)
   send_all(edit gate, leaving.size, at => "WITHDRAW {shape.fact(round, leaving[at])}")
   count - leaving.size
@@ -110,16 +101,11 @@ fn leave_some_facts(edit gate: Client, shape: Shape, round: Int, count: Size, st
 
 fn leave_some_jobs(port: net.Port, word_count: Size, round: Int, room: Size, step: Size) -> Size {
   var desk = connect(port)
-  expect_ok(edit desk, "SUBSCRIBE s load{round} {load_pattern(word_count)}")
+  expect_ok(edit desk, "SUBSCRIBE s load{round} {variables(word_count)}")
   jobs = List.filled_by(room / word_count, n => "J{round}-{n}")
   for batch in jobs.chunks(50) {
-    for job in batch {
-      words = load_fact(job, word_count)
-      fact = "load{round} {words}"
-      desk.send("PUBLISH {fact}\nTAKE {job} s {load_pairs(words)} ttl=1h\nWITHDRAW {fact}\n")
-    }
-
-    for _ in 0..3 * batch.size { check(desk.next_reply() == "OK", "there's room for a job") }
+    replies = start_jobs(edit desk, batch, "load{round} ", word_count, () => "ttl=1h")
+    check(replies.flatten().all(reply => reply == "OK"), "there's room for a job")
   }
 
   leaving = List.filled_by(jobs.size, n => n).filter(n => n % step != 0)
@@ -131,16 +117,6 @@ fn share_of(room: Size, share: F64) -> Size { (F64(room) * share).to_int_clamped
 
 // The desk is left with more announcements than the sockets can hold.
 fn stall(edit desk: Client, edit gate: Client) {
-  for n in 0..30 { expect_ok(edit desk, "SUBSCRIBE {n.zero_pad(64)} blink ?n") }
-  send_all(edit gate, 200_000, n => "{if n % 2 == 0 { "PUBLISH" } else { "WITHDRAW" }} blink 1")
-}
-
-// ## Helpers
-
-// Publishes facts, and withdraws each straight away unless its number is a multiple of `step`.
-fn pass_through(edit gate: Client, count: Size, step: Size, fact: fn(Int) -> Text) {
-  send_all(edit gate, 2 * count, at => {
-    n = at / 2
-    "{if at % 2 == 0 or n % step == 0 { "PUBLISH" } else { "WITHDRAW" }} {fact(n)}"
-  })
+  _ = subscribe_to_blinks(edit desk)
+  pass_through(edit gate, 100_000, _ => "blink 1")
 }

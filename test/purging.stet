@@ -4,11 +4,10 @@ import net
 import settings
 import tasks
 import ./harness {
-  Client, ask, check, connect, during_flood, fill, fill_with_dispatchers, request, send_all,
-  with_server,
+  Client, check, connect, during_flood, expect_ok, expect_ok_after_news, expect_refused, fill,
+  pass_through, send_all, with_server,
 }
-
-const max_facts = 100_000
+import ./yard { fill_with_dispatchers, max_facts }
 
 fn main() {
   port = settings.port("PORT") else panic("PORT isn't set")
@@ -30,7 +29,7 @@ fn nobody_finds_it_half_done(port: net.Port) {
   var gate = connect(port), watcher = connect(port)
   send_all(edit gate, count, n => "PUBLISH tractor T{n} ok")
   for subscription in ["t tractor ?t ok", "n noise ?x"] {
-    check(ask(edit watcher, "SUBSCRIBE {subscription}") == "OK", "it subscribes")
+    expect_ok_after_news(edit watcher, "SUBSCRIBE {subscription}")
   }
 
   in_order = List.filled_by(count, n => "T{n}").sorted()
@@ -56,29 +55,29 @@ fn nobody_finds_it_half_done(port: net.Port) {
       () => {
         var office = connect(port)
         _ = tasks.sleep(500ms)
-        check(request(edit office, "PURGE ok") == "OK", "it's purged")
+        expect_ok(edit office, "PURGE ok")
       },
     )
   })
 }
 
 fn count_first_matches(edit client: Client) -> Int {
-  var line = request(edit client, "SUBSCRIBE t tractor ?t ok"), count = 0
+  var line = client.first_line_after("SUBSCRIBE t tractor ?t ok"), count = 0
   while line != "OK" {
     if line.starts_with("MATCH ") { count += 1 } else { check(line.starts_with("UNMATCH "), line) }
     line = client.next_line()
   }
 
-  check(ask(edit client, "UNSUBSCRIBE t") == "OK", "it unsubscribes")
+  expect_ok_after_news(edit client, "UNSUBSCRIBE t")
   count
 }
 
 fn a_full_broker_is_emptied(port: net.Port, ttl: Str) {
   var gate = connect(port)
-  taken = fill(edit gate, max_facts + 1, n => "PUBLISH tractor T{n} ok{ttl}")
-  check(taken.size <= max_facts, "it's full")
+  accepted = fill(edit gate, max_facts + 1, n => "PUBLISH tractor T{n} ok{ttl}")
+  check(accepted.size <= max_facts, "it's full")
   for line in ["PURGE ok", "PUBLISH hold R2", "SUBSCRIBE t tractor ?t ok"] {
-    check(request(edit gate, line) == "OK", line)
+    expect_ok(edit gate, line)
   }
 }
 
@@ -92,8 +91,8 @@ fn subscriptions_have_the_spare_memory(port: net.Port) {
   // They've used up all of it, and any connection may then be reset. So some of them leave.
   crowd.truncate(crowd.size * 2 / 3)
   _ = tasks.sleep(200ms)
-  check(request(edit gate, "PURGE ok") == "OK", "it's purged")
-  check(request(edit gate, "PURGE ok").starts_with("ERR no-such-fact "), "none is left")
+  expect_ok(edit gate, "PURGE ok")
+  expect_refused(edit gate, "PURGE ok", "no-such-fact")
   check(not crowd.is_empty(), "the dispatchers held memory until now")
 }
 
@@ -105,8 +104,8 @@ fn the_largest_purge(port: net.Port) {
     "PUBLISH{start} {(n * 7_919 % max_facts).zero_pad(64)} {word} ttl=1h"
   })
 
-  check(request(edit gate, "PURGE {word}") == "OK", "it's purged")
-  check(request(edit gate, "SUBSCRIBE left _ *") == "OK", "none is left")
+  expect_ok(edit gate, "PURGE {word}")
+  expect_ok(edit gate, "SUBSCRIBE left _ *")  // None is left.
 }
 
 // Its purge makes more announcements than the sockets can hold, and it reads none of them until
@@ -115,10 +114,10 @@ fn a_desk_that_falls_behind_gets_no_reply(port: net.Port) {
   var gate = connect(port), desk = connect(port)
   padding = " {"x".repeat(64)}".repeat(10)
   send_all(edit gate, 50_000, n => "PUBLISH tractor T{n} ok{padding}")
-  check(ask(edit desk, "SUBSCRIBE t tractor ?t ok *") == "OK", "it subscribes")
-  check(request(edit desk, "PURGE ok").starts_with("UNMATCH t t=T0 "), "the purge has happened")
+  expect_ok_after_news(edit desk, "SUBSCRIBE t tractor ?t ok *")
+  check(desk.first_line_after("PURGE ok").starts_with("UNMATCH t t=T0 "), "the purge has happened")
 
-  send_all(edit gate, 200_000, n => "{if n % 2 == 0 { "PUBLISH" } else { "WITHDRAW" }} noise")
+  pass_through(edit gate, 100_000, _ => "noise")
   check(desk.next_reply() == "BYE behind", "it's told in place of its reply")
-  check(request(edit gate, "SUBSCRIBE t tractor *") == "OK", "the purge stands")
+  expect_ok(edit gate, "SUBSCRIBE t tractor *")  // The purge stands.
 }

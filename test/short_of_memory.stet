@@ -4,11 +4,9 @@ import net
 import settings
 import tasks
 import ./harness {
-  Client, check, connect, fill, fill_with_dispatchers, fill_with_jobs, is_cut_off, large_fact,
-  request, send_all, small_fact, with_server,
+  Client, check, connect, expect_ok, fill, is_cut_off, pass_through, send_all, with_server,
 }
-
-const max_facts = 100_000
+import ./yard { fill_with_dispatchers, fill_with_jobs, large_fact, max_facts, small_fact }
 
 fn main() {
   port = settings.port("PORT") else panic("PORT isn't set")
@@ -50,22 +48,22 @@ fn a_shift_ends(port: net.Port) {
   _ = fill(edit gate, max_facts, n => "PUBLISH paperwork T{n} {ttl_until(end)}")
 
   check(dispatch.next_line() == paperwork_expired, "the dispatcher hears of the expiry")
-  check(request(edit gate, "SUBSCRIBE left paperwork R2") == "OK", "requests still work")
+  expect_ok(edit gate, "SUBSCRIBE left paperwork R2")
 }
 
 fn a_hold_is_renewed(port: net.Port) {
   var gate = connect(port), customs = connect(port)
-  check(request(edit customs, "PUBLISH hold R2 x-ray ttl=1h") == "OK", "there's a hold")
+  expect_ok(edit customs, "PUBLISH hold R2 x-ray ttl=1h")
   _ = fill(edit gate, max_facts, n => "PUBLISH {large_fact(n)}")
-  check(request(edit customs, "PUBLISH hold R2 x-ray ttl=1h") == "OK", "it's renewed")
+  expect_ok(edit customs, "PUBLISH hold R2 x-ray ttl=1h")
 }
 
 // However full the broker is, each of its facts can be published again, with any lifetime.
 fn every_fact_can_be_renewed(port: net.Port, fact: fn(Int) -> Text) {
   var gate = connect(port)
-  taken = fill(edit gate, max_facts, n => "PUBLISH {fact(n)} ttl=1h")
+  accepted = fill(edit gate, max_facts, n => "PUBLISH {fact(n)} ttl=1h")
   for ttl in [" ttl=1h", " ttl=1m", " ttl=2h", " ttl=3h", "", " ttl=1h"] {
-    send_all(edit gate, taken.size, at => "PUBLISH {fact(taken[at])}{ttl}")
+    send_all(edit gate, accepted.size, at => "PUBLISH {fact(accepted[at])}{ttl}")
   }
 }
 
@@ -82,16 +80,13 @@ fn every_job_can_be_renewed_and_ended(port: net.Port, word_count: Size) {
   }
 
   _ = tasks.sleep(end - Clock.monotonic() + 1s)
-  check(request(edit gate, "SUBSCRIBE left taken *") == "OK", "no job is left")
+  expect_ok(edit gate, "SUBSCRIBE left taken *")  // No job is left.
 }
 
 // None of the facts stays, or one in three does, which is about half of what the broker can hold.
 fn loads_come_and_go(port: net.Port, some_stay: Bool) {
   var gate = connect(port)
-  send_all(edit gate, 300_000, n => {
-    is_published = n % 2 == 0 or (some_stay and n % 6 == 1)
-    "{if is_published { "PUBLISH" } else { "WITHDRAW" }} {small_fact(n / 2)}"
-  })
+  pass_through(edit gate, 150_000, keep_every: if some_stay { 3 } else { none }, small_fact)
 }
 
 type Ending = withdrawn | withdrawn_early | expired
@@ -100,13 +95,13 @@ type Ending = withdrawn | withdrawn_early | expired
 fn room_comes_back(port: net.Port, fact: fn(Int) -> Text, ending: Ending) {
   var gate = connect(port)
   end = Clock.monotonic() + 10s  // The broker has to be full before any room is freed.
-  taken = fill(edit gate, max_facts, n => match ending {
+  accepted = fill(edit gate, max_facts, n => match ending {
     :withdrawn_early => "PUBLISH {fact(n)} ttl=1h"
     :expired if n % 2 == 0 => "PUBLISH {fact(n)} {ttl_until(end)}"
     else => "PUBLISH {fact(n)}"
   })
 
-  leaving = taken.filter(n => n % 2 == 0)
+  leaving = accepted.filter(n => n % 2 == 0)
   if ending is :expired {
     _ = tasks.sleep(end - Clock.monotonic() + 100ms)
   } else {
@@ -143,9 +138,8 @@ const paperwork_expired = "UNMATCH cleared because expired paperwork R2"
 
 // Subscribes to a fact that expires just after this time.
 fn watch_paperwork(edit dispatch: Client, end: MonotonicTime) {
-  check(request(edit dispatch, "PUBLISH paperwork R2 {ttl_until(end + 50ms)}") == "OK", "it fits")
-  check(request(edit dispatch, "SUBSCRIBE cleared paperwork R2") == "MATCH cleared", "it matches")
-  check(dispatch.next_line() == "OK", "it's subscribed")
+  expect_ok(edit dispatch, "PUBLISH paperwork R2 {ttl_until(end + 50ms)}")
+  expect_ok(edit dispatch, "SUBSCRIBE cleared paperwork R2", ["MATCH cleared"])
 }
 
 fn ttl_until(end: MonotonicTime) -> Text { "ttl={max(end - Clock.monotonic(), 1ms)}" }

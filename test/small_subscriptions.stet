@@ -5,9 +5,10 @@ import random { Rng }
 import settings
 import tasks
 import ./harness {
-  Client, ask, check, connect, expect_line, expect_ok, held, large_fact, publish_loads, send_all,
+  Client, check, connect, expect_line, expect_ok, expect_ok_after_news, pass_through, send_all,
   with_server,
 }
+import ./yard { large_fact, publish_loads, subscribe_to_blinks, subscribe_to_holds }
 
 fn main() {
   port = settings.port("PORT") else panic("PORT isn't set")
@@ -44,11 +45,10 @@ fn desks_subscribe_at_once(port: net.Port) {
 // The first desk has more announcements waiting than the sockets can hold.
 fn another_desk_is_behind(port: net.Port) {
   var gate = connect(port), slow = connect(port)
-  names = List.filled_by(30, n => n.zero_pad(64))
-  for name in names { expect_ok(edit slow, "SUBSCRIBE {name} blink ?n") }
+  names = subscribe_to_blinks(edit slow)
   publish_loads(edit gate, 5_000)
   expect_ok(edit slow, "PING")
-  send_all(edit gate, 5_000, n => "{if n % 2 == 0 { "PUBLISH" } else { "WITHDRAW" }} blink 1")
+  pass_through(edit gate, 2_500, _ => "blink 1")
 
   var desks = List.filled_by(6, _ => watch_holds(port))
   expect_ok(edit gate, "WITHDRAW tractor T1 ok")
@@ -77,8 +77,7 @@ fn a_crowd_follows_a_purge(port: net.Port) {
 // number for the largest. Desks then subscribe in any way that few of the facts fit.
 fn any_small_subscriptions(port: net.Port, seed: Int, room: Size) {
   var rng = random.new(seed), gate = connect(port), slow = connect(port)
-  names = List.filled_by(30, n => n.zero_pad(64))
-  for name in names { expect_ok(edit slow, "SUBSCRIBE {name} blink ?n") }
+  names = subscribe_to_blinks(edit slow)
 
   percent = 30 + rng.below(61)
   share = room * percent / 100
@@ -89,21 +88,17 @@ fn any_small_subscriptions(port: net.Port, seed: Int, room: Size) {
 
   // On a fuller broker memory may be short, and a desk may then only fall 1,000 changes behind.
   blinks = if percent <= 50 { 2_000 } else { 400 }
-  send_all(edit gate, 2 * blinks, n => {
-    "{if n % 2 == 0 { "PUBLISH" } else { "WITHDRAW" }} blink {"x".repeat(64)}"
-  })
+  pass_through(edit gate, blinks, _ => "blink {"x".repeat(64)}")
 
   queries = List.filled_by(1 + rng.below(20), _ => narrow_query(edit rng))
   var desks = tasks.map(queries, max_tasks: 1 + rng.below(20), query => {
     var desk = connect(port)
-    check(ask(edit desk, "SUBSCRIBE s {query}") == "OK", query)
+    expect_ok_after_news(edit desk, "SUBSCRIBE s {query}")
     desk
   })
 
   expect_ok(edit gate, "PUBLISH hold R2")
-  for edit desk in desks {
-    check(ask(edit desk, "PING") == "OK", "it's still connected")
-  }
+  for edit desk in desks { expect_ok_after_news(edit desk, "PING") }
 
   slow.send("PING\n")
   for _ in 0..2 * blinks * names.size { check(slow.next_line().contains("MATCH "), "it hears all") }
@@ -132,7 +127,7 @@ fn narrow_query(edit rng: Rng) -> Text {
 
 fn watch_holds(port: net.Port) -> Client {
   var desk = connect(port)
-  expect_ok(edit desk, held)
+  expect_ok(edit desk, subscribe_to_holds)
   desk
 }
 

@@ -3,14 +3,12 @@
 import net
 import settings
 import tasks
-import ./harness { Client, ask, check, connect, during_flood, request, send_all, with_server }
+import ./harness {
+  Client, check, connect, during_flood, expect_line, expect_ok, expect_ok_after_news,
+  expect_refused, send_all, with_server,
+}
+import ./yard { free_load_patterns, load_facts, load_patterns, max_facts, publish_all }
 
-const max_facts = 100_000
-
-const fits = "driver ?driver ?tractor, tractor ?tractor ok, hitched ?tractor ?trailer, "
-  + "paperwork ?trailer cleared, not hold ?trailer *"
-
-const free = "{fits}, not taken ?driver _, not taken ?tractor _, not taken ?trailer _"
 const load = "driver=ana tractor=T7 trailer=R2"
 
 fn main() {
@@ -23,19 +21,16 @@ fn main() {
 
 fn exactly_the_most_facts(port: net.Port) {
   var gate = connect(port), desk = connect(port)
-  publish_load(edit gate, "ana", "T7", "R2")
+  publish_all(edit gate, load_facts("ana", "T7", "R2"))
   send_all(edit gate, max_facts - 6, n => "PUBLISH other {n}")
-  check(ask(edit desk, "SUBSCRIBE ready {free}") == "OK", "it subscribes")
+  expect_ok_after_news(edit desk, "SUBSCRIBE ready {free_load_patterns}")
 
-  reply = request(edit desk, "TAKE J1 ready {load}")
-  check(reply.starts_with("ERR too-many-facts "), reply)
-  check(request(edit gate, "WITHDRAW other 0") == "OK", "there's now room for three")
-  check(ask(edit desk, "TAKE J1 ready {load}") == "OK", "it's taken")
-  check(request(edit gate, "PUBLISH hold R5").starts_with("ERR too-many-facts "), "it's full")
-  check(request(edit gate, "PUBLISH taken b K").starts_with("ERR reserved-fact "), "it's reserved")
-  for line in ["RENEW J1 ttl=1h", "RELEASE J1", "PUBLISH hold R5"] {
-    check(request(edit gate, line) == "OK", line)
-  }
+  expect_refused(edit desk, "TAKE J1 ready {load}", "too-many-facts")
+  expect_ok(edit gate, "WITHDRAW other 0")  // There's now room for three.
+  expect_ok_after_news(edit desk, "TAKE J1 ready {load}")
+  expect_refused(edit gate, "PUBLISH hold R5", "too-many-facts")
+  expect_refused(edit gate, "PUBLISH taken b K", "reserved-fact")
+  for line in ["RENEW J1 ttl=1h", "RELEASE J1", "PUBLISH hold R5"] { expect_ok(edit gate, line) }
 }
 
 type Desk { client: Client, won: List<Text> = [] }
@@ -43,7 +38,7 @@ type Desk { client: Client, won: List<Text> = [] }
 fn eight_desks_race_for_each_load(port: net.Port) {
   var desks = List.filled_by(8, _ => Desk { client: connect(port) })
   for edit desk in desks {
-    check(request(edit desk.client, "SUBSCRIBE ready {free}") == "OK", "it subscribes")
+    expect_ok(edit desk.client, "SUBSCRIBE ready {free_load_patterns}")
   }
 
   during_flood(port, "PUBLISH noise\nWITHDRAW noise\n", () => {
@@ -51,7 +46,7 @@ fn eight_desks_race_for_each_load(port: net.Port) {
       () => tasks.each(edit desks, (number, desk) => desk.take_each_match(number, 200)),
       () => {
         var gate = connect(port)
-        for n in 0..200 { publish_load(edit gate, "D{n}", "T{n}", "R{n}") }
+        for n in 0..200 { publish_all(edit gate, load_facts("D{n}", "T{n}", "R{n}")) }
       },
     )
   })
@@ -64,7 +59,7 @@ fn eight_desks_race_for_each_load(port: net.Port) {
     check(watcher.next_line().starts_with("MATCH t "), "there are 600 facts")
   }
 
-  check(watcher.next_line() == "OK", "and no more")
+  expect_line(edit watcher, "OK")
 }
 
 fn Desk.take_each_match(edit self, number: Int, count: Size) {
@@ -84,9 +79,9 @@ fn Desk.take_each_match(edit self, number: Int, count: Size) {
 
 fn a_hold_comes_and_goes(port: net.Port) {
   var gate = connect(port), watcher = connect(port)
-  publish_load(edit gate, "ana", "T7", "R2")
+  publish_all(edit gate, load_facts("ana", "T7", "R2"))
   for subscription in ["h hold R2", "t taken ?w _"] {
-    check(request(edit watcher, "SUBSCRIBE {subscription}") == "OK", "it subscribes")
+    expect_ok(edit watcher, "SUBSCRIBE {subscription}")
   }
 
   during_flood(port, "PUBLISH hold R2\nWITHDRAW hold R2\n", () => {
@@ -94,11 +89,12 @@ fn a_hold_comes_and_goes(port: net.Port) {
       () => watch_jobs(edit watcher, 1_000),
       () => {
         var desk = connect(port), taken = 0
-        check(ask(edit desk, "SUBSCRIBE ready {fits}") == "OK", "it subscribes")
+        expect_ok_after_news(edit desk, "SUBSCRIBE ready {load_patterns}")
         while taken < 1_000 {
-          reply = ask(edit desk, "TAKE J1 ready {load}")
+          reply = desk.reply_to("TAKE J1 ready {load}")
           if reply.starts_with("ERR no-match ") { continue }
-          check(reply == "OK" and ask(edit desk, "RELEASE J1") == "OK", reply)
+          check(reply == "OK", reply)
+          expect_ok_after_news(edit desk, "RELEASE J1")
           taken += 1
         }
       },
@@ -113,9 +109,9 @@ fn watch_jobs(edit watcher: Client, count: Size) {
     line = watcher.next_line()
     if line == "MATCH t w=R2" {
       check(not is_held, "there's no hold")
-      for word in ["T7", "ana"] { check(watcher.next_line() == "MATCH t w={word}", word) }
+      for word in ["T7", "ana"] { expect_line(edit watcher, "MATCH t w={word}") }
     } else if line == release_line("R2") {
-      for word in ["T7", "ana"] { check(watcher.next_line() == release_line(word), word) }
+      for word in ["T7", "ana"] { expect_line(edit watcher, release_line(word)) }
       released += 1
     } else {
       check(line == if is_held { "UNMATCH h because withdrawn hold R2" } else { "MATCH h" }, line)
@@ -129,29 +125,17 @@ fn release_line(word: Str) -> Text { "UNMATCH t w={word} because withdrawn taken
 // The load always fits, but no one match lasts. The broker is nearly full.
 fn a_trailer_keeps_moving(port: net.Port) {
   var gate = connect(port), desk = connect(port)
-  publish_load(edit gate, "ana", "T7", "R2")
+  publish_all(edit gate, load_facts("ana", "T7", "R2"))
   send_all(edit gate, max_facts - 10, n => "PUBLISH at R{n} a")
-  check(ask(edit desk, "SUBSCRIBE ready {free}, at ?trailer ?yard") == "OK", "it subscribes")
+  expect_ok_after_news(edit desk, "SUBSCRIBE ready {free_load_patterns}, at ?trailer ?yard")
   during_flood(
     port,
     "PUBLISH at R2 b\nWITHDRAW at R2 a\nPUBLISH at R2 a\nWITHDRAW at R2 b\n",
     () => {
       for _ in 0..300 {
-        reply = ask(edit desk, "TAKE J1 ready {load}")
-        check(reply == "OK" and ask(edit desk, "RELEASE J1") == "OK", reply)
+        expect_ok_after_news(edit desk, "TAKE J1 ready {load}")
+        expect_ok_after_news(edit desk, "RELEASE J1")
       }
     },
   )
-}
-
-// ## Helpers
-
-fn publish_load(edit gate: Client, driver: Str, tractor: Str, trailer: Str) {
-  facts: List<Text> = [
-    "driver {driver} {tractor}",
-    "tractor {tractor} ok",
-    "hitched {tractor} {trailer}",
-    "paperwork {trailer} cleared",
-  ]
-  send_all(edit gate, facts.size, at => "PUBLISH {facts[at]}")
 }

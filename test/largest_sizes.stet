@@ -3,9 +3,11 @@
 import net
 import settings
 import tasks
-import ./harness { ask, check, connect, request, send_all, with_server }
-
-const max_facts = 100_000
+import ./harness {
+  check, connect, expect_line, expect_ok, expect_ok_after_news, expect_refused, pass_through,
+  send_all, with_server,
+}
+import ./yard { as_pairs, largest, max_facts, variables }
 
 fn main() {
   port = settings.port("PORT") else panic("PORT isn't set")
@@ -24,7 +26,7 @@ fn a_full_yard(port: net.Port) {
   send_all(edit gate, loads, n => "PUBLISH tractor T{n} ok")
   send_all(edit gate, loads, n => "PUBLISH hitched T{n} R{n}")
   patterns = "driver ?d ?t, tractor ?t ok, hitched ?t ?r, paperwork ?r cleared, not hold ?r _"
-  check(request(edit dispatch, "SUBSCRIBE ready {patterns}") == "OK", "nothing is ready yet")
+  expect_ok(edit dispatch, "SUBSCRIBE ready {patterns}")
 
   send_all(edit gate, loads, n => "PUBLISH paperwork R{n} cleared ttl=1s")
   var formed = 0, broken = 0
@@ -45,49 +47,41 @@ fn a_full_yard(port: net.Port) {
 
   // These patterns have 625 million combinations.
   runaway = "driver ?d _, hitched _ ?r"
-  check(
-    request(edit dispatch, "SUBSCRIBE all {runaway}").starts_with("ERR too-many-matches "),
-    runaway,
-  )
-  check(request(edit dispatch, "SUBSCRIBE later go, {runaway}") == "OK", "it has no matches yet")
-  check(request(edit dispatch, "PUBLISH go") == "ENDED later too-many-matches", "it's ended")
+  expect_refused(edit dispatch, "SUBSCRIBE all {runaway}", "too-many-matches")
+  expect_ok(edit dispatch, "SUBSCRIBE later go, {runaway}")
+  expect_ok(edit dispatch, "PUBLISH go", ["ENDED later too-many-matches"])
 }
 
 fn the_largest_facts(port: net.Port) {
   var gate = connect(port), dispatch = connect(port)
-  send_all(edit gate, max_facts, n => "PUBLISH{" {n.zero_pad(64)}".repeat(16)} ttl=1h")
-  check(request(edit gate, "PUBLISH one more").starts_with("ERR too-many-facts "), "it's full")
-  check(
-    request(edit gate, "PUBLISH{" {"0".repeat(64)}".repeat(16)}") == "OK",
-    "renewing still works",
-  )
+  send_all(edit gate, max_facts, n => largest.publish_line(0, n))
+  expect_refused(edit gate, "PUBLISH one more", "too-many-facts")
+  expect_ok(edit gate, "PUBLISH {largest.fact(0, 0)}")  // A renewal still works.
 
-  dispatch.send("SUBSCRIBE all {List.filled_by(16, n => "?v{n}").join(" ")}\n")
+  dispatch.send("SUBSCRIBE all {variables(16)}\n")
   for n in 0..max_facts {
     check(dispatch.next_line().starts_with("MATCH all v0={n.zero_pad(64)} "), "match {n}")
   }
 
-  check(dispatch.next_line() == "OK", "that's all of them")
+  expect_line(edit dispatch, "OK")
 
-  pairs = List.filled_by(16, n => "v{n}={(max_facts - 1).zero_pad(64)}").join(" ")
+  pairs = as_pairs(largest.fact(0, max_facts - 1))
   longest_take = "TAKE {"J".repeat(64)} all {pairs} ttl=1h"
-  check(request(edit dispatch, longest_take).starts_with("ERR too-many-facts "), "it's still full")
-  check(request(edit gate, "WITHDRAW{" {"0".repeat(64)}".repeat(16)}") == "OK", "one goes")
-  check(ask(edit dispatch, longest_take) == "OK", "its one word fits")
+  expect_refused(edit dispatch, longest_take, "too-many-facts")
+  expect_ok(edit gate, "WITHDRAW {largest.fact(0, 0)}")
+  expect_ok_after_news(edit dispatch, longest_take)  // Its one word now fits.
 }
 
 // The burst is longer than the broker's history, and than what the sockets can hold.
 fn a_burst_with_a_stalled_dispatcher(port: net.Port) {
   changes = 600_000
   var stalled = connect(port), reading = connect(port), gate = connect(port)
-  check(request(edit stalled, "SUBSCRIBE seen blink ?n") == "OK", "one subscribes")
-  check(request(edit reading, "SUBSCRIBE seen blink ?n") == "OK", "the other subscribes")
+  expect_ok(edit stalled, "SUBSCRIBE seen blink ?n")
+  expect_ok(edit reading, "SUBSCRIBE seen blink ?n")
 
   for start in 0..changes by 10_000 {
-    send_all(edit gate, 10_000, n => blink_request(start + n))
-    for n in start..start + 10_000 {
-      check(reading.next_line() == blink_announcement(n), "change {n}")
-    }
+    pass_through(edit gate, 5_000, n => "blink {(start / 2 + n).zero_pad(64)}")
+    for n in start..start + 10_000 { expect_line(edit reading, blink_announcement(n)) }
   }
 
   for n in 0..changes {
@@ -102,10 +96,10 @@ fn a_burst_with_a_stalled_dispatcher(port: net.Port) {
 // Every fact comes and then expires, which makes 200,000 changes, before it reads any.
 fn a_stalled_dispatcher_within_its_limit(port: net.Port) {
   var stalled = connect(port), gate = connect(port)
-  check(request(edit stalled, "SUBSCRIBE seen blink ?n") == "OK", "it subscribes")
+  expect_ok(edit stalled, "SUBSCRIBE seen blink ?n")
   send_all(edit gate, max_facts, n => "PUBLISH blink {n.zero_pad(64)} ttl=1s")
   _ = tasks.sleep(1100ms)
-  check(request(edit gate, "SUBSCRIBE left blink ?n") == "OK", "no fact outlives its ttl")
+  expect_ok(edit gate, "SUBSCRIBE left blink ?n")  // No fact outlives its ttl.
 
   var formed = 0, broken = 0
   while broken < max_facts {
@@ -119,7 +113,7 @@ fn a_stalled_dispatcher_within_its_limit(port: net.Port) {
     }
   }
 
-  check(request(edit stalled, "PING") == "OK", "it's still connected")
+  expect_ok(edit stalled, "PING")
 }
 
 // 400 drivers and 250 tractors make 100,000 pairs. There's no `go`, so none is announced.
@@ -128,21 +122,14 @@ fn exactly_the_most_combinations(port: net.Port) {
   send_all(edit gate, 400, n => "PUBLISH driver D{n}")
   send_all(edit gate, 250, n => "PUBLISH tractor T{n}")
   subscribe = "SUBSCRIBE pairs driver ?d, tractor ?t, go"
-  check(request(edit dispatch, subscribe) == "OK", "it's at the limit")
-  check(request(edit dispatch, "WITHDRAW driver D0") == "OK", "it goes under the limit")
-  check(request(edit dispatch, "PUBLISH driver D0") == "OK", "it's at the limit again")
-  check(
-    request(edit dispatch, "PUBLISH driver D400") == "ENDED pairs too-many-matches",
-    "it's over",
-  )
-  check(dispatch.next_line() == "OK", "the fact is still published")
-  check(request(edit dispatch, subscribe).starts_with("ERR too-many-matches "), "it's refused")
-  reply = request(edit dispatch, "TAKE J1 pairs d=D1")
-  check(reply.starts_with("ERR no-such-subscription "), reply)
-}
+  expect_ok(edit dispatch, subscribe)
+  expect_ok(edit dispatch, "WITHDRAW driver D0")
+  expect_ok(edit dispatch, "PUBLISH driver D0")
 
-fn blink_request(n: Int) -> Text {
-  "{if n % 2 == 0 { "PUBLISH" } else { "WITHDRAW" }} blink {(n / 2).zero_pad(64)}"
+  // One more driver puts it over the limit, and is still published.
+  expect_ok(edit dispatch, "PUBLISH driver D400", ["ENDED pairs too-many-matches"])
+  expect_refused(edit dispatch, subscribe, "too-many-matches")
+  expect_refused(edit dispatch, "TAKE J1 pairs d=D1", "no-such-subscription")
 }
 
 fn blink_announcement(n: Int) -> Text {
