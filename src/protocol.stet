@@ -13,16 +13,22 @@ const max_words = 16
 const max_patterns = 16
 const max_load_size = 16
 
-pub type Request =
+pub type Request = for_board(BoardRequest) | for_desk(DeskRequest)
+
+// These need nothing but the board that all connections share.
+pub type BoardRequest =
   | publish(fact: Fact, lifetime: Duration?)
   | withdraw(Fact)
   | purge(word: Text)
-  | subscribe(name: Text, query: Query)
-  | unsubscribe(name: Text)
-  | take_load(job: Text, subscription: Text, load: Load, lifetime: Duration?)
   | release(job: Text)
   | renew(job: Text, lifetime: Duration)
   | ping
+
+// These need the connection's own subscriptions.
+pub type DeskRequest =
+  | subscribe(name: Text, query: Query)
+  | unsubscribe(name: Text)
+  | take_load(job: Text, subscription: Text, load: Load, lifetime: Duration?)
 
 // ## Requests
 
@@ -31,12 +37,15 @@ pub fn parse(line: [u8]) -> Request {
 
   text = line.utf8_lossy()
   words = text.words().list()
-  match words[..] {
-    ["PUBLISH", .., last] if last.strip_prefix("ttl=") is some(lifetime) =>
-      :publish(parse_fact(words[1..words.size - 1]), parse_lifetime(lifetime))
-    ["PUBLISH", ..] => :publish(parse_fact(words[1..]), none)
-    ["WITHDRAW", ..] => :withdraw(parse_fact(words[1..]))
-    ["PURGE", word] => :purge(parse_word(word))
+  if parse_for_desk(words) is some(request) { return :for_desk(request) }
+  :for_board(parse_for_board(words))
+}
+
+// Returns none for any other command.
+fn parse_for_desk(words: [Str]) -> DeskRequest? {
+  claim if succeeds and result is some(request) { request.is_written_as(words) }
+
+  match words {
     ["SUBSCRIBE", name, _, ..] => :subscribe(parse_word(name), parse_query(words[2..].join(" ")))
     ["UNSUBSCRIBE", name] => :unsubscribe(parse_word(name))
     ["TAKE", job, name, .., last] if last.strip_prefix("ttl=") is some(lifetime) => {
@@ -47,12 +56,25 @@ pub fn parse(line: [u8]) -> Request {
       load = parse_load(words[3..])
       :take_load(parse_word(job), parse_word(name), load, none)
     }
+    ["SUBSCRIBE" | "UNSUBSCRIBE" | "TAKE", ..] => fail Rejection.bad_arguments
+    else => none
+  }
+}
+
+fn parse_for_board(words: [Str]) -> BoardRequest {
+  claim if succeeds { result.is_written_as(words) }
+
+  match words {
+    ["PUBLISH", .., last] if last.strip_prefix("ttl=") is some(lifetime) =>
+      :publish(parse_fact(words[1..words.size - 1]), parse_lifetime(lifetime))
+    ["PUBLISH", ..] => :publish(parse_fact(words[1..]), none)
+    ["WITHDRAW", ..] => :withdraw(parse_fact(words[1..]))
+    ["PURGE", word] => :purge(parse_word(word))
     ["RELEASE", job] => :release(parse_word(job))
     ["RENEW", job, last] if last.strip_prefix("ttl=") is some(lifetime) =>
       :renew(parse_word(job), parse_lifetime(lifetime))
     ["PING"] => :ping
-    ["PURGE" | "SUBSCRIBE" | "UNSUBSCRIBE" | "TAKE" | "RELEASE" | "RENEW" | "PING", ..] =>
-      fail Rejection.bad_arguments
+    ["PURGE" | "RELEASE" | "RENEW" | "PING", ..] => fail Rejection.bad_arguments
     else => fail Rejection.unknown_command
   }
 }
@@ -148,6 +170,13 @@ fn is_word_byte(byte: u8) -> Bool {
 
 // Whether these are the words of a line that makes this request.
 spec fn Request.is_written_as(self, words: [Str]) -> Bool {
+  match self {
+    :for_board(request) => request.is_written_as(words)
+    :for_desk(request) => request.is_written_as(words)
+  }
+}
+
+spec fn BoardRequest.is_written_as(self, words: [Str]) -> Bool {
   words.size > 0 and match self {
     :publish(fact, none) => words[0] == "PUBLISH" and has_words(fact, words[1..])
     :publish(fact, some(lifetime)) => words[0] == "PUBLISH"
@@ -156,6 +185,15 @@ spec fn Request.is_written_as(self, words: [Str]) -> Bool {
       and is_ttl(words[words.size - 1], lifetime)
     :withdraw(fact) => words[0] == "WITHDRAW" and has_words(fact, words[1..])
     :purge(word) => words.size == 2 and words[0] == "PURGE" and words[1] == word
+    :release(job) => words.size == 2 and words[0] == "RELEASE" and words[1] == job
+    :renew(job, lifetime) =>
+      words.size == 3 and words[0] == "RENEW" and words[1] == job and is_ttl(words[2], lifetime)
+    :ping => words.size == 1 and words[0] == "PING"
+  }
+}
+
+spec fn DeskRequest.is_written_as(self, words: [Str]) -> Bool {
+  words.size > 0 and match self {
     :subscribe(name, query) => words[0] == "SUBSCRIBE"
       and words.size > 2
       and words[1] == name
@@ -170,10 +208,6 @@ spec fn Request.is_written_as(self, words: [Str]) -> Bool {
         some(ttl) =>
           has_pairs(load, words[3..words.size - 1]) and is_ttl(words[words.size - 1], ttl)
       }
-    :release(job) => words.size == 2 and words[0] == "RELEASE" and words[1] == job
-    :renew(job, lifetime) =>
-      words.size == 3 and words[0] == "RENEW" and words[1] == job and is_ttl(words[2], lifetime)
-    :ping => words.size == 1 and words[0] == "PING"
   }
 }
 

@@ -10,7 +10,7 @@ import ./history { Change, FellBehind }
 import ./joins { TooManyMatches }
 import ./loads { Load }
 import ./matcher { Matcher }
-import ./protocol { Request }
+import ./protocol { BoardRequest, DeskRequest }
 import ./queries { Query }
 import ./rejection { Rejection }
 import ./subscriptions { Subscriptions }
@@ -149,16 +149,17 @@ fn Client.run(edit self, edit connection: Connection, line: [u8]) {
   claim if succeeds or fails Rejection(_) { @has_kept_in_step(old self) }
   claim if succeeds { broker.expire_overdue_facts returned _ }
 
-  match broker.in_own_task(() => run_on_board(protocol.parse(line))) {
+  // Parsing may make a fact, so it belongs in the board's task too.
+  request = broker.in_own_task(() => begin_request(line)) else return
+  match request {
     :subscribe(name, query) => @subscribe(edit connection, name, query)
     :unsubscribe(name) => @unsubscribe(edit connection, name)
     :take_load(job, name, load, lifetime) => @take_load(edit connection, job, name, load, lifetime)
-    else => {}
   }
 }
 
-// Carries out a request that only needs the board, or returns one that needs the subscriptions.
-fn run_on_board(take request: Request) -> Request? {
+// Does all that can be done without the subscriptions. Returns the request if it needs them.
+fn begin_request(line: [u8]) -> DeskRequest? {
   // The timer may be late, and a request mustn't see or renew a fact whose time is up.
   claim before broker.publish(_, _) { broker.expire_overdue_facts returned _ }
   claim before broker.withdraw(_) { broker.expire_overdue_facts returned _ }
@@ -167,8 +168,19 @@ fn run_on_board(take request: Request) -> Request? {
   claim before broker.renew(_, _) { broker.expire_overdue_facts returned _ }
   claim if succeeds { broker.expire_overdue_facts returned _ }
 
+  parsed = protocol.parse(line)
   broker.expire_overdue_facts()
   broker.forget_heard_changes()
+  match take parsed {
+    :for_desk(request) => request
+    :for_board(request) => {
+      run_on_board(request)
+      none
+    }
+  }
+}
+
+fn run_on_board(request: BoardRequest) {
   match request {
     :publish(fact, lifetime) => broker.publish(fact, lifetime)
     :withdraw(fact) => broker.withdraw(fact)
@@ -176,10 +188,7 @@ fn run_on_board(take request: Request) -> Request? {
     :release(job) => broker.release(job)
     :renew(job, lifetime) => broker.renew(job, lifetime)
     :ping => {}
-    :subscribe(_, _) | :unsubscribe(_) | :take_load(_, _, _, _) => return request
   }
-
-  none
 }
 
 fn Client.subscribe(edit self, edit connection: Connection, name: Str, query: Query) {
