@@ -100,6 +100,13 @@ pub fn changes_between(from: Int, to: Int) -> List<Change> {
   shared_state.read(Shared, state => state.board.history.between(from, to))
 }
 
+// Whether each snapshot and each run of changes that it has given is from this one history.
+pub spec fn tells(changes: [Change]) -> Bool {
+  (every changes_between(from, to) returned given {
+    0 <= from <= to <= changes.size and given == changes[from..to]
+  }) and (every snapshot(query, choice) returned given { given.is_from(changes, query, choice) })
+}
+
 // Each request begins with this. It finishes any purge first, so that no expiry interrupts one.
 pub fn expire_overdue_facts() {
   // **Overdue.** However many facts are due, it only returns once it has seen that none is left.

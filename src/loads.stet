@@ -2,6 +2,7 @@
 // catch up while publishers keep sending, so nothing here waits for it.
 part proofs/loads
 
+import ./broker
 import ./facts { Fact }
 import ./history { Change }
 import ./jobs { Words }
@@ -44,9 +45,32 @@ pub fn check_variables(load: Load, query: Query) {
   if load.any((variable, _) => not query.names.has(variable)) { fail Rejection.no_such_variable }
 }
 
+// Whether a load fits the facts at a position in the history.
+pub data Verdict { fits: Bool, position: Int }
+
+// Judges by the current facts, though the matcher has only seen the changes up to `seen`.
+pub fn judge(load: Load, matcher: Matcher, seen: Int) -> Verdict {
+  claim every changes: List<Change> {
+    if succeeds and broker.tells(changes) and matcher.is_at(changes, seen) {
+      0 <= result.position <= changes.size
+        and result.fits == fits(load, matcher.query, history.replay(changes[..result.position]))
+    }
+  }
+
+  end = broker.end_of_history()
+  proof history.other_facts_stay(seen, end)
+  if fits_after(load, matcher, broker.changes_between(seen, end)) is some(answer) {
+    return Verdict { fits: answer, position: end }
+  }
+
+  snapshot = broker.snapshot(matcher.query, choice_of(load, matcher.query))
+  answer = fits_among(load, matcher.query, matcher.limit, snapshot.facts)
+  Verdict { fits: answer, position: snapshot.position }
+}
+
 // Whether the load fits after changes that the matcher hasn't seen yet. Returns none if one of them
 // could make a difference, which is rare.
-pub fn fits_after(load: Load, matcher: Matcher, news: [Change]) -> Bool? {
+fn fits_after(load: Load, matcher: Matcher, news: [Change]) -> Bool? {
   claim every earlier: SpecSet<Fact>, later: SpecSet<Fact> {
     if matcher.has_seen(earlier)
         and history.differ_by(earlier, later, news)
@@ -76,7 +100,7 @@ pub fn fits_after(load: Load, matcher: Matcher, news: [Change]) -> Bool? {
 
 // Whether the load fits, given the facts that concern it. This joins them afresh, and only fails if
 // they put the query over the limit.
-pub fn fits_among(load: Load, query: Query, limit: Size, current: [Fact]) -> Bool {
+fn fits_among(load: Load, query: Query, limit: Size, current: [Fact]) -> Bool {
   claim every all: SpecSet<Fact> {
     if query.has_enough(choice_of(load, query), current, all) {
       if succeeds { result == fits(load, query, all) } else { query.is_over(limit, all) }
@@ -114,7 +138,7 @@ pub fn fits_among(load: Load, query: Query, limit: Size, current: [Fact]) -> Boo
   find(matcher.matches, choice) is not none
 }
 
-pub fn choice_of(load: Load, query: Query) -> Choice {
+fn choice_of(load: Load, query: Query) -> Choice {
   claim result.size == query.names.size
   claim every values: Values {
     patterns.fills(values, result) == is_load_of(load, query.names, values)

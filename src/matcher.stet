@@ -3,6 +3,7 @@
 part proofs/matcher
 
 import ./facts { Fact }
+import ./history { Change }
 import ./joins { Join, TooManyMatches, Updates }
 import ./patterns { Values }
 import ./queries { Query }
@@ -57,6 +58,11 @@ spec fn reaches(steps: [Join], at: Int, values: Values) -> Bool {
 // It needn't have been told of the facts that fit none of its patterns.
 pub spec fn Matcher.has_seen(self, current: SpecSet<Fact>) -> Bool {
   not @has_given_up and @query.sees_alike(@facts, current)
+}
+
+// Whether it has seen the facts as they were at this position in a history.
+pub spec fn Matcher.is_at(self, changes: [Change], position: Int) -> Bool {
+  0 <= position <= changes.size and @has_seen(history.replay(changes[..position]))
 }
 
 // It gives up if the query's first patterns, or all of them, ever have over `limit` combinations.

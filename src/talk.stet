@@ -8,7 +8,7 @@ import ./broker
 import ./facts { Fact }
 import ./history { Change, FellBehind }
 import ./joins { TooManyMatches }
-import ./loads { Load }
+import ./loads { Load, Verdict }
 import ./matcher { Matcher }
 import ./protocol { BoardRequest, DeskRequest }
 import ./queries { Query }
@@ -33,16 +33,6 @@ type Client {
   bookmark: Bookmark,  // While there are any, this is at that position or an earlier one.
 }
 
-// Whether each snapshot and each run of changes that the broker has given is from this one history.
-spec fn broker_tells(changes: [Change]) -> Bool {
-  (every broker.changes_between(from, to) returned given {
-    0 <= from <= to <= changes.size and given == changes[from..to]
-  })
-    and (every broker.snapshot(query, choice) returned snapshot {
-      snapshot.is_from(changes, query, choice)
-    })
-}
-
 // Whether the subscriptions have the matches for the facts as they were at the client's position.
 spec fn Client.is_in_step(self, changes: [Change]) -> Bool {
   @subscriptions.is_empty()
@@ -52,7 +42,7 @@ spec fn Client.is_in_step(self, changes: [Change]) -> Bool {
 
 spec fn Client.has_kept_in_step(self, before: Client) -> Bool {
   every changes: List<Change> {
-    if broker_tells(changes) and before.is_in_step(changes) { @is_in_step(changes) }
+    if broker.tells(changes) and before.is_in_step(changes) { @is_in_step(changes) }
   }
 }
 
@@ -79,7 +69,7 @@ fn Client.serve(edit self, edit connection: Connection) {
   // **In step.** No change is skipped or followed twice, whenever the subscriptions were made.
   claim before Client.next_line(client, _) {
     every changes: List<Change> {
-      if broker_tells(changes) { client.is_in_step(changes) }
+      if broker.tells(changes) { client.is_in_step(changes) }
     }
   }
 
@@ -206,7 +196,7 @@ fn Client.subscribe(edit self, edit connection: Connection, name: Str, query: Qu
   })
 
   prove every changes: List<Change> {
-    if broker_tells(changes) { snapshot.is_from(changes, query, []) }
+    if broker.tells(changes) { snapshot.is_from(changes, query, []) }
   }
 
   @catch_up(edit connection, snapshot.position)
@@ -221,7 +211,7 @@ fn Client.subscribe(edit self, edit connection: Connection, name: Str, query: Qu
   }
 
   prove every changes: List<Change> {
-    if broker_tells(changes) { is_at(matcher, changes, @position) }
+    if broker.tells(changes) { matcher.is_at(changes, @position) }
   }
 
   var batch = Batch { position: @position }
@@ -252,7 +242,7 @@ fn Client.take_load(
   claim before broker.start_job(started, words, _, position) {
     started == job
       and (every word: Text { words.has(word) == load.values().has(word) })
-      and any judge(judged, matcher, _) returned verdict {
+      and any loads.judge(judged, matcher, _) returned verdict {
         verdict == Verdict { fits: true, position }
           and identical(judged, load)
           and any Subscriptions.matcher(_, asked) returned named {
@@ -261,9 +251,9 @@ fn Client.take_load(
       }
   }
 
-  claim before judge(_, matcher, seen) {
+  claim before loads.judge(_, matcher, seen) {
     every changes: List<Change> {
-      if broker_tells(changes) and (old self).is_in_step(changes) { is_at(matcher, changes, seen) }
+      if broker.tells(changes) and (old self).is_in_step(changes) { matcher.is_at(changes, seen) }
     }
   }
 
@@ -278,41 +268,13 @@ fn Client.take_load(
     broker.expire_overdue_facts()
     words = loads.words_of(load)
     broker.check_free(job, words)
-    verdict = judge(load, matcher, @position) catch TooManyMatches(_) {
+    verdict = loads.judge(load, matcher, @position) catch TooManyMatches(_) {
       fail Rejection.no_such_subscription  // Its ENDED comes before this reply.
     }
 
     if not verdict.fits { fail Rejection.no_match }
     broker.start_job(job, words, lifetime, verdict.position)
   })
-}
-
-// Whether a load fits the facts at a position in the history.
-data Verdict { fits: Bool, position: Int }
-
-spec fn is_at(matcher: Matcher, changes: [Change], position: Int) -> Bool {
-  0 <= position <= changes.size and matcher.has_seen(history.replay(changes[..position]))
-}
-
-// Judges by the current facts, though the matcher has only seen the changes up to `seen`.
-fn judge(load: Load, matcher: Matcher, seen: Int) -> Verdict {
-  claim every changes: List<Change> {
-    if succeeds and broker_tells(changes) and is_at(matcher, changes, seen) {
-      0 <= result.position <= changes.size
-        and result.fits
-          == loads.fits(load, matcher.query, history.replay(changes[..result.position]))
-    }
-  }
-
-  end = broker.end_of_history()
-  proof history.other_facts_stay(seen, end)
-  if loads.fits_after(load, matcher, broker.changes_between(seen, end)) is some(fits) {
-    return Verdict { fits, position: end }
-  }
-
-  snapshot = broker.snapshot(matcher.query, loads.choice_of(load, matcher.query))
-  fits = loads.fits_among(load, matcher.query, matcher.limit, snapshot.facts)
-  Verdict { fits, position: snapshot.position }
 }
 
 fn Client.catch_up(edit self, edit connection: Connection, target: Int) {
