@@ -54,7 +54,7 @@ pub fn purge(word: Text) {
 }
 
 // This never waits, so others only find a purge to finish if its own connection was stopped.
-pub fn finish_purge() {
+fn finish_purge() {
   claim last JobBoard.is_purging(_) returned false
 
   while is_purging() {
@@ -95,6 +95,19 @@ pub fn end_of_history() -> Int { shared_state.read(Shared, state => state.board.
 
 // Whether an expiry or a purge is due to make a change.
 pub fn is_change_due() -> Bool { next_timer() <= Clock.monotonic() or is_purging() }
+
+// A dispatcher that's woken calls this, since the timer may have failed or a purge been stopped.
+pub fn make_late_changes() {
+  if is_change_due() { in_own_task(expire_overdue_facts) }
+}
+
+// Like `end_of_history`, but never partway through a purge.
+pub fn end_after_any_purge() -> Int {
+  in_own_task(() => {
+    finish_purge()
+    end_of_history()
+  })
+}
 
 pub fn changes_between(from: Int, to: Int) -> List<Change> {
   shared_state.read(Shared, state => state.board.history.between(from, to))

@@ -256,7 +256,8 @@ spec fn is_term_written_as(term: Term, word: [u8]) -> Bool {
 
 // ## Replies and announcements
 
-pub fn rejection_line(reason: Rejection) -> Text {
+pub fn reply_line(rejection: Rejection?) -> Text {
+  reason = rejection else return "OK\n"
   if reason is :already_taken(word, job) { return "ERR {reason.code} {word} {job}\n" }
   "ERR {reason.code} {reason.explanation}\n"
 }

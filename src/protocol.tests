@@ -91,7 +91,7 @@ expect parse_query("tractor t=7") fails :bad_word
 expect parse_query("a{", a".repeat(15)}").conditions.size == 16
 expect parse_query("a{", a".repeat(16)}") fails :too_many_patterns
 
-expect rejection_line(:already_taken("R2", "J1")) == "ERR already-taken R2 J1\n"
+expect reply_line(Rejection.already_taken("R2", "J1")) == "ERR already-taken R2 J1\n"
 
 test "a match's variables are written in alphabetical order, and so are the matches" {
   matches = Set<Values>.of([["T1", "bo"], ["T2", "ana"]])

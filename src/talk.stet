@@ -17,7 +17,7 @@ import ./subscriptions { Subscriptions }
 
 const idle_timeout = 10m
 const changes_per_read = 256
-const batch_size = 64 << 10
+const outbox_size = 64 << 10
 const never_woken = tasks.Notify.new()
 
 pub const options: listener.Options = listener.Options {
@@ -63,6 +63,18 @@ pub fn handle_connection(edit connection: Connection) {
   }
 }
 
+pub fn send_goodbye(socket: net.Conn, reason: EndReason) {
+  why = match reason {
+    :full => "full"
+    :idle => "idle"
+    :draining => "shutdown"
+    :too_long => "line-too-long"
+    :stopped(_) | :closed | :aborted => return
+  }
+
+  _ = Net.write(socket, "BYE {why}\n")
+}
+
 fn Client.serve(edit self, edit connection: Connection) {
   proved require @subscriptions.is_empty()
 
@@ -76,37 +88,31 @@ fn Client.serve(edit self, edit connection: Connection) {
   loop {
     invariant @has_kept_in_step(old self)  // Each request and each catch-up keeps this.
 
-    @catch_up(edit connection, broker.end_of_history())
-    if @subscriptions.is_empty() { @bookmark.take_out() } else { @bookmark.place_at(@position) }
-    line = @next_line(edit connection) else {
-      // The timer may have failed, or a purge may have been stopped.
-      if broker.is_change_due() { broker.in_own_task(broker.expire_overdue_facts) }
-      continue
-    }
-
+    line = @announce_until_request(edit connection)
     rejection = @attempt(edit connection, line)
-
-    // A reply tells the client that it has heard about everything up to its request. It mustn't
-    // come among the announcements for a purge that was stopped while the request waited.
-    if not @subscriptions.is_empty() {
-      end = broker.in_own_task(() => {
-        broker.finish_purge()
-        broker.end_of_history()
-      })
-
-      @catch_up(edit connection, end)
-    }
-
-    reply = if rejection is some(reason) { protocol.rejection_line(reason) } else { "OK\n" }
-    if @subscriptions.is_empty() {
-      connection.send(reply)
-    } else {
-      send_to_dispatcher(edit connection, reply, @position)
-    }
+    @catch_up_for_reply(edit connection)
+    @send(edit connection, protocol.reply_line(rejection))
 
     // The client may be speaking another protocol, so its later lines mustn't run as commands.
     if rejection == :unknown_command { return }
   }
+}
+
+// Keeps the client up to date until it sends a line, and returns that.
+fn Client.announce_until_request(edit self, edit connection: Connection) -> List<u8> {
+  loop {
+    invariant @has_kept_in_step(old self)
+
+    @catch_up(edit connection, broker.end_of_history())
+    @move_bookmark()
+    if @next_line(edit connection) is some(line) { return line }
+    broker.make_late_changes()
+  }
+}
+
+// A client with no subscriptions needs none of the history.
+fn Client.move_bookmark(self) {
+  if @subscriptions.is_empty() { @bookmark.take_out() } else { @bookmark.place_at(@position) }
 }
 
 // Returns none if there's news to follow first. In a burst, `read_line_or` gives other tasks a
@@ -127,6 +133,23 @@ fn Client.next_line(self, edit connection: Connection) -> List<u8>? {
     () => broker.end_of_history() > position or broker.is_change_due(),
   )
 }
+
+// A reply tells the client that it has heard about everything up to its request. It mustn't come
+// among the announcements for a purge that was stopped while the request waited.
+fn Client.catch_up_for_reply(edit self, edit connection: Connection) {
+  if @subscriptions.is_empty() { return }
+  @catch_up(edit connection, broker.end_after_any_purge())
+}
+
+fn Client.send(self, edit connection: Connection, lines: Str) {
+  if @subscriptions.is_empty() {
+    connection.send(lines)
+  } else {
+    send_to_dispatcher(edit connection, lines, @position)
+  }
+}
+
+// ## Requests
 
 fn Client.attempt(edit self, edit connection: Connection, line: [u8]) -> Rejection? {
   claim if succeeds { @has_kept_in_step(old self) }
@@ -214,9 +237,9 @@ fn Client.subscribe(edit self, edit connection: Connection, name: Str, query: Qu
     if broker.tells(changes) { matcher.is_at(changes, @position) }
   }
 
-  var batch = Batch { position: @position }
-  @subscriptions.add(name, matcher, line => batch.add(edit connection, line))
-  batch.send(edit connection)
+  var outbox = Outbox { position: @position }
+  @subscriptions.add(name, matcher, line => outbox.add(edit connection, line))
+  outbox.send(edit connection)
 }
 
 fn Client.unsubscribe(edit self, edit connection: Connection, name: Str) {
@@ -277,6 +300,8 @@ fn Client.take_load(
   })
 }
 
+// ## Announcements
+
 fn Client.catch_up(edit self, edit connection: Connection, target: Int) {
   require @position <= target
 
@@ -284,7 +309,7 @@ fn Client.catch_up(edit self, edit connection: Connection, target: Int) {
   claim if succeeds { @has_kept_in_step(old self) }
 
   while @position < target and not @subscriptions.is_empty() {
-    var batch = Batch { position: @position }
+    var outbox = Outbox { position: @position }
     to = min(@position + changes_per_read, target)
     spec before = self
     news = broker.changes_between(@position, to)
@@ -295,11 +320,11 @@ fn Client.catch_up(edit self, edit connection: Connection, target: Int) {
         }
       }
 
-      @subscriptions.follow(change, line => batch.add(edit connection, line))
+      @subscriptions.follow(change, line => outbox.add(edit connection, line))
       let_others_run()
     }
 
-    batch.send(edit connection)
+    outbox.send(edit connection)
     @position = to
   }
 
@@ -307,17 +332,17 @@ fn Client.catch_up(edit self, edit connection: Connection, target: Int) {
 }
 
 // Gathers announcements, so that a long run of them takes few writes and little memory.
-type Batch { position: Int, lines: Text = "" }
+type Outbox { position: Int, lines: Text = "" }
 
-fn Batch.add(edit self, edit connection: Connection, line: Str) {
+fn Outbox.add(edit self, edit connection: Connection, line: Str) {
   @lines.add(line)
-  if @lines.size >= batch_size {
+  if @lines.size >= outbox_size {
     @send(edit connection)
     let_others_run()
   }
 }
 
-fn Batch.send(edit self, edit connection: Connection) {
+fn Outbox.send(edit self, edit connection: Connection) {
   if @lines.is_empty() { return }
   send_to_dispatcher(edit connection, @lines, @position)
   @lines.clear()
@@ -339,16 +364,4 @@ fn send_to_dispatcher(edit connection: Connection, lines: Str, position: Int) {
 
 fn let_others_run() {
   if not tasks.yield_now() { fail EndReason.aborted }
-}
-
-pub fn send_goodbye(socket: net.Conn, reason: EndReason) {
-  why = match reason {
-    :full => "full"
-    :idle => "idle"
-    :draining => "shutdown"
-    :too_long => "line-too-long"
-    :stopped(_) | :closed | :aborted => return
-  }
-
-  _ = Net.write(socket, "BYE {why}\n")
 }
