@@ -55,7 +55,7 @@ test "one call purges every fact, however many changes that takes and however sh
 
 test "changes are kept from the earliest bookmark on, and the last 1,000 always are" {
   for n in 0..3_000 { publish(fact("slot {n}"), none) }
-  bookmark = Bookmark()
+  var bookmark = Bookmark()
   bookmark.place_at(each(500, 749))
   forget_heard_changes()
   expect changes_between(500, 3_000).size == 2_500

@@ -29,9 +29,11 @@ pub const options: listener.Options = listener.Options {
 
 type Client {
   subscriptions: Subscriptions = Subscriptions(),
-  position: Int = 0,   // The subscriptions have seen the history up to here.
-  bookmark: Bookmark,  // While there are any, this is at that position or an earlier one.
+  position: Int = 0,  // The subscriptions have seen the history up to here.
+  bookmark: Bookmark,
 }
+  // **Bookmark.** While there are subscriptions, it's in, and never past a change that they need.
+  claim @subscriptions.is_empty() or (@bookmark.position is some(kept) and kept <= @position)
 
 // Whether the subscriptions have the matches for the facts as they were at the client's position.
 spec fn Client.is_in_step(self, changes: [Change]) -> Bool {
@@ -111,7 +113,7 @@ fn Client.announce_until_request(edit self, edit connection: Connection) -> List
 }
 
 // A client with no subscriptions needs none of the history.
-fn Client.move_bookmark(self) {
+fn Client.move_bookmark(edit self) {
   if @subscriptions.is_empty() { @bookmark.take_out() } else { @bookmark.place_at(@position) }
 }
 
@@ -210,7 +212,12 @@ fn Client.subscribe(edit self, edit connection: Connection, name: Str, query: Qu
   claim before broker.snapshot(_, _) { broker.expire_overdue_facts returned _ }
 
   @subscriptions.check_can_add(name)
-  if @subscriptions.is_empty() { @bookmark.place_at(broker.end_of_history()) }
+
+  // A first subscription needs the changes that come while it's being made.
+  if @subscriptions.is_empty() {
+    @position = broker.end_of_history()
+    @bookmark.place_at(@position)
+  }
 
   // The new subscription starts at the snapshot, so the others are brought to exactly that point.
   snapshot = broker.in_own_task(() => {
