@@ -3,8 +3,7 @@ import ./helpers { everything, fact }
 import ./protocol
 
 fn Board.story(self) -> List<Text> {
-  @history.between(0, @history.end)
-    .map(change => "{change.event.name} {change.fact.text().trim_end()}")
+  @history.between(0, @history.end).map(change => "{change.event.name} {change.fact.text()}")
 }
 
 test "the history only has what changed the facts" {

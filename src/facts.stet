@@ -8,8 +8,14 @@ part proofs/facts
 // A piece takes this much memory, and so does a node of SortedFacts.
 pub const block_size = 80
 
-// The rest of the block has the piece's other fields, and the count of its owners.
-const piece_size = block_size - 17
+// A block also has the count of its owners, the link to the next piece, and a byte for the size.
+const piece_overhead = 8 + 8 + 1
+const piece_size = block_size - piece_overhead
+
+// The protocol refuses a larger fact.
+pub const max_words = 16
+pub const max_word_size = 64
+const max_pieces = (max_words * (max_word_size + 1)).ceil_div(piece_size)
 
 // It's frozen so that everything that remembers a fact shares one copy.
 pub type Fact { first: Frozen<Piece> }
@@ -35,7 +41,8 @@ spec fn are_plain(words: [[u8]]) -> Bool {
   }
 }
 
-// A space sorts before any byte of a word, so these texts sort as their words do.
+// This is how a fact is stored. A space follows each word, even the last, and sorts before any byte
+// of a word. So these texts sort as their words do.
 spec fn spelled(words: [[u8]]) -> [u8] {
   first = words.first() else return []
   first + [' '] + spelled(words[1..])
@@ -90,7 +97,7 @@ fn pack(text: [u8]) -> Frozen<Piece> {
   Frozen.of(Piece { next, size: u8(size), bytes })
 }
 
-// Calls `use` with the fact's text, which only has to be copied if it's in several pieces.
+// Calls `use` with the stored text, which only has to be copied if it's in several pieces.
 inline fn Fact.read_text<R: Owned>(self, use: fn([u8]) -> R) -> R {
   proof reads_back(self)
   if @first.next is none { return use(@first.bytes[..@first.size]) }
@@ -104,7 +111,7 @@ fn Fact.joined_pieces(self) -> List<u8> {
 
   proof reads_back(self)
   var text = List<u8>(), piece: read Piece = @first
-  text.reserve(17 * piece_size)  // That's enough for the largest fact.
+  text.reserve(max_pieces * piece_size)
   loop {
     invariant text + text_of(piece) == spelled(@words())
     invariant holds(piece, text_of(piece))
@@ -116,13 +123,16 @@ fn Fact.joined_pieces(self) -> List<u8> {
   }
 }
 
-// A space follows each word, even the last.
+// The words, with spaces between them. This drops the stored text's last space, if it has any
+// words.
 pub fn Fact.text(self) -> Text {
   claim result.word_list() == @words()
   claim never panics
   claim terminates
 
-  @read_text(text => text.utf8_lossy())
+  proof reads_back(self)
+  proof last_space_is_spare(@words())
+  @read_text(text => text[..max(text.size - 1, 0)].utf8_lossy())
 }
 
 pub fn Fact.piece_count(self) -> Int {

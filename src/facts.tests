@@ -8,7 +8,7 @@ fn long_text() -> Text {
 test "a fact gives back its words, wherever its pieces end" {
   text = "{long_text()} R2"
   kept = fact(text)
-  expect kept.text() == "{text} " and kept.word(2) == "R2"
+  expect kept.text() == text and kept.word(2) == "R2"
   expect kept.has_after_first("R2") and not kept.has_after_first("R")
   expect kept.begins_with(kept.word(0)) and not kept.has_after_first(kept.word(0))
 }

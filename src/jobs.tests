@@ -4,7 +4,7 @@ import ./helpers { fact }
 
 fn JobBoard.story(self) -> List<Text> {
   changes = @board.history.between(0, @board.history.end)
-  changes.map(change => "{change.event.name} {change.fact.text().trim_end()}")
+  changes.map(change => "{change.event.name} {change.fact.text()}")
 }
 
 test "a job's facts come and go together, and its name and words are then free" {

@@ -1,6 +1,6 @@
 // Reads requests and writes replies. README.md describes the protocol.
 import time
-import ./facts { Fact }
+import ./facts { Fact, max_word_size, max_words }
 import ./history { Change }
 import ./loads { Load }
 import ./patterns { Term, Values }
@@ -8,8 +8,6 @@ import ./queries { Clause, Query }
 import ./rejection { Rejection }
 
 pub const max_line_size = 4_096
-const max_word_size = 64
-const max_words = 16
 const max_patterns = 16
 const max_load_size = 16
 
@@ -85,7 +83,7 @@ fn parse_lifetime(text: Str) -> Duration {
 }
 
 fn parse_fact(words: [Str]) -> Fact {
-  claim if succeeds { has_words(result, words) }
+  claim if succeeds { result.words() == words }
 
   check_shape(words)
   if not words.all(is_word) { fail Rejection.bad_word }
@@ -178,12 +176,12 @@ spec fn Request.is_written_as(self, words: [Str]) -> Bool {
 
 spec fn BoardRequest.is_written_as(self, words: [Str]) -> Bool {
   words.size > 0 and match self {
-    :publish(fact, none) => words[0] == "PUBLISH" and has_words(fact, words[1..])
+    :publish(fact, none) => words[0] == "PUBLISH" and fact.words() == words[1..]
     :publish(fact, some(lifetime)) => words[0] == "PUBLISH"
       and words.size > 1
-      and has_words(fact, words[1..words.size - 1])
+      and fact.words() == words[1..words.size - 1]
       and is_ttl(words[words.size - 1], lifetime)
-    :withdraw(fact) => words[0] == "WITHDRAW" and has_words(fact, words[1..])
+    :withdraw(fact) => words[0] == "WITHDRAW" and fact.words() == words[1..]
     :purge(word) => words.size == 2 and words[0] == "PURGE" and words[1] == word
     :release(job) => words.size == 2 and words[0] == "RELEASE" and words[1] == job
     :renew(job, lifetime) =>
@@ -210,8 +208,6 @@ spec fn DeskRequest.is_written_as(self, words: [Str]) -> Bool {
       }
   }
 }
-
-spec fn has_words(fact: Fact, words: [Str]) -> Bool { fact.words() == words }
 
 spec fn is_ttl(word: Str, lifetime: Duration) -> Bool {
   word.strip_prefix("ttl=") is some(text) and time.parse_duration(text) == lifetime
@@ -265,7 +261,7 @@ pub fn reply_line(rejection: Rejection?) -> Text {
 pub fn match_line(subscription: Str, bindings: Str) -> Text { "MATCH {subscription}{bindings}\n" }
 
 pub fn unmatch_line(subscription: Str, bindings: Str, cause: Change) -> Text {
-  "UNMATCH {subscription}{bindings} because {cause.event.name} {cause.fact.text().trim_end()}\n"
+  "UNMATCH {subscription}{bindings} because {cause.event.name} {cause.fact.text()}\n"
 }
 
 pub fn ended_line(subscription: Str) -> Text { "ENDED {subscription} too-many-matches\n" }

@@ -26,6 +26,23 @@ proof fn splits_back(words: [[u8]]) {
   if words.first() is some(first) { splits_back(words[1..]) }
 }
 
+proof fn last_space_is_spare(words: [[u8]]) {
+  require are_plain(words)
+
+  spec shown = spelled(words)[..max(spelled(words).size - 1, 0)]
+  claim shown.word_list() == words and ([' '] + shown).word_list() == words
+  claim is_utf8(shown)
+
+  decreases words.size
+
+  spelled_in_ascii(words)
+  if words.size > 1 {
+    last_space_is_spare(words[1..])
+    rest = spelled(words[1..])
+    prove shown == words[0] + [' '] + rest[..rest.size - 1]
+  }
+}
+
 proof fn word_order(a: [u8], x: [u8], b: [u8], y: [u8]) {
   require every byte in a + b { byte > ' ' }
   claim (a + [' '] + x).less(b + [' '] + y) == if a == b { x.less(y) } else { a.less(b) }
