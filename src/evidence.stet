@@ -8,7 +8,8 @@ pub type Evidence {
   // Facts that differ only where the pattern has `_` or `*` give the same reading.
   sources: Index<Reading, Fact> = Index(),
   readings: Index<JoinKey, Values> = Index(),
-  // Every current fact, whether or not it fits.
+  // The facts that it has been given and hasn't lost, whether or not they fit. A subscription
+  // starts with just those that fit one of its patterns, so this may not be every current fact.
   pub readonly facts: ProofOnly<SpecSet<Fact>> = proof_only(SpecSet<Fact>()),
 }
   claim every reading: Reading, fact: Fact {

@@ -14,9 +14,9 @@ import ./rejection { Rejection }
 // A word for some of a subscription's variables, by their names.
 pub type Load = Map<Text, Text>
 
-// The meaning of a load that fits: these facts satisfy the query, in a way that has the load's
+// The meaning of a load that has_match: these facts satisfy the query, in a way that has the load's
 // words.
-pub spec fn fits(load: Load, query: Query, current: SpecSet<Fact>) -> Bool {
+pub spec fn has_match(load: Load, query: Query, current: SpecSet<Fact>) -> Bool {
   any values: Values {
     query.is_satisfied(values, current) and is_load_of(load, query.names, values)
   }
@@ -46,36 +46,37 @@ pub fn check_variables(load: Load, query: Query) {
 }
 
 // Whether a load fits the facts at a position in the history.
-pub data Verdict { fits: Bool, position: Int }
+pub data Verdict { has_match: Bool, position: Int }
 
 // Judges by the current facts, though the matcher has only seen the changes up to `seen`.
 pub fn judge(load: Load, matcher: Matcher, seen: Int) -> Verdict {
   claim every changes: List<Change> {
     if succeeds and broker.tells(changes) and matcher.is_at(changes, seen) {
       0 <= result.position <= changes.size
-        and result.fits == fits(load, matcher.query, history.replay(changes[..result.position]))
+        and result.has_match
+          == has_match(load, matcher.query, history.replay(changes[..result.position]))
     }
   }
 
   end = broker.end_of_history()
   proof history.other_facts_stay(seen, end)
-  if fits_after(load, matcher, broker.changes_between(seen, end)) is some(answer) {
-    return Verdict { fits: answer, position: end }
+  if has_match_after(load, matcher, broker.changes_between(seen, end)) is some(answer) {
+    return Verdict { has_match: answer, position: end }
   }
 
   snapshot = broker.snapshot(matcher.query, choice_of(load, matcher.query))
-  answer = fits_among(load, matcher.query, matcher.limit, snapshot.facts)
-  Verdict { fits: answer, position: snapshot.position }
+  answer = has_match_among(load, matcher.query, matcher.limit, snapshot.facts)
+  Verdict { has_match: answer, position: snapshot.position }
 }
 
 // Whether the load fits after changes that the matcher hasn't seen yet. Returns none if one of them
 // could make a difference, which is rare.
-fn fits_after(load: Load, matcher: Matcher, news: [Change]) -> Bool? {
+fn has_match_after(load: Load, matcher: Matcher, news: [Change]) -> Bool? {
   claim every earlier: SpecSet<Fact>, later: SpecSet<Fact> {
     if matcher.has_seen(earlier)
         and history.differ_by(earlier, later, news)
         and result is some(answer) {
-      answer == fits(load, matcher.query, later)
+      answer == has_match(load, matcher.query, later)
     }
   }
 
@@ -88,7 +89,7 @@ fn fits_after(load: Load, matcher: Matcher, news: [Change]) -> Bool? {
   prove every earlier: SpecSet<Fact>, later: SpecSet<Fact>, values: Values {
     if matcher.has_seen(earlier)
         and history.differ_by(earlier, later, news)
-        and patterns.fills(values, watched) {
+        and patterns.completes_choice(values, watched) {
       matcher.query.is_satisfied(values, later) == matcher.query.is_satisfied(values, matcher.facts)
     }
   } by {
@@ -100,10 +101,10 @@ fn fits_after(load: Load, matcher: Matcher, news: [Change]) -> Bool? {
 
 // Whether the load fits, given the facts that concern it. This joins them afresh, and only fails if
 // they put the query over the limit.
-fn fits_among(load: Load, query: Query, limit: Size, current: [Fact]) -> Bool {
+fn has_match_among(load: Load, query: Query, limit: Size, current: [Fact]) -> Bool {
   claim every all: SpecSet<Fact> {
     if query.has_enough(choice_of(load, query), current, all) {
-      if succeeds { result == fits(load, query, all) } else { query.is_over(limit, all) }
+      if succeeds { result == has_match(load, query, all) } else { query.is_over(limit, all) }
     }
   }
 
@@ -128,7 +129,7 @@ fn fits_among(load: Load, query: Query, limit: Size, current: [Fact]) -> Bool {
   }
 
   prove every all: SpecSet<Fact>, values: Values {
-    if query.has_enough(choice, current, all) and patterns.fills(values, choice) {
+    if query.has_enough(choice, current, all) and patterns.completes_choice(values, choice) {
       query.is_satisfied(values, all) == query.is_satisfied(values, matcher.facts)
     }
   } by {
@@ -141,7 +142,7 @@ fn fits_among(load: Load, query: Query, limit: Size, current: [Fact]) -> Bool {
 fn choice_of(load: Load, query: Query) -> Choice {
   claim result.size == query.names.size
   claim every values: Values {
-    patterns.fills(values, result) == is_load_of(load, query.names, values)
+    patterns.completes_choice(values, result) == is_load_of(load, query.names, values)
   }
 
   query.names.map(name => load.get(name))
@@ -149,9 +150,12 @@ fn choice_of(load: Load, query: Query) -> Choice {
 
 // Returns a match that has the chosen words. It only has to search if some are left out.
 fn find(matches: Set<Values>, choice: Choice) -> Values? {
-  claim if result is some(values) { matches.has(values) and patterns.fills(values, choice) }
+  claim if result is some(values) {
+    matches.has(values) and patterns.completes_choice(values, choice)
+  }
+
   claim if result is none {
-    every values in matches { not patterns.fills(values, choice) }
+    every values in matches { not patterns.completes_choice(values, choice) }
   }
 
   if choice.all(word => word is not none) {
@@ -160,7 +164,7 @@ fn find(matches: Set<Values>, choice: Choice) -> Values? {
   }
 
   for values in matches {
-    if patterns.fills(values, choice) { return values }
+    if patterns.completes_choice(values, choice) { return values }
   }
 
   none

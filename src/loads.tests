@@ -23,29 +23,30 @@ expect check_variables(Map.of_pairs([("r", "R2"), ("t", "T7")]), query) fails :n
 
 test "the matcher's answer stands, unless there's news of the match that it found" {
   matcher = matcher_with(["paperwork R2 cleared", "at R2 north"])
-  expect fits_after(trailer, matcher, published(["hold R3", "at R2 south", "photo R2"])) == true
-  expect fits_after(trailer, matcher, published(["hold R3", "hold R2 x ray"])) is none
+  expect has_match_after(trailer, matcher, published(["hold R3", "at R2 south", "photo R2"]))
+    == true
+  expect has_match_after(trailer, matcher, published(["hold R3", "hold R2 x ray"])) is none
 }
 
 test "if it found no match, its answer stands unless there's news of the load" {
   matcher = matcher_with(["paperwork R2 cleared", "paperwork R3 cleared", "at R3 north"])
-  expect fits_after(trailer, matcher, published(["hold R3", "at R4 south"])) == false
-  expect fits_after(trailer, matcher, published(["at R2 south"])) is none
+  expect has_match_after(trailer, matcher, published(["hold R3", "at R4 south"])) == false
+  expect has_match_after(trailer, matcher, published(["at R2 south"])) is none
 }
 
-fn fits_now(load: Load, asked: Query, limit: Size, current: [Fact]) -> Bool {
+fn has_match_now(load: Load, asked: Query, limit: Size, current: [Fact]) -> Bool {
   var state = Board()
   for published in current { state.publish(published, no_deadline) }
-  fits_among(load, asked, limit, state.snapshot(asked, choice_of(load, asked)).facts)
+  has_match_among(load, asked, limit, state.snapshot(asked, choice_of(load, asked)).facts)
 }
 
 test "only the facts that concern the load are joined afresh" {
   current = ["paperwork R2 ok", "at R2 north", "paperwork R3 ok", "at R3 north", "at R3 south"].map(
     text => fact(text)
   )
-  expect fits_now(trailer, query, 1, current)
-  expect not fits_now(trailer, query, 1, current + [fact("hold R2")])
-  expect fits_now(trailer, query, 1, current + [fact("at R2 south")]) fails TooManyMatches {}
+  expect has_match_now(trailer, query, 1, current)
+  expect not has_match_now(trailer, query, 1, current + [fact("hold R2")])
+  expect has_match_now(trailer, query, 1, current + [fact("at R2 south")]) fails TooManyMatches {}
 }
 
 test "however far behind the matcher is, the answer is the one that a plain model gives" {
@@ -66,7 +67,7 @@ test "however far behind the matcher is, the answer is the one that a plain mode
 
     pairs = model.random_load(edit rng, texts)
     (load, answer) = (Map.of_pairs(pairs), expected.fits(texts, pairs))
-    expect fits_now(load, matcher.query, 100, current.keys()) == answer
-    expect fits_after(load, matcher, news) != not answer
+    expect has_match_now(load, matcher.query, 100, current.keys()) == answer
+    expect has_match_after(load, matcher, news) != not answer
   }
 }

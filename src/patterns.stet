@@ -39,13 +39,14 @@ pub type Values = List<Text>
 // Like Values, but a variable that has none, or is past the end, may be any word.
 pub type Choice = List<Text?>
 
-pub fn fills(values: Values, choice: Choice) -> Bool {
-  values.size == choice.size and every at, word in choice { word is none or word == values[at] }
+// Whether the values have each chosen word. They may be those of just the first patterns.
+pub spec fn has_chosen_words(values: Values, choice: Choice) -> Bool {
+  every at, word in choice { word is none or values.get(at) == word }
 }
 
-// Like `fills`, for values that may be those of just the first patterns.
-pub spec fn keeps_to(values: Values, choice: Choice) -> Bool {
-  every at, word in choice { word is none or values.get(at) == word }
+// Whether they also have a word for each variable that the choice leaves open, and no more.
+pub fn completes_choice(values: Values, choice: Choice) -> Bool {
+  values.size == choice.size and every at, word in choice { word is none or word == values[at] }
 }
 
 // A word for each place in a pattern where a known variable stands, and "" for the other places. A
@@ -161,19 +162,20 @@ pub fn Pattern.key(self, values: [Text]) -> JoinKey {
 // Returns false if the pattern can't describe this fact while its variables have the chosen words.
 pub fn Pattern.may_describe(self, choice: Choice, fact: Fact) -> Bool {
   claim every values: Values {
-    if keeps_to(values, choice) and @describes(values, fact) { result }
+    if has_chosen_words(values, choice) and @describes(values, fact) { result }
   }
 
   claim if result { @is_fitted_by(fact) }
+  claim never panics
+  claim terminates
 
-  if not @may_fit(fact) { return false }
-  text = fact.text()
-  words = text.words().list()
-  @fits(words) and every place, slot in @slots {
+  is_possible = @with_fitting_words(fact, words => every place, slot in @slots {
     not (slot is :variable(number)
       and choice.get(number) is some(some(word))
       and word != words[place])
-  }
+  })
+
+  is_possible else false
 }
 
 // Whether the fact has this pattern's words, and the same word wherever a new variable is repeated.
@@ -225,18 +227,25 @@ pub fn Pattern.read(self, fact: Fact) -> Reading? {
 
   claim if result is some(reading) { @known_count + reading.new_values.size == @variable_count() }
 
-  if not @may_fit(fact) { return none }
-  text = fact.text()
-  words = text.words().list()
-  if not @fits(words) { return none }
-  key: JoinKey = List.filled_by(@slots.size, place => {
-    if @slots[place] is :variable(number) and number < @known_count { words[place] } else { "" }
-  })
+  @with_fitting_words(fact, words => {
+    key: JoinKey = List.filled_by(@slots.size, place => {
+      if @slots[place] is :variable(number) and number < @known_count { words[place] } else { "" }
+    })
 
-  Reading { key, new_values: @new_places.map(place => words[place]) }
+    Reading { key, new_values: @new_places.map(place => words[place]) }
+  })
 }
 
-fn Pattern.fits(self, words: [Str]) -> Bool {
+// Passes the fact's words to `use`, or returns none if the fact doesn't fit this pattern.
+inline fn Pattern.with_fitting_words<R: Owned>(self, fact: Fact, use: fn([Str]) -> R) -> R? {
+  if @rules_out_first_word(fact) { return none }
+  text = fact.text()
+  words = text.words().list()
+  if @accepts_words(words) { some(use(words)) } else { none }
+}
+
+// This is the code for what `is_fitted_by` specifies.
+fn Pattern.accepts_words(self, words: [Str]) -> Bool {
   (if @is_open { words.size >= @slots.size } else { words.size == @slots.size })
     and every place, slot in @slots {
       match slot {
@@ -249,6 +258,6 @@ fn Pattern.fits(self, words: [Str]) -> Bool {
 }
 
 // Most facts can be ruled out by their first word, without reading the rest.
-fn Pattern.may_fit(self, fact: Fact) -> Bool {
-  if @slots.first() is some(:word(word)) { fact.may_begin_with(word) } else { true }
+fn Pattern.rules_out_first_word(self, fact: Fact) -> Bool {
+  @slots.first() is some(:word(word)) and not fact.may_begin_with(word)
 }

@@ -125,7 +125,9 @@ pub proof fn unfit_facts_are_ignored(query: Query, a: SpecSet<Fact>, b: SpecSet<
 // Whether these are some of the current facts, and include all that bear on the chosen words.
 pub spec fn Query.has_enough(self, choice: Choice, given: [Fact], current: SpecSet<Fact>) -> Bool {
   (every fact in given { current.has(fact) }) and every values: Values, fact: Fact {
-    if patterns.keeps_to(values, choice) and @depends_on(values, fact) and current.has(fact) {
+    if patterns.has_chosen_words(values, choice)
+        and @depends_on(values, fact)
+        and current.has(fact) {
       given.has(fact)
     }
   }
@@ -134,7 +136,7 @@ pub spec fn Query.has_enough(self, choice: Choice, given: [Fact], current: SpecS
 // If this is false, the fact has no bearing on any combination that has the chosen words.
 pub fn Query.concerns(self, choice: Choice, fact: Fact) -> Bool {
   claim every values: Values {
-    if patterns.keeps_to(values, choice) and @depends_on(values, fact) { result }
+    if patterns.has_chosen_words(values, choice) and @depends_on(values, fact) { result }
   }
 
   claim if result {

@@ -273,7 +273,7 @@ fn Client.take_load(
     started == job
       and (every word: Text { words.has(word) == load.values().has(word) })
       and any loads.judge(judged, matcher, _) returned verdict {
-        verdict == Verdict { fits: true, position }
+        verdict == Verdict { has_match: true, position }
           and identical(judged, load)
           and any Subscriptions.matcher(_, asked) returned named {
             asked == name and identical(named, matcher)
@@ -302,7 +302,7 @@ fn Client.take_load(
       fail Rejection.no_such_subscription  // Its ENDED comes before this reply.
     }
 
-    if not verdict.fits { fail Rejection.no_match }
+    if not verdict.has_match { fail Rejection.no_match }
     broker.start_job(job, words, lifetime, verdict.position)
   })
 }
