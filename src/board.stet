@@ -72,6 +72,14 @@ pub spec fn Board.has_none_overdue(self, now: MonotonicTime) -> Bool {
   }
 }
 
+// Whether the only changes since `before` are that these facts were withdrawn, in this order.
+pub spec fn Board.has_lost(self, before: Board, lost: [Fact]) -> Bool {
+  @history.changes == before.history.changes + lost.map(fact => Change { event: :withdrawn, fact })
+    and every fact: Fact {
+      @deadline(fact) == if lost.has(fact) { none } else { before.deadline(fact) }
+    }
+}
+
 // The facts that concerned a query at one position in the history.
 pub data Snapshot { facts: List<Fact>, position: Int }
 

@@ -1,10 +1,13 @@
 // The board, and the jobs that own some of its facts. This is all that connections share. A job is
 // nothing but its facts, so it exists for as long as they do.
+//
+// Every change comes through here, so this is also where the others are held back until a purge is
+// finished. purges.stet has the purge itself.
 import shared_state { Visitor }
 import ./board { Board }
 import ./facts { Fact }
 import ./history { Change }
-import ./purges { Batch }
+import ./purges { Purge }
 import ./rejection { Rejection }
 import ./taken { Taken, begins_with_taken, is_of, is_reserved, job_of, word_of }
 
@@ -14,10 +17,7 @@ pub type Words = List<Text> where it.size > 0 and every a in 0..it.size, b in 0.
 pub type JobBoard {
   pub readonly board: Board = Board(),
   index: Taken = Taken(),
-  purge: Batch? = none,  // Where an unfinished purge has got to.
-  // The board as the latest purge found it, and the facts that it has withdrawn since.
-  before_purge: ProofOnly<Board?> = proof_only(none),
-  purged: ProofOnly<List<Fact>> = proof_only([]),
+  purge: Purge = Purge(),
 }
   claim lists_all(@index, @board)
   // **One job.** No word is ever in two jobs at once.
@@ -31,11 +31,7 @@ pub type JobBoard {
     }
   }
   // **No change between.** Since an unfinished purge began, there have only been its withdrawals.
-  claim if @purge is some(batch) {
-    batch.is_next(@board)
-      and @before_purge is some(before)
-      and has_begun_purge(@board, before, batch.word, @purged)
-  }
+  claim @purge.is_undisturbed(@board)
 
 // The index has each current fact that begins with `taken`, and no other.
 spec fn lists_all(index: Taken, current: Board) -> Bool {
@@ -77,6 +73,26 @@ pub fn JobBoard.withdraw(edit self, fact: Fact) {
 }
 
 pub fn JobBoard.shorten_history(edit self, before: Int) -> Bool { @board.shorten_history(before) }
+
+pub fn JobBoard.is_purging(self) -> Bool { @purge.is_unfinished() }
+
+pub fn JobBoard.start_purge(edit self, word: Text, batch_size: Size) {
+  require not @is_purging()
+
+  claim fails == every fact: Fact { not purges.is_left(old @board, word, fact) }
+  claim if fails { identical(self, old self) }
+  claim if succeeds { @purge.has_begun(@board, old @board, word) }
+  claim purges.spares_the_rest(@board, old @board, word)
+
+  @purge.start(edit @board, word, batch_size)
+}
+
+pub fn JobBoard.continue_purge(edit self, batch_size: Size) {
+  claim @purge.has_carried_on(old @purge, @board, old @board)
+  claim old @board.history.end < @board.history.end <= old @board.history.end + 250
+
+  @purge.run_round(edit @board, batch_size)
+}
 
 // Fails if the job exists, or if another has one of these words.
 pub fn JobBoard.check_free(self, job: Text, words: Words) {
@@ -188,25 +204,16 @@ pub fn JobBoard.release(edit self, job: Text) {
   claim succeeds == (old self).has_job(job)
 
   // All of its facts are withdrawn, in order, and nothing else changes.
-  claim has_lost(@board, old @board, (old @index).facts_of(job))
+  claim @board.has_lost(old @board, (old @index).facts_of(job))
 
   if not @index.has_job(job) { fail Rejection.no_such_job }
   owned = @index.facts_of(job)
   for at, fact in owned {
-    invariant has_lost(@board, old @board, owned[..at])
+    invariant @board.has_lost(old @board, owned[..at])
 
     @board.withdraw(fact)
     @index.remove(fact)
   }
-}
-
-// Whether the only changes are that these facts were withdrawn, in this order.
-spec fn has_lost(after: Board, before: Board, lost: [Fact]) -> Bool {
-  after.history.changes
-      == before.history.changes + lost.map(fact => Change { event: :withdrawn, fact })
-    and every fact: Fact {
-      after.deadline(fact) == if lost.has(fact) { none } else { before.deadline(fact) }
-    }
 }
 
 // Removes facts whose time is up, earliest first. Returns false if there may be more, and until
@@ -256,119 +263,4 @@ pub proof fn no_job_is_left_in_part(
   require is_of(b, job) and before.board.deadline(b) is not none
 
   claim after.deadline(a) == after.deadline(b)
-}
-
-// ## Purges
-// One change can't hold a large purge, so it goes in rounds. What's left of it is kept here, where
-// anyone can finish it if its connection is stopped, and nothing else may change until then.
-
-// Whether the only changes are that the first of the word's facts were withdrawn, in order.
-spec fn has_begun_purge(after: Board, before: Board, word: Text, lost: [Fact]) -> Bool {
-  has_lost(after, before, lost)
-    and facts.are_in_order(lost)
-    and (every fact in lost { purges.is_left(before, word, fact) })
-    and every fact in lost, other: Fact {
-      if purges.is_left(after, word, other) { fact.words() < other.words() }
-    }
-}
-
-// **Purged.** Whether the only changes are that just the word's facts were withdrawn, in order.
-spec fn is_purged(after: Board, before: Board, word: Text, lost: [Fact]) -> Bool {
-  has_lost(after, before, lost)
-    and facts.are_in_order(lost)
-    and every fact: Fact { lost.has(fact) == purges.is_left(before, word, fact) }
-}
-
-// **Spared.** A fact that lacks the word is untouched, and so is any job's.
-spec fn spares_the_rest(after: Board, before: Board, word: Text) -> Bool {
-  every fact: Fact {
-    if not fact.words().has(word) or is_reserved(fact) {
-      after.deadline(fact) == before.deadline(fact)
-    }
-  }
-}
-
-spec fn JobBoard.is_purging_or_purged(self, word: Text) -> Bool {
-  if @purge is some(batch) {
-    batch.word == word
-  } else {
-    @before_purge is some(before) and is_purged(@board, before, word, @purged)
-  }
-}
-
-pub fn JobBoard.is_purging(self) -> Bool { @purge is not none }
-
-// Begins to withdraw each fact that has this word after its first, in order.
-pub fn JobBoard.start_purge(edit self, word: Text, batch_size: Size) {
-  require not @is_purging()
-
-  claim fails == every fact: Fact { not purges.is_left(old @board, word, fact) }
-  claim if fails { identical(self, old self) }
-  claim if succeeds {
-    identical(@before_purge, some(old @board)) and @is_purging_or_purged(word)
-  }
-
-  claim spares_the_rest(@board, old @board, word)
-
-  @purge = purges.next_batch(@board, word, batch_size) else fail Rejection.no_such_fact
-  @before_purge = proof_only(some(@board))
-  @purged = proof_only([])
-  @continue_purge(batch_size)
-}
-
-pub fn JobBoard.continue_purge(edit self, batch_size: Size) {
-  claim identical(@before_purge, old @before_purge)
-  claim if old @purge is some(started) {
-    @is_purging_or_purged(started.word) and spares_the_rest(@board, old @board, started.word)
-  }
-
-  // However many facts it covers, a change stays small enough to be made when memory is short.
-  claim old @board.history.end < @board.history.end <= old @board.history.end + 250
-
-  batch = @purge else panic("a purge has been started")
-  end = min(batch.done + board.rows_per_change, batch.facts.size)
-  for at in batch.done..end {
-    invariant has_lost(@board, old @board, batch.facts[batch.done..at])
-
-    @board.withdraw(batch.facts[at]) catch _ { panic("nothing else has changed") }
-  }
-
-  spec lost = batch.facts[batch.done..end]
-  prove every fact: Fact {
-    lost.has(fact)
-      == (purges.is_left(old @board, batch.word, fact)
-        and fact.words() <= batch.facts[end - 1].words())
-  }
-
-  prove has_begun_purge(@board, old @board, batch.word, lost)
-  prove if @before_purge is some(before) {
-    has_begun_purge(@board, before, batch.word, @purged + lost)
-  } by {
-    if @before_purge is some(before) {
-      rounds_add_up(before, old @board, @board, batch.word, @purged, lost)
-    }
-  }
-
-  @purged = proof_only(@purged + lost)
-  @purge = if end < batch.facts.size {
-    Batch { ..batch, done: end }
-  } else {
-    purges.next_batch(@board, batch.word, batch_size)
-  }
-}
-
-proof fn rounds_add_up(
-  start: Board,
-  middle: Board,
-  end: Board,
-  word: Text,
-  earlier: [Fact],
-  later: [Fact],
-) {
-  require has_begun_purge(middle, start, word, earlier)
-    and has_begun_purge(end, middle, word, later)
-
-  claim has_begun_purge(end, start, word, earlier + later)
-
-  prove has_lost(end, start, earlier + later)
 }
