@@ -1,10 +1,6 @@
 import random
-import ./helpers { everything, fact }
+import ./helpers { everything, fact, story }
 import ./protocol
-
-fn Board.story(self) -> List<Text> {
-  @history.between(0, @history.end).map(change => "{change.event.name} {change.fact.text()}")
-}
 
 test "the history only has what changed the facts" {
   var board = Board {}
@@ -12,7 +8,8 @@ test "the history only has what changed the facts" {
   board.withdraw(fact("driver ana"))
   expect board.withdraw(fact("driver ana")) fails :no_such_fact
 
-  expect board.story() == ["published driver ana", "published driver bo", "withdrawn driver ana"]
+  expect story(board.history)
+    == ["published driver ana", "published driver bo", "withdrawn driver ana"]
   expect board.snapshot(everything, []) == Snapshot { facts: [fact("driver bo")], position: 3 }
 }
 
@@ -38,7 +35,7 @@ test "facts expire at their deadlines, earliest first" {
   expect board.expire(start + 999ms)
   expect board.history.end == 3
   expect board.expire(start + 2s)
-  expect board.story()[3..] == ["expired b", "expired a"]
+  expect story(board.history)[3..] == ["expired b", "expired a"]
   expect board.next_timer() == start + 3s
 }
 
@@ -51,7 +48,7 @@ test "the later of two deadlines counts, in either order" {
   }
 
   expect board.expire(start + 8s)
-  expect board.story() == ["published hold"] and board.deadline(fact("hold")) == later
+  expect story(board.history) == ["published hold"] and board.deadline(fact("hold")) == later
 }
 
 test "a withdrawn fact's deadline doesn't apply when it's published again" {
@@ -62,7 +59,7 @@ test "a withdrawn fact's deadline doesn't apply when it's published again" {
   board.publish(fact("hold"), no_deadline)
 
   expect board.expire(start + 1h)
-  expect board.story() == ["published hold", "withdrawn hold", "published hold"]
+  expect story(board.history) == ["published hold", "withdrawn hold", "published hold"]
 }
 
 test "renewals and withdrawals don't pile up timers, or lose another fact's" {
@@ -83,7 +80,8 @@ test "renewals and withdrawals don't pile up timers, or lose another fact's" {
   expect timers.first() is none
 
   expect board.expire(start + 2h)
-  expect board.story()[if withdraws { 200 } else { 2 }..] == ["expired slot", "expired alive"]
+  expect story(board.history)[if withdraws { 200 } else { 2 }..]
+    == ["expired slot", "expired alive"]
 }
 
 // Few facts and deadlines make for many ties and renewals.
@@ -106,7 +104,7 @@ test "every overdue fact expires, by deadline and then by its words" {
 
         due = deadlines.keys().filter(name => deadlines[name] <= now)
         in_order = due.sorted_by(name => (deadlines[name], name[..]))
-        expect board.story()[before..] == in_order.map(name => "expired {name}")
+        expect story(board.history)[before..] == in_order.map(name => "expired {name}")
         deadlines.retain((_, deadline) => deadline > now)
       }
     }

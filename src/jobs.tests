@@ -1,11 +1,6 @@
 import random
 import ./board { no_deadline }
-import ./helpers { fact }
-
-fn JobBoard.story(self) -> List<Text> {
-  changes = @board.history.between(0, @board.history.end)
-  changes.map(change => "{change.event.name} {change.fact.text()}")
-}
+import ./helpers { fact, story }
 
 test "a job's facts come and go together, and its name and words are then free" {
   var state = JobBoard()
@@ -16,7 +11,7 @@ test "a job's facts come and go together, and its name and words are then free" 
   expect state.release("J1") fails :no_such_job
   state.start("J1", ["ana"], no_deadline)
 
-  expect state.story() == [
+  expect story(state.board.history) == [
     "published taken R2 J1",
     "published taken ana J1",
     "withdrawn taken R2 J1",
@@ -34,9 +29,9 @@ test "a renewal moves the deadline of every fact, and never forward" {
     for lifetime in [4s, 1s] { state.renew(job, start + lifetime) }
   }
 
-  expect state.expire(start + 3999ms) and state.story().size == 3
+  expect state.expire(start + 3999ms) and story(state.board.history).size == 3
   expect state.expire(start + 4s)
-  expect state.story()[3..] == ["expired taken R2 J1", "expired taken ana J1"]
+  expect story(state.board.history)[3..] == ["expired taken R2 J1", "expired taken ana J1"]
   expect state.renew("J1", start + 1h) fails :no_such_job
   state.start("J1", ["R2", "ana"], no_deadline)
 }
@@ -69,9 +64,10 @@ test "a purge of any size goes in order, in batches of any size, and spares the 
   state.start_purge("ok", batch_size)
   expect state.board.history.end - start == min(count, min(batch_size, 250))
   while state.is_purging() { state.continue_purge(batch_size) }
-  expect state.story()[start..] == going.sorted().map(text => "withdrawn {text}")
+  expect story(state.board.history)[start..] == going.sorted().map(text => "withdrawn {text}")
 
   while not state.expire(deadline) {}
-  expect state.story()[start + count..] == going.sorted().map(text => "expired {text}ay")
+  expect story(state.board.history)[start + count..]
+    == going.sorted().map(text => "expired {text}ay")
   expect state.board.fact_count() == 2
 }
