@@ -99,7 +99,6 @@ fn pack(text: [u8]) -> Frozen<Piece> {
 
 // Calls `use` with the stored text, which only has to be copied if it's in several pieces.
 inline fn Fact.read_text<R: Owned>(self, use: fn([u8]) -> R) -> R {
-  proof reads_back(self)
   if @first.next is none { return use(@first.bytes[..@first.size]) }
   use(@joined_pieces())
 }

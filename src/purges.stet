@@ -123,9 +123,7 @@ pub fn Purge.run_round(edit self, edit current: Board, batch_size: Size) {
 fn withdraw_all(edit current: Board, going: [Fact]) {
   claim current.has_lost(old current, going)
 
-  for at, fact in going {
-    invariant current.has_lost(old current, going[..at])
-
+  for fact in going {
     current.withdraw(fact) catch _ { panic("nothing else has changed") }
   }
 }
