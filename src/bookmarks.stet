@@ -44,7 +44,11 @@ pub fn Bookmark.take_out(edit self) {
 }
 
 // No dispatcher needs the changes before this position.
-pub fn earliest() -> Int { Bookmarks.earliest() }
+pub fn earliest() -> Int {
+  claim last Bookmarks.earliest returned position and result == position
+
+  Bookmarks.earliest()
+}
 
 test "the earliest bookmark counts, until it's moved, taken out or dropped" {
   var slow = Bookmark(), quick = Bookmark()
